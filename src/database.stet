@@ -1,0 +1,36 @@
+// The tables.
+import server/db
+import server/idempotency_sql
+
+pub type Migrations {}
+
+// At startup the server runs any of these that it hasn't run before. To change a table, add a step
+// at the end, and never edit one that has run.
+pub Migrations is db.Schema {
+  steps = [
+    // Another app has another id, so neither starts on the other's database.
+    db.app_id("1b7414eff73067f7"),
+    idempotency_sql.create_table,
+    db.step(
+      "create_account",
+      """
+        create table account (
+          id bigserial primary key,
+          name text not null,
+          role text not null,
+          token_hash bytea unique);
+        insert into account (name, role) values ('admin', 'admin')
+        """,
+    ),
+    db.step(
+      "create_question",
+      """
+        create table question (
+          id bigserial primary key,
+          tutor_id bigint not null references account,
+          content jsonb not null);
+        create index question_by_tutor on question (tutor_id, id)
+        """,
+    ),
+  ]
+}

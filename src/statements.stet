@@ -1,0 +1,27 @@
+// The four kinds of statement that questions are made of.
+import json { Json }
+import unicode
+
+// The name of a group, in the plural, such as "poets".
+pub type Group = Text
+  where is_name(it), "must have 1 to 60 printable characters, with no space at either end"
+
+fn is_name(text: Str) -> Bool {
+  1 <= text.char_count() <= 60
+    and text == unicode.trim(text)
+    and not text.chars.any(char => char.is_unsafe_to_print())
+}
+
+pub type Form = all_are | none_are | some_are | some_are_not
+
+pub Form is Json {
+  all_are as "all"
+  none_are as "no"
+  some_are as "some"
+  some_are_not as "some_not"
+}
+
+pub data Statement is Json { form: Form, subject: Group, predicate: Group }
+
+pub type Verdict = certain | impossible | undecided
+pub Verdict is Json
