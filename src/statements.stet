@@ -25,3 +25,15 @@ pub data Statement is Json { form: Form, subject: Group, predicate: Group }
 
 pub type Verdict = certain | impossible | undecided
 pub Verdict is Json
+
+// A particular statement says that somebody exists. The others are about everybody.
+pub fn Statement.is_particular(self) -> Bool { @form is :some_are | :some_are_not }
+
+pub fn Statement.in_words(self) -> Text {
+  match @form {
+    :all_are => "all {@subject} are {@predicate}"
+    :none_are => "no {@subject} are {@predicate}"
+    :some_are => "some {@subject} are {@predicate}"
+    :some_are_not => "some {@subject} are not {@predicate}"
+  }
+}

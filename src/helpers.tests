@@ -1,0 +1,51 @@
+// Shorthand for statements, and a slow model of what they mean, which tries every possible world.
+import ./statements { Form, Group, Statement }
+
+// Reads a statement such as "all a b" or "some_not a b".
+pub fn said(text: Str) -> Statement {
+  [word, subject, predicate] = text.words().list() else panic("a statement has three words")
+  form: Form = match word {
+    "all" => :all_are
+    "no" => :none_are
+    "some" => :some_are
+    "some_not" => :some_are_not
+    else => panic("that's not a form")
+  }
+
+  Statement { form, subject, predicate }
+}
+
+// Reads statements with commas between them.
+pub fn all_said(text: Str) -> List<Statement> { text.split(',').map(part => said(part)) }
+
+// With three groups, generated statements often form chains, and there are only 256 worlds.
+pub type Letter = a | b | c
+pub data Small { form: Form, subject: Letter, predicate: Letter }
+pub type Smalls = List<Small> where 1 <= it.size <= 5
+
+pub fn Small.statement(self) -> Statement {
+  Statement { form: @form, subject: @subject.name, predicate: @predicate.name }
+}
+
+pub fn holds(statement: Statement, world: [List<Group>]) -> Bool {
+  subjects = world.filter(one => one.has(statement.subject))
+  both = subjects.count(one => one.has(statement.predicate))
+  match statement.form {
+    :all_are => both == subjects.size
+    :none_are => both == 0
+    :some_are => both > 0
+    :some_are_not => both < subjects.size
+  }
+}
+
+fn subsets<T: Copy>(items: [T]) -> List<List<T>> {
+  var found: List<List<T>> = [[]]
+  for item in items { found.append(found.map(subset => subset + [item])) }
+  found
+}
+
+const small_worlds: List<List<List<Group>>> = subsets(subsets<Group>(["a", "b", "c"]))
+
+pub fn worlds_of(premises: [Statement]) -> List<List<List<Group>>> {
+  small_worlds.filter(world => premises.all(premise => holds(premise, world)))
+}
