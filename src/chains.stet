@@ -126,40 +126,65 @@ fn follow(premises: [Statement], start: Statement) -> Chain {
   Chain { links, individual: groups }
 }
 
-// Returns a premise that the individual whom `start` promises can't obey.
-fn find_end(premises: [Statement], start: Statement, individual: Individual) -> Statement? {
-  if start.form == :some_are_not and individual.has(start.predicate) { return start }
-  premises.first_where(premise => {
-    premise.form == :none_are
-      and individual.has(premise.subject)
-      and individual.has(premise.predicate)
-  })
+// Whether the individual whom `start` promises can't obey `end`.
+fn is_dead_end(start: Statement, individual: Individual, end: Statement) -> Bool {
+  (end.form == :none_are or (end.form == :some_are_not and end == start))
+    and individual.has(end.subject)
+    and individual.has(end.predicate)
 }
 
+// Drops the links that lead nowhere.
+fn without_detours(take found: Contradiction, premises: [Statement]) -> Contradiction {
+  proved require is_valid(found, premises)
+  claim is_valid(result, premises)
+
+  Contradiction { start, links: all_links, end } = take found
+  var links = all_links
+  for at in reverse 0..links.size {
+    invariant at <= links.size
+    invariant runs_forward(premises, start, links) and forbids(start, links, end)
+
+    group = links[at].predicate
+    if group != end.subject
+        and group != end.predicate
+        and not links.any(link => link.subject == group) {
+      links.remove(at)
+    }
+  }
+
+  Contradiction { start, links, end }
+}
+
+// Of several contradictions, this returns the one with the fewest links.
 pub fn search(premises: [Statement]) -> Outcome {
   claim match result {
     :possible(world) => are_true(premises, world)
     :contradictory(found) => is_valid(found, premises) and are_contradictory(premises)
   }
 
-  var world: World = []
+  var world: World = [], contradictions = List<Contradiction>()
   for at, start in premises {
-    invariant every premise in premises {
-      if not premise.is_particular() { is_true(premise, world) }
+    invariant every found in contradictions { is_valid(found, premises) }
+    invariant if contradictions.is_empty() {
+      every premise in premises {
+        if not premise.is_particular() { is_true(premise, world) }
+      }
     }
 
-    invariant every premise in premises[..at] { is_true(premise, world) }
+    invariant if contradictions.is_empty() {
+      every premise in premises[..at] { is_true(premise, world) }
+    }
 
     if not start.is_particular() { continue }
     Chain { links, individual } = follow(premises, start)
-    if find_end(premises, start, individual) is some(end) {
-      found = Contradiction { start, links, end }
-      proof valid_means_contradictory(found, premises)
-      return :contradictory(found)
+    for end in premises.filter(premise => is_dead_end(start, individual, premise)) {
+      contradictions.push(without_detours(Contradiction { start, links, end }, premises))
     }
 
     world.push(individual)
   }
 
-  :possible(world)
+  shortest = contradictions.min_by(found => found.links.size) else return :possible(world)
+  proof valid_means_contradictory(shortest, premises)
+  :contradictory(shortest)
 }

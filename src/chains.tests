@@ -27,3 +27,18 @@ test "a world is found just when there is one" (smalls: Smalls) {
     :contradictory(_) => expect worlds_of(premises).is_empty()
   }
 }
+
+test "a contradiction has no detours, and takes the shortest way" {
+  premises =
+    all_said("some a a, all a x, all a b, all b c, all c d, all a d, all x y, some_not a d")
+  expect search(premises) == :contradictory(Contradiction {
+    start: said("some_not a d"),
+    links: [said("all a d")],
+    end: said("some_not a d"),
+  })
+}
+
+test "of several contradictions, the shortest is given" {
+  premises = all_said("some a b, all a c, no b c, some x y, no y x")
+  expect search(premises) is :contradictory(found) and found.links.is_empty()
+}
