@@ -1,5 +1,5 @@
 // What statements mean. The claims in other modules are stated in these words, and no code runs them.
-import ./statements { Group, Statement }
+import ./statements { Group, Statement, Verdict }
 
 // An imaginary individual is known by the groups that they belong to. They're in no others.
 pub type Individual = List<Group>
@@ -22,4 +22,29 @@ pub spec fn are_true(premises: [Statement], world: [Individual]) -> Bool {
 
 pub spec fn are_contradictory(premises: [Statement]) -> Bool {
   every world: World { not are_true(premises, world) }
+}
+
+pub spec fn is_example(world: [Individual], premises: [Statement], conclusion: Statement) -> Bool {
+  are_true(premises, world) and is_true(conclusion, world)
+}
+
+pub spec fn is_counterexample(world: [Individual], premises: [Statement], conclusion: Statement) -> Bool {
+  are_true(premises, world) and not is_true(conclusion, world)
+}
+
+pub spec fn can_be_true(premises: [Statement], conclusion: Statement) -> Bool {
+  any world: World { is_example(world, premises, conclusion) }
+}
+
+pub spec fn can_be_false(premises: [Statement], conclusion: Statement) -> Bool {
+  any world: World { is_counterexample(world, premises, conclusion) }
+}
+
+// If the premises are contradictory, no verdict is right.
+pub spec fn is_right(verdict: Verdict, premises: [Statement], conclusion: Statement) -> Bool {
+  match verdict {
+    :certain => can_be_true(premises, conclusion) and not can_be_false(premises, conclusion)
+    :impossible => can_be_false(premises, conclusion) and not can_be_true(premises, conclusion)
+    :undecided => can_be_true(premises, conclusion) and can_be_false(premises, conclusion)
+  }
 }

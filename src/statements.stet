@@ -37,3 +37,15 @@ pub fn Statement.in_words(self) -> Text {
     :some_are_not => "some {@subject} are not {@predicate}"
   }
 }
+
+// The statement that's true just when this one is false.
+pub fn Statement.denial(self) -> Statement {
+  form: Form = match @form {
+    :all_are => :some_are_not
+    :none_are => :some_are
+    :some_are => :none_are
+    :some_are_not => :all_are
+  }
+
+  Statement { ..self, form }
+}

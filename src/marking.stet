@@ -1,0 +1,95 @@
+// Marks a conclusion, by looking for one world where it's true and another where it's false.
+import ./chains { Contradiction, Outcome }
+import ./meaning {
+  World, are_contradictory, are_true, can_be_false, can_be_true, is_counterexample, is_example,
+  is_right, is_true,
+}
+import ./statements { Statement, Verdict }
+import ./worlds
+
+// A certain conclusion is proved by the contradiction that its denial leads to, and an impossible
+// one by the contradiction that it leads to itself.
+pub type Marking =
+  | certain(proof: Contradiction)
+  | impossible(proof: Contradiction, counterexample: World)
+  | undecided(example: World, counterexample: World)
+
+pub fn Marking.verdict(self) -> Verdict {
+  match self {
+    :certain(_) => :certain
+    :impossible(_, _) => :impossible
+    :undecided(_, _) => :undecided
+  }
+}
+
+proof fn denial_is_opposite(statement: Statement, world: World) {
+  claim is_true(statement.denial(), world) == not is_true(statement, world)
+}
+
+fn suppose(premises: [Statement], supposed: Statement) -> Outcome {
+  claim match result {
+    :possible(world) => is_example(world, premises, supposed)
+    :contradictory(found) =>
+      chains.is_valid(found, premises + [supposed]) and not can_be_true(premises, supposed)
+  }
+
+  chains.search(premises + [supposed])
+}
+
+// Whether the conclusion is true in every world where the premises are.
+pub fn follows(premises: [Statement], conclusion: Statement) -> Bool {
+  claim result == not can_be_false(premises, conclusion)
+
+  suppose(premises, conclusion.denial()) is :contradictory(_)
+}
+
+// Returns none if the premises contradict each other.
+pub fn verdict(premises: [Statement], conclusion: Statement) -> Verdict? {
+  claim if result is some(found) {
+    is_right(found, premises, conclusion)
+  } else {
+    are_contradictory(premises)
+  }
+
+  match (follows(premises, conclusion), follows(premises, conclusion.denial())) {
+    (true, false) => :certain
+    (false, true) => :impossible
+    (false, false) => :undecided
+    (true, true) => none
+  }
+}
+
+fn shrink(premises: [Statement], supposed: Statement, world: World) -> World {
+  proved require is_example(world, premises, supposed)
+  claim is_example(result, premises, supposed)
+
+  worlds.shrink(premises + [supposed], world)
+}
+
+// Like `verdict`, with the evidence.
+pub fn mark(premises: [Statement], conclusion: Statement) -> Marking? {
+  claim if result is some(found) {
+    is_right(found.verdict(), premises, conclusion)
+  } else {
+    are_contradictory(premises)
+  }
+
+  claim match result {
+    some(:certain(found)) => chains.is_valid(found, premises + [conclusion.denial()])
+    some(:impossible(found, against)) => chains.is_valid(found, premises + [conclusion])
+      and is_counterexample(against, premises, conclusion)
+    some(:undecided(example, against)) =>
+      is_example(example, premises, conclusion) and is_counterexample(against, premises, conclusion)
+    none => true
+  }
+
+  denial = conclusion.denial()
+  match (suppose(premises, conclusion), suppose(premises, denial)) {
+    (:possible(_), :contradictory(found)) => :certain(found)
+    (:contradictory(found), :possible(against)) =>
+      :impossible(found, shrink(premises, denial, against))
+    (:possible(example), :possible(against)) =>
+      :undecided(shrink(premises, conclusion, example), shrink(premises, denial, against))
+    (:contradictory(_), :contradictory(_)) => none
+  }
+}
