@@ -28,7 +28,7 @@ fn add_question(tutor: Tutor, edit tx: Tx, question: Question) -> Created<TutorV
   }
 
   stored = row.required(tx.execute_one<Stored>("""
-    insert into {own} (content) values ({json.AsText(question)}) returning *
+    insert into {own} (content) values ({json.AsText(question.respelled())}) returning *
     """))
   Created(stored.view())
 }

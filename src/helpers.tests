@@ -1,5 +1,6 @@
 // Shorthand for statements, and a slow model of what they mean, which tries every possible world.
-import ./statements { Form, Group, Statement }
+import ./questions { Conclusion, Question }
+import ./statements { Form, Group, Statement, Verdict }
 
 // Reads a statement such as "all a b" or "some_not a b".
 pub fn said(text: Str) -> Statement {
@@ -17,6 +18,20 @@ pub fn said(text: Str) -> Statement {
 
 // Reads statements with commas between them.
 pub fn all_said(text: Str) -> List<Statement> { text.split(',').map(part => said(part)) }
+
+pub fn asking(
+  given: Str,
+  conclusion: Str,
+  key: Verdict = :undecided,
+  groups_have_members: Bool = false,
+) -> Question {
+  Question {
+    title: "Practice",
+    groups_have_members,
+    statements: all_said(given),
+    conclusions: [Conclusion { statement: said(conclusion), key }],
+  }
+}
 
 // With three groups, generated statements often form chains, and there are only 256 worlds.
 pub type Letter = a | b | c

@@ -1,4 +1,5 @@
-// What statements mean. The claims in other modules are stated in these words, and no code runs them.
+// What statements mean. The claims in other modules are stated in these words, and no code runs
+// them.
 import ./statements { Group, Statement, Verdict }
 
 // An imaginary individual is known by the groups that they belong to. They're in no others.
@@ -9,8 +10,12 @@ pub spec fn is_true(statement: Statement, world: [Individual]) -> Bool {
   subject = statement.subject
   predicate = statement.predicate
   match statement.form {
-    :all_are => every one in world { if one.has(subject) { one.has(predicate) } }
-    :none_are => every one in world { if one.has(subject) { not one.has(predicate) } }
+    :all_are => every one in world {
+      if one.has(subject) { one.has(predicate) }
+    }
+    :none_are => every one in world {
+      if one.has(subject) { not one.has(predicate) }
+    }
     :some_are => any one in world { one.has(subject) and one.has(predicate) }
     :some_are_not => any one in world { one.has(subject) and not one.has(predicate) }
   }
@@ -28,7 +33,11 @@ pub spec fn is_example(world: [Individual], premises: [Statement], conclusion: S
   are_true(premises, world) and is_true(conclusion, world)
 }
 
-pub spec fn is_counterexample(world: [Individual], premises: [Statement], conclusion: Statement) -> Bool {
+pub spec fn is_counterexample(
+  world: [Individual],
+  premises: [Statement],
+  conclusion: Statement,
+) -> Bool {
   are_true(premises, world) and not is_true(conclusion, world)
 }
 

@@ -1,6 +1,8 @@
 // A question as its tutor enters it.
 import json { Json }
-import ./statements { Statement, Verdict }
+import unicode
+import ./meaning { World, are_true }
+import ./statements { Group, Statement, Verdict }
 
 pub const max_statements = 20
 pub const max_conclusions = 10
@@ -19,4 +21,90 @@ pub data Question is Json {
   groups_have_members: Bool,
   statements: Statements,
   conclusions: Conclusions,
+}
+
+// Every group that the question names, in the order that they first appear.
+pub fn Question.groups(self) -> List<Group> {
+  claim every group: Group { result.has(group) == @names(group) }
+
+  var groups = List<Group>()
+  for statement in @statements {
+    groups.push_unique(statement.subject)
+    groups.push_unique(statement.predicate)
+  }
+
+  for conclusion in @conclusions {
+    groups.push_unique(conclusion.statement.subject)
+    groups.push_unique(conclusion.statement.predicate)
+  }
+
+  groups
+}
+
+pub spec fn Question.names(self, group: Group) -> Bool {
+  (any each in @statements { each.subject == group or each.predicate == group })
+    or (any each in @conclusions {
+      each.statement.subject == group or each.statement.predicate == group
+    })
+}
+
+// Whether a world is as the question describes.
+pub spec fn Question.allows(self, world: World) -> Bool {
+  are_true(@statements, world)
+    and if @groups_have_members {
+      every group: Group {
+        if @names(group) {
+          any one in world { one.has(group) }
+        }
+      }
+    }
+}
+
+// "Some poets are poets" says just that there are poets.
+pub fn Question.memberships(self) -> List<Statement> {
+  @groups().map(group => Statement { form: :some_are, subject: group, predicate: group })
+}
+
+// All that may be reasoned from: the statements, and that each group has members if that's assumed.
+pub fn Question.premises(self) -> List<Statement> {
+  claim every world: World { are_true(result, world) == @allows(world) }
+
+  if @groups_have_members { @statements + @memberships() } else { @statements }
+}
+
+fn name_key(group: Group) -> Text { unicode.name_key(group).words().list().join(" ") }
+
+// How a question spells each of its groups. Names that differ only in case or spacing are one
+// group.
+pub type Spellings { by_key: Map<Text, Group> }
+
+pub fn Question.spellings(self) -> Spellings {
+  var by_key = Map<Text, Group>()
+  for group in @groups() { _ = by_key.get_or_insert(name_key(group), group) }
+  Spellings { by_key }
+}
+
+// Returns none if the statement names a group that the question doesn't.
+pub fn Spellings.respell(self, statement: Statement) -> Statement? {
+  Statement {
+    form: statement.form,
+    subject: try @by_key.get(name_key(statement.subject)),
+    predicate: try @by_key.get(name_key(statement.predicate)),
+  }
+}
+
+// Spells each group throughout as it was first spelled, so that names can be compared exactly.
+pub fn Question.respelled(take self) -> Question {
+  spellings = @spellings()
+  var question = self
+  for edit statement in question.statements {
+    statement = spellings.respell(statement) else panic("the question names these groups")
+  }
+
+  for edit conclusion in question.conclusions {
+    conclusion.statement =
+      spellings.respell(conclusion.statement) else panic("the question names these groups")
+  }
+
+  question
 }
