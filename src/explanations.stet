@@ -1,0 +1,137 @@
+// Puts a marking's evidence as a candidate reads it: a proof in sentences, or a list of
+// individuals.
+import json { Json }
+import ./chains { Contradiction }
+import ./marking
+import ./meaning { World, are_contradictory, is_right, is_true }
+import ./questions { Question }
+import ./statements { Group, Statement, Verdict }
+
+pub data Imaginary is Json { member_of: List<Group>, not_member_of: List<Group> }
+
+// A certain conclusion has a proof, and an impossible one a proof and a counterexample. An
+// undecided one has a counterexample, and an example in which it's true.
+pub data Explanation is Json {
+  statement: Text,
+  verdict: Verdict,
+  proof: List<Text>? = none,
+  counterexample: List<Imaginary>? = none,
+  example: List<Imaginary>? = none,
+}
+
+// Whether the individuals are as the question describes, and the conclusion is as true as `truth`.
+spec fn shows(
+  individuals: [Imaginary],
+  question: Question,
+  conclusion: Statement,
+  truth: Bool,
+) -> Bool {
+  world = individuals.map(one => one.member_of)
+  question.allows(world) and is_true(conclusion, world) == truth
+}
+
+// Returns none if the question's statements contradict each other.
+pub fn explain(question: Question, conclusion: Statement) -> Explanation? {
+  claim if result is some(given) {
+    is_right(given.verdict, question.premises(), conclusion)
+      and (given.proof is none) == (given.verdict == :undecided)
+      and (given.counterexample is none) == (given.verdict == :certain)
+      and (given.example is none) == (given.verdict != :undecided)
+  } else {
+    are_contradictory(question.premises())
+  }
+
+  claim if result is some(given) and given.counterexample is some(individuals) {
+    shows(individuals, question, conclusion, false)
+  }
+
+  claim if result is some(given) and given.example is some(individuals) {
+    shows(individuals, question, conclusion, true)
+  }
+
+  statement = conclusion.in_words()
+  match try marking.mark(question.premises(), conclusion) {
+    :certain(found) => {
+      denial = conclusion.denial()
+      var proof: List<Text> = ["Suppose, to the contrary, that {denial.in_words()}."]
+      proof.append(narrate(found, question, denial))
+      proof.push("That can't be, so {statement}.")
+      Explanation { statement, verdict: :certain, proof }
+    }
+    :impossible(found, against) => {
+      var proof: List<Text> = ["Suppose that {statement}."]
+      proof.append(narrate(found, question, conclusion))
+      proof.push("That can't be, so it's false that {statement}.")
+      Explanation {
+        statement,
+        verdict: :impossible,
+        proof,
+        counterexample: describe(against, question),
+      }
+    }
+    :undecided(example, against) => Explanation {
+      statement,
+      verdict: :undecided,
+      counterexample: describe(against, question),
+      example: describe(example, question),
+    }
+  }
+}
+
+// Returns a proof that the question's statements contradict each other, if they do.
+pub fn contradiction(question: Question) -> List<Text>? {
+  claim (result is not none) == are_contradictory(question.premises())
+
+  :contradictory(found) = chains.search(question.premises()) else return none
+  var proof = narrate(found, question, none)
+  proof.push("That can't be, so the statements contradict each other.")
+  proof
+}
+
+fn describe(world: World, question: Question) -> List<Imaginary> {
+  claim result.map(one => one.member_of) == world
+
+  groups = question.groups()
+  world.map(one => Imaginary {
+    member_of: one,
+    not_member_of: groups.filter(group => not one.has(group)),
+  })
+}
+
+fn narrate(found: Contradiction, question: Question, supposed: Statement?) -> List<Text> {
+  Contradiction { start, links, end } = found
+  var lines = List<Text>()
+  lines.push(match cite(start, question, supposed) {
+    some(cited) => {
+      joint = if start.form == :some_are { "and" } else { "but not" }
+      "Since {cited}, someone is among the {start.subject} {joint} the {start.predicate}. Call them Asha."
+    }
+    none => "Every group has members, so someone is among the {start.subject}. Call them Asha."
+  })
+
+  for link in links {
+    cited = cite(link, question, supposed) else panic("an all statement is stated or supposed")
+    lines.push(
+      "Asha is among the {link.subject}, and {cited}, so Asha is among the {link.predicate}."
+    )
+  }
+
+  lines.push(
+    if end.form == :none_are {
+      cited = cite(end, question, supposed) else panic("a no statement is stated or supposed")
+      "So Asha is among both the {end.subject} and the {end.predicate}, yet {cited}."
+    } else {
+      "So Asha both is and isn't among the {end.predicate}."
+    }
+  )
+  lines
+}
+
+// Quotes a premise with its source. Returns none for the assumption that a group has members.
+fn cite(premise: Statement, question: Question, supposed: Statement?) -> Text? {
+  if question.statements.find(premise) is some(at) {
+    return "{premise.in_words()} (statement {at + 1})"
+  }
+
+  if supposed == premise { "{premise.in_words()} (as supposed)" } else { none }
+}
