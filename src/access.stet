@@ -6,7 +6,6 @@ import keys
 import sql { Row }
 import server/auth
 import server/http { SignedIn, Staff }
-import server/row_ids { Id }
 import server/tables
 import server/verbs
 
@@ -59,11 +58,6 @@ pub type Questions {}
 Questions is tables.OfMember {
   name = "question"
   member_column = "tutor_id"
-}
-
-pub Questions is row_ids.Table {
-  Key = Int
-  fn column() -> row_ids.Column { Questions.whole().ids_in("id") }
 }
 
 pub fn own_questions(tutor: Tutor) -> sql.Writable<Questions> {

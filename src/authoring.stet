@@ -2,33 +2,66 @@
 import error
 import json { Json }
 import sql { Row }
-import server/db { Tx }
+import server/db { Page, Tx }
 import server/http { Created }
+import server/owned
 import server/row
-import server/row_ids { Id }
 import server/verbs { Verbs }
-import ./access { Questions, Tutor }
+import ./access { Tutor }
+import ./database { Saved }
 import ./questions { Question }
+import ./review { Review }
 
-pub fn add_routes(edit router: http.Router<Text>) { router.change("POST /questions", add_question) }
+pub fn add_routes(edit router: http.Router<Text>) {
+  router.change_then(
+    "POST /questions",
+    add_question,
+    (tutor, tx, id) => Created(try find_reviewed(tutor, edit tx, id)),
+  )
+  router.read("GET /questions", list_questions)
+  router.query("GET /questions/:id", show_question)
+  router.change_then("PUT /questions/:id", replace_question, find_reviewed)
+  router.change("DELETE /questions/:id", delete_question)
+}
 
 const max_questions_per_tutor = 10_000
 
-data Stored is Row { id: Id<Questions>, content: json.AsText<Question> }
+data Stored is Json { id: Int, question: json.AsText<Question> }
+Stored is Row { question as "content" }
 
-data TutorView is Json { id: Id<Questions>, question: Question }
-TutorView is row_ids.Searchable { skip question }
+data Reviewed is Json { id: Int, question: Question, review: Review }
 
-fn Stored.view(self) -> TutorView { TutorView { id: @id, question: @content.value } }
+fn find_reviewed(tutor: Tutor, edit tx: Tx, id: Int) -> Reviewed? {
+  question = (try tx.find<Stored>(access.own_questions(tutor), id)).question.value
+  Reviewed { id, question, review: review.review(question) }
+}
 
-fn add_question(tutor: Tutor, edit tx: Tx, question: Question) -> Created<TutorView> {
+fn add_question(tutor: Tutor, edit tx: Tx, question: Question) -> Saved {
   own = access.own_questions(tutor)
   if row.required(tx.one<Int>("select count(*) from {own}")) >= max_questions_per_tutor {
     fail error.conflict("You have as many questions as one tutor may.", code: "over_quota")
   }
 
-  stored = row.required(tx.execute_one<Stored>("""
-    insert into {own} (content) values ({json.AsText(question.respelled())}) returning *
-    """))
-  Created(stored.view())
+  database.saved(row.required(tx.execute_one<Int>("""
+    insert into {own} (content) values ({json.AsText(question.respelled())}) returning id
+    """)))
+}
+
+fn list_questions(tutor: Tutor, paging: owned.Wanted<100>) -> Page<Stored> {
+  db.page<Stored>(access.own_questions(tutor), "id", paging.page())
+}
+
+fn show_question(tutor: Tutor, edit tx: Tx, id: Int) -> Reviewed {
+  error.found(find_reviewed(tutor, edit tx, id))
+}
+
+fn replace_question(tutor: Tutor, edit tx: Tx, id: Int, question: Question) -> Saved {
+  tx.must_change("""
+    update {access.own_questions(tutor)} set content = {json.AsText(question.respelled())} where id = {id}
+    """)
+  database.saved(id)
+}
+
+fn delete_question(tutor: Tutor, edit tx: Tx, id: Int) {
+  tx.must_change("delete from {access.own_questions(tutor)} where id = {id}")
 }

@@ -1,6 +1,13 @@
 // The tables.
 import server/db
+import server/http
 import server/idempotency_sql
+
+// What a change returns, and all that's kept for a repeat of it: the id of the row that it saved.
+// The reply is worked out afterward, since its proofs and counterexamples can be large.
+pub type Saved = http.Noted<db.NoNote, Int>
+
+pub fn saved(id: Int) -> Saved { http.Noted { note: (), reply: id } }
 
 pub type Migrations {}
 

@@ -7,6 +7,7 @@ import server/scenarios {
   Reply, TestClient, anonymous, as_user, becomes_true, day, kill, start, wait,
 }
 import server/test_db
+import ./helpers { asking }
 
 with scenarios
 
@@ -68,5 +69,34 @@ test "a malformed question is refused" {
     ] {
       expect tara.post("/questions", poets.replace(good, bad)).status() == 400
     }
+  })
+}
+
+test "a tutor is shown a wrong key or a contradiction, and can mend the question" {
+  with_server(() => {
+    tara = join("tara", :tutor)
+    added = tara.post("/questions", json.encode(asking("all a b", "all b a", :certain)))
+    expect added.json_at("review.conclusions.0.is_key_right") == "false"
+    expect added.json_at("review.conclusions.0.explanation.counterexample")
+      == `[{"member_of":["b"],"not_member_of":["a"]}]`
+
+    path = "/questions/{added.int_at("id")}"
+    clashing = tara.put(path, json.encode(asking("all a b, some_not A B", "all b a")))
+    expect clashing.int_at("review.contradiction.size") == 4
+    expect clashing.int_at("review.conclusions.size") == 0
+
+    expect tara.put(path, poets).status() == 200
+    expect tara.get(path).json_at("review.conclusions.0.is_key_right") == "true"
+    expect tara.get("/questions").text_at("items.0.question.title") == "Poets"
+    expect tara.delete(path).status() == 204 and tara.get(path).status() == 404
+  })
+}
+
+test "another tutor can't reach a question" {
+  with_server(() => {
+    path = "/questions/{join("tara", :tutor).post("/questions", poets).int_at("id")}"
+    tariq = join("tariq", :tutor)
+    expect tariq.get(path).status() == 404 and tariq.get("/questions").int_at("items.size") == 0
+    expect tariq.put(path, poets).status() == 404 and tariq.delete(path).status() == 404
   })
 }

@@ -22,10 +22,6 @@ pub fn Marking.verdict(self) -> Verdict {
   }
 }
 
-proof fn denial_is_opposite(statement: Statement, world: World) {
-  claim is_true(statement.denial(), world) == not is_true(statement, world)
-}
-
 fn suppose(premises: [Statement], supposed: Statement) -> Outcome {
   claim match result {
     :possible(world) => is_example(world, premises, supposed)

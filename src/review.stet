@@ -1,0 +1,38 @@
+// Checks a tutor's question: that its statements agree, and that its answer key is right.
+import json { Json }
+import ./explanations { Explanation }
+import ./meaning { are_contradictory, is_right }
+import ./questions { Question }
+import ./statements { Verdict }
+
+pub data CheckedKey is Json { key: Verdict, is_key_right: Bool, explanation: Explanation }
+
+// If there's a contradiction then no conclusion has a verdict, and `conclusions` is empty.
+pub data Review is Json { contradiction: List<Text>?, conclusions: List<CheckedKey> }
+
+pub fn review(question: Question) -> Review {
+  claim (result.contradiction is not none) == are_contradictory(question.premises())
+  claim if result.contradiction is none {
+    result.conclusions.size == question.conclusions.size
+      and every at, each in question.conclusions {
+        result.conclusions[at].is_key_right
+          == is_right(each.key, question.premises(), each.statement)
+      }
+  }
+
+  if explanations.contradiction(question) is some(proof) {
+    return Review { contradiction: proof, conclusions: [] }
+  }
+
+  conclusions = question.conclusions.map(conclusion => {
+    explanation =
+      explanations.explain(question, conclusion.statement) else panic("the statements agree")
+    CheckedKey {
+      key: conclusion.key,
+      is_key_right: conclusion.key == explanation.verdict,
+      explanation,
+    }
+  })
+
+  Review { contradiction: none, conclusions }
+}
