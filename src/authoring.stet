@@ -1,4 +1,4 @@
-// The routes by which tutors write questions.
+// The routes by which tutors write and publish questions.
 import error
 import json { Json }
 import sql { Row }
@@ -22,18 +22,25 @@ pub fn add_routes(edit router: http.Router<Text>) {
   router.query("GET /questions/:id", show_question)
   router.change_then("PUT /questions/:id", replace_question, find_reviewed)
   router.change("DELETE /questions/:id", delete_question)
+  router.change("POST /questions/:id/publish", publish)
+  router.change("POST /questions/:id/withdraw", withdraw)
 }
 
 const max_questions_per_tutor = 10_000
 
-data Stored is Json { id: Int, question: json.AsText<Question> }
+type Status = draft | published | withdrawn
+Status is Json
+Status is Row
+
+data Stored is Json { id: Int, status: Status, question: json.AsText<Question> }
 Stored is Row { question as "content" }
 
-data Reviewed is Json { id: Int, question: Question, review: Review }
+data Reviewed is Json { id: Int, status: Status, question: Question, review: Review }
 
 fn find_reviewed(tutor: Tutor, edit tx: Tx, id: Int) -> Reviewed? {
-  question = (try tx.find<Stored>(access.own_questions(tutor), id)).question.value
-  Reviewed { id, question, review: review.review(question) }
+  stored = try tx.find<Stored>(access.own_questions(tutor), id)
+  question = stored.question.value
+  Reviewed { id, status: stored.status, question, review: review.review(question) }
 }
 
 fn add_question(tutor: Tutor, edit tx: Tx, question: Question) -> Saved {
@@ -55,7 +62,18 @@ fn show_question(tutor: Tutor, edit tx: Tx, id: Int) -> Reviewed {
   error.found(find_reviewed(tutor, edit tx, id))
 }
 
+fn find_own(tutor: Tutor, edit tx: Tx, id: Int) -> Stored {
+  error.found(tx.find<Stored>(access.own_questions(tutor), id))
+}
+
+fn Stored.check_is_draft(self) {
+  if @status != :draft {
+    fail error.conflict("A question can't change once it has been published.", code: "not_a_draft")
+  }
+}
+
 fn replace_question(tutor: Tutor, edit tx: Tx, id: Int, question: Question) -> Saved {
+  find_own(tutor, edit tx, id).check_is_draft()
   tx.must_change("""
     update {access.own_questions(tutor)} set content = {json.AsText(question.respelled())} where id = {id}
     """)
@@ -63,5 +81,36 @@ fn replace_question(tutor: Tutor, edit tx: Tx, id: Int, question: Question) -> S
 }
 
 fn delete_question(tutor: Tutor, edit tx: Tx, id: Int) {
+  find_own(tutor, edit tx, id).check_is_draft()
   tx.must_change("delete from {access.own_questions(tutor)} where id = {id}")
+}
+
+fn publish(tutor: Tutor, edit tx: Tx, id: Int) {
+  stored = find_own(tutor, edit tx, id)
+  match review.find_flaw(stored.question.value) {
+    none => set_status(tutor, edit tx, stored, :published)
+    some(:contradictory) =>
+      fail error.conflict("The statements contradict each other.", code: "contradictory")
+    some(:wrong_key(number)) =>
+      fail error.conflict("The key to conclusion {number} is wrong.", code: "wrong_key")
+  }
+}
+
+// Candidates no longer find the question, but keep their attempts at it.
+fn withdraw(tutor: Tutor, edit tx: Tx, id: Int) {
+  stored = find_own(tutor, edit tx, id)
+  if stored.status == :draft {
+    fail error.conflict("That question is a draft.", code: "not_published")
+  }
+
+  set_status(tutor, edit tx, stored, :withdrawn)
+}
+
+// Every change of status has to come through here, with the row as this transaction read it.
+fn set_status(tutor: Tutor, edit tx: Tx, stored: Stored, status: Status) {
+  proved require if status == :published { review.is_fit_to_publish(stored.question.value) }
+
+  tx.must_change(
+    "update {access.own_questions(tutor)} set status = {status} where id = {stored.id}"
+  )
 }

@@ -1,5 +1,6 @@
 // The tables.
 import server/db
+import server/db_rules
 import server/http
 import server/idempotency_sql
 
@@ -39,5 +40,24 @@ pub Migrations is db.Schema {
         create index question_by_tutor on question (tutor_id, id)
         """,
     ),
+    db.step(
+      "add_question_status",
+      """
+        alter table question add column status text not null default 'draft'
+          check (status in ('draft', 'published', 'withdrawn'));
+        create index question_published on question (id) where status = 'published'
+        """,
+    ),
+    db_rules.on_insert("question_starts_as_draft", "question", "new.status = 'draft'"),
+    // So what's published is what was checked, and attempts go on meaning what they meant.
+    db_rules.on_update(
+      "only_drafts_change",
+      "question",
+      """
+        (old.status = 'draft' and new.status = 'draft')
+          or (new.status <> 'draft' and new.content = old.content)
+        """,
+    ),
+    db_rules.on_delete("only_drafts_are_deleted", "question", "old.status = 'draft'"),
   ]
 }

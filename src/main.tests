@@ -1,13 +1,15 @@
 // These tests run the real server beside an empty database, on a simulated network and clock.
 import json
 import keys { FakeKeys }
+import sql
 import tasks
 import server/db { Schema }
 import server/scenarios {
   Reply, TestClient, anonymous, as_user, becomes_true, day, kill, start, wait,
 }
 import server/test_db
-import ./helpers { asking }
+import ./helpers { asking, said }
+import ./questions { Conclusion, Question }
 
 with scenarios
 
@@ -98,5 +100,103 @@ test "another tutor can't reach a question" {
     tariq = join("tariq", :tutor)
     expect tariq.get(path).status() == 404 and tariq.get("/questions").int_at("items.size") == 0
     expect tariq.put(path, poets).status() == 404 and tariq.delete(path).status() == 404
+    expect tariq.post("{path}/publish", "").status() == 404
   })
+}
+
+fn draft(tutor: TestClient, question: Question) -> Int {
+  tutor.post("/questions", json.encode(question)).int_at("id")
+}
+
+fn published(tutor: TestClient, question: Question) -> Int {
+  id = draft(tutor, question)
+  expect tutor.post("/questions/{id}/publish", "").status() == 204
+  id
+}
+
+test "a question with contradictory statements or a wrong key can't be published" {
+  with_server(() => {
+    tara = join("tara", :tutor)
+    var second_is_wrong = asking("all a b", "all a b", :certain)
+    second_is_wrong.conclusions.push(Conclusion { statement: said("some a b"), key: :certain })
+    for (question, why) in [
+      (
+        asking("all a b, some_not a b", "all a b", :certain),
+        "The statements contradict each other.",
+      ),
+      (
+        asking("all a b, no a b", "all a b", :certain, groups_have_members: true),
+        "The statements contradict each other.",
+      ),
+      (asking("all a b", "all b a", :certain), "The key to conclusion 1 is wrong."),
+      (second_is_wrong, "The key to conclusion 2 is wrong."),
+    ] {
+      path = "/questions/{draft(tara, question)}"
+      refused = tara.post("{path}/publish", "")
+      expect refused.status() == 409 and refused.text_at("error") == why
+      expect tara.post("{path}/withdraw", "").text_at("code") == "not_published"
+      expect tara.get(path).text_at("status") == "draft"
+    }
+
+    _ = published(tara, Question { ..second_is_wrong, groups_have_members: true })
+  })
+}
+
+test "a published question can be withdrawn and brought back, but never changed" {
+  with_server(() => {
+    tara = join("tara", :tutor)
+    path = "/questions/{published(tara, asking("all a b", "all b a"))}"
+    for (action, status) in [("withdraw", "withdrawn"), ("publish", "published")] {
+      expect tara.post("{path}/{action}", "").status() == 204
+      expect tara.get(path).text_at("status") == status
+      expect tara.put(path, poets).text_at("code") == "not_a_draft"
+      expect tara.delete(path).text_at("code") == "not_a_draft"
+    }
+  })
+}
+
+test "a wrong key that's saved during publishing is never published" {
+  with_server(() => {
+    tara = join("tara", :tutor)
+    path = "/questions/{draft(tara, asking("all a b", "all b a"))}"
+    wrong = json.encode(asking("all a b", "all b a", :certain))
+    statuses = simulate(only: [], () => tasks.map_index(2, i => {
+      if i == 0 { tara.post("{path}/publish", "").status() } else { tara.put(path, wrong).status() }
+    }))
+
+    after = tara.get(path)
+    outcome = (
+      statuses[0],
+      statuses[1],
+      after.text_at("status"),
+      after.text_at("question.conclusions.0.key"),
+    )
+    expect outcome == (204, 409, "published", "undecided")
+      or outcome == (409, 200, "draft", "certain")
+  })
+}
+
+test "the database itself refuses to change a published question" {
+  with_server(() => {
+    tara = join("tara", :tutor)
+    _ = published(tara, asking("all a b", "all b a"))
+    _ = draft(tara, asking("all a b", "all b a"))
+    with db.Pool = db.new_pool(), Db = test_db.of_scene() {
+      expect not is_accepted("update question set content = '[]' where id = 1")
+      expect not is_accepted("update question set status = 'draft' where id = 1")
+      expect not is_accepted("delete from question where id = 1")
+      expect not is_accepted(
+        "update question set content = '[]', status = 'published' where id = 2"
+      )
+      expect not is_accepted(
+        "insert into question (tutor_id, content, status) values (2, '[]', 'published')"
+      )
+      expect is_accepted("update question set content = '[]' where id = 2")
+    }
+  })
+}
+
+fn is_accepted(statement: sql.Statement) -> Bool {
+  db.transaction(tx => tx.execute(statement)) catch _ { return false }
+  true
 }

@@ -1,6 +1,7 @@
 // Checks a tutor's question: that its statements agree, and that its answer key is right.
 import json { Json }
 import ./explanations { Explanation }
+import ./marking
 import ./meaning { are_contradictory, is_right }
 import ./questions { Question }
 import ./statements { Verdict }
@@ -35,4 +36,25 @@ pub fn review(question: Question) -> Review {
   })
 
   Review { contradiction: none, conclusions }
+}
+
+pub spec fn is_fit_to_publish(question: Question) -> Bool {
+  not are_contradictory(question.premises()) and every each in question.conclusions {
+    is_right(each.key, question.premises(), each.statement)
+  }
+}
+
+// Conclusions are numbered from 1.
+pub type Flaw = contradictory | wrong_key(conclusion: Int)
+
+pub fn find_flaw(question: Question) -> Flaw? {
+  claim (result is none) == is_fit_to_publish(question)
+
+  premises = question.premises()
+  for at, conclusion in question.conclusions {
+    verdict = marking.verdict(premises, conclusion.statement) else return :contradictory
+    if verdict != conclusion.key { return :wrong_key(at + 1) }
+  }
+
+  none
 }
