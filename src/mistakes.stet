@@ -1,0 +1,124 @@
+// Names the mistake behind an inference that doesn't hold. Each common mistake amounts to believing
+// something that the statements don't say, so this looks for the belief that would make it hold.
+import json { Json }
+import sql { Row }
+import ./marking
+import ./statements { Form, Group, Statement }
+
+pub table Mistake      | advice: Str {
+  assumed_members      | "This question doesn't assume that groups have members. Only a some statement says that anybody exists."
+  reversed_all         | "An all statement works one way. That all A are B doesn't mean that all B are A."
+  joined_two_somes     | "Two some statements can be about different individuals, even if they share a group."
+  joined_two_negatives | "Two negative statements about a shared group say nothing of how the other two are related."
+  reversed_some_not    | "That some A are not B doesn't mean that some B are not A."
+  some_as_only_some    | "Some means at least one, and perhaps all. It says nothing about the rest."
+  some_as_all          | "What's true of some members of a group needn't be true of them all."
+  unproved_as_false    | "A conclusion that doesn't follow may still be true. It's impossible only if the statements rule it out."
+  unsupported          | "No chain of these statements leads there."
+  opposite             | "These statements lead to the opposite."
+  wrong_lines          | "That's true, but it needs a line that the step doesn't cite."
+  missed_chain         | "These statements settle it."
+  overlooked_members   | "This question assumes that every group has members, and that settles it."
+}
+
+pub Mistake is Json
+pub Mistake is Row
+
+// `from` has the statements that were misread, and `belief` what they were taken to say.
+pub data Misreading { mistake: Mistake, from: List<Statement>, belief: Statement }
+
+// Returns the likeliest misreading of `lines` that makes `claimed` certain. `assumed` is what the
+// question takes for granted beside them.
+pub fn find_misreading(
+  lines: [Statement],
+  assumed: [Statement],
+  claimed: Statement,
+) -> Misreading? {
+  misreadings(lines, claimed).first_where(misreading => {
+    believed = lines + assumed + [misreading.belief]
+    marking.follows(believed, claimed) and not marking.follows(believed, claimed.denial())
+  })
+}
+
+// The likelier ones come first.
+fn misreadings(lines: [Statement], claimed: Statement) -> List<Misreading> {
+  var found = List<Misreading>()
+  for line in lines {
+    for group in [line.subject, line.predicate] {
+      found.push(misread(:assumed_members, line, Statement {
+        form: :some_are,
+        subject: group,
+        predicate: group,
+      }))
+    }
+  }
+
+  for line in lines.filter(line => line.form == :all_are) {
+    found.push(misread(:reversed_all, line, reversed(line)))
+  }
+
+  for at, second in lines {
+    found.append(lines[..at].filter_map(first => misjoin(first, second, claimed)))
+  }
+
+  for line in lines.filter(line => line.form == :some_are_not) {
+    found.push(misread(:reversed_some_not, line, reversed(line)))
+    found.push(misread(:some_as_only_some, line, Statement { ..line, form: :some_are }))
+    found.push(misread(:some_as_all, line, Statement { ..line, form: :none_are }))
+  }
+
+  for line in lines.filter(line => line.form == :some_are) {
+    for way in [line, reversed(line)] {
+      found.push(misread(:some_as_only_some, line, Statement { ..way, form: :some_are_not }))
+      found.push(misread(:some_as_all, line, Statement { ..way, form: :all_are }))
+    }
+  }
+
+  found
+}
+
+fn misread(mistake: Mistake, line: Statement, belief: Statement) -> Misreading {
+  Misreading { mistake, from: [line], belief }
+}
+
+fn reversed(line: Statement) -> Statement {
+  Statement { form: line.form, subject: line.predicate, predicate: line.subject }
+}
+
+fn is_negative(line: Statement) -> Bool { line.form is :none_are | :some_are_not }
+
+// Two particular statements, or two negative ones, that are joined through the group they share.
+fn misjoin(first: Statement, second: Statement, claimed: Statement) -> Misreading? {
+  mistake: Mistake = if first.is_particular() and second.is_particular() {
+    :joined_two_somes
+  } else if is_negative(first) and is_negative(second) {
+    :joined_two_negatives
+  } else {
+    return none
+  }
+
+  (subject, predicate) = try outer_groups(first, second)
+  joined = Statement { form: claimed.form, subject, predicate }
+  belief = if claimed == joined or claimed == reversed(joined) {
+    claimed
+  } else if first.form == second.form {
+    Statement { ..joined, form: first.form }
+  } else {
+    return none
+  }
+
+  Misreading { mistake, from: [first, second], belief }
+}
+
+// If two statements share just one group, returns their other two.
+fn outer_groups(first: Statement, second: Statement) -> (Group, Group)? {
+  for one in [first, reversed(first)] {
+    for other in [second, reversed(second)] {
+      if one.predicate == other.subject and one.subject != other.predicate {
+        return (one.subject, other.predicate)
+      }
+    }
+  }
+
+  none
+}
