@@ -60,16 +60,18 @@ pub spec fn Question.allows(self, world: World) -> Bool {
     }
 }
 
-// "Some poets are poets" says just that there are poets.
-pub fn Question.memberships(self) -> List<Statement> {
+// That each group has members, if the question assumes so. "Some poets are poets" says just that
+// there are poets.
+pub fn Question.assumptions(self) -> List<Statement> {
+  if not @groups_have_members { return [] }
   @groups().map(group => Statement { form: :some_are, subject: group, predicate: group })
 }
 
-// All that may be reasoned from: the statements, and that each group has members if that's assumed.
+// All that may be reasoned from.
 pub fn Question.premises(self) -> List<Statement> {
   claim every world: World { are_true(result, world) == @allows(world) }
 
-  if @groups_have_members { @statements + @memberships() } else { @statements }
+  @statements + @assumptions()
 }
 
 fn name_key(group: Group) -> Text { unicode.name_key(group).words().list().join(" ") }

@@ -1,0 +1,101 @@
+// Grades an answer, and finds where its reasoning first went wrong.
+import ./answers { Inference }
+import ./chains
+import ./marking
+import ./meaning { can_be_false, is_right }
+import ./mistakes { Mistake }
+import ./questions { Question }
+import ./statements { Statement, Verdict }
+
+// `inference` is the one that was wrongly made, or for a missed chain, the one that wasn't made.
+// `step` counts from 1. It's none if the slip was inferred from the verdict.
+pub data Slip { mistake: Mistake, inference: Inference, step: Int? }
+
+pub data Grade { is_correct: Bool, slip: Slip? }
+
+// A step is sound if it's true wherever the lines that it cites are, with what the question
+// assumes.
+spec fn is_sound(step: Inference, assumed: [Statement]) -> Bool {
+  not can_be_false(step.from + assumed, step.to)
+}
+
+// The question's statements must agree, as those of a published one do.
+pub fn grade(
+  question: Question,
+  conclusion: Statement,
+  given: Verdict,
+  steps: [Inference],
+) -> Grade {
+  claim result.is_correct == is_right(given, question.premises(), conclusion)
+  claim (result.slip is none)
+    == (result.is_correct and every step in steps { is_sound(step, question.assumptions()) })
+  claim if result.slip is some(slip) {
+    if slip.step is some(number) {
+      1 <= number <= steps.size
+        and not is_sound(steps[number - 1], question.assumptions())
+        and every step in steps[..number - 1] { is_sound(step, question.assumptions()) }
+    } else {
+      every step in steps { is_sound(step, question.assumptions()) }
+    }
+  }
+
+  right = marking.verdict(question.premises(), conclusion) else panic("the statements agree")
+  is_correct = given == right
+  assumed = question.assumptions()
+  if steps.find_where(step => not marking.follows(step.from + copy assumed, step.to)) is some(at) {
+    (mistake, inference) = diagnose(question, steps[at])
+    return Grade { is_correct, slip: Slip { mistake, inference, step: at + 1 } }
+  }
+
+  if is_correct { return Grade { is_correct, slip: none } }
+  (mistake, inference) = diagnose_verdict(question, conclusion, given, right)
+  Grade { is_correct, slip: Slip { mistake, inference, step: none } }
+}
+
+// Names what's wrong with an unsound inference, and narrows it to the lines at fault.
+fn diagnose(question: Question, unsound: Inference) -> (Mistake, Inference) {
+  Inference { from, to } = unsound
+  assumed = question.assumptions()
+  if mistakes.find_misreading(from, assumed, to) is some(misreading) {
+    return (misreading.mistake, Inference { from: misreading.from, to })
+  }
+
+  if marking.follows(question.premises(), to) { return (:wrong_lines, unsound) }
+  if marking.follows(from + assumed, to.denial()) {
+    return (:opposite, Inference { from: grounds(from, assumed, to.denial()), to })
+  }
+
+  (:unsupported, unsound)
+}
+
+// A wrong verdict is taken as one inference from all of the statements, or as the lack of one.
+fn diagnose_verdict(
+  question: Question,
+  conclusion: Statement,
+  given: Verdict,
+  right: Verdict,
+) -> (Mistake, Inference) {
+  from = question.statements
+  match given {
+    :certain => diagnose(question, Inference { from, to: conclusion })
+    :impossible => {
+      (mistake, inference) = diagnose(question, Inference { from, to: conclusion.denial() })
+      (if mistake == :unsupported { :unproved_as_false } else { mistake }, inference)
+    }
+    :undecided => {
+      to = if right == :certain { conclusion } else { conclusion.denial() }
+      if marking.follows(from, to) {
+        return (:missed_chain, Inference { from: grounds(from, [], to), to })
+      }
+
+      (:overlooked_members, Inference { from: grounds(from, question.assumptions(), to), to })
+    }
+  }
+}
+
+// Returns the lines that the proof of `proved` uses.
+fn grounds(lines: [Statement], assumed: [Statement], proved: Statement) -> List<Statement> {
+  :contradictory(found) =
+    chains.search(lines + assumed + [proved.denial()]) else panic("it follows")
+  lines.filter(line => line == found.start or found.links.has(line) or line == found.end)
+}
