@@ -1,6 +1,7 @@
 // Who is calling, and which rows they may reach. A statement takes each table from one of these
 // functions, and the library adds the owner's condition, so a handler can't forget it.
 
+import error
 import json { Json }
 import keys
 import sql { Row }
@@ -8,6 +9,7 @@ import server/auth
 import server/http { SignedIn, Staff }
 import server/tables
 import server/verbs
+import ./questions { Question }
 
 // ## Callers
 
@@ -18,6 +20,17 @@ pub Role is Row
 
 // A tutor or an admin.
 pub type Tutor = verbs.HasRole<Text, 1>
+
+// Only candidates answer, so that a tutor's own tries don't count among the mistakes.
+pub check Candidate { caller: SignedIn<Text> }
+
+pub Candidate is verbs.Caller<Text> {
+  checks = ["candidate"]
+  fn admit(take by: SignedIn<Text>, _given: (), edit _tx: verbs.NoDatabase) -> Candidate {
+    if by.role != Int(Role.candidate) { fail error.forbidden("Only candidates make attempts.") }
+    Candidate { caller: by }
+  }
+}
 
 // The first migration adds this account, which is an admin.
 const admin_id: Str = "1"
@@ -62,4 +75,31 @@ Questions is tables.OfMember {
 
 pub fn own_questions(tutor: Tutor) -> sql.Writable<Questions> {
   Questions.writable(tutor.caller.owner())
+}
+
+// This has the answer key, so it mustn't be sent as it is.
+pub data OpenQuestion is Row { id: Int, content: json.AsText<Question> }
+
+pub fn published_questions() -> sql.Rows<OpenQuestion> {
+  Questions.whole().any_owner_read<OpenQuestion>("status = 'published'")
+}
+
+// Some of these may since have been withdrawn.
+pub fn attempted_questions(candidate: Candidate) -> sql.Rows<OpenQuestion> {
+  Questions.whole().any_owner_read<OpenQuestion>(
+    "id in (select question_id from {own_attempts(candidate)})"
+  )
+}
+
+pub type Attempts {}
+
+Attempts is tables.OfMember {
+  name = "attempt"
+  member_column = "candidate_id"
+  may_cross = ["question_id"]
+}
+
+pub fn own_attempts(candidate: Candidate) -> sql.Writable<Attempts> {
+  tables.any_owner_references<Attempts>()  // A candidate answers a tutor's question.
+  Attempts.writable(candidate.caller.owner())
 }

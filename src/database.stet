@@ -59,5 +59,21 @@ pub Migrations is db.Schema {
         """,
     ),
     db_rules.on_delete("only_drafts_are_deleted", "question", "old.status = 'draft'"),
+    db.step(
+      "create_attempt",
+      """
+        create table attempt (
+          id bigserial primary key,
+          candidate_id bigint not null references account,
+          question_id bigint not null references question,
+          created_at timestamptz not null default now(),
+          answers jsonb not null,
+          score bigint not null,
+          out_of bigint not null,
+          check (score between 0 and out_of));
+        create index attempt_by_candidate on attempt (candidate_id, id);
+        create index attempt_by_question on attempt (question_id, candidate_id)
+        """,
+    ),
   ]
 }

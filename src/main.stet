@@ -12,10 +12,12 @@ import ./access { Role }
 import ./accounts
 import ./authoring
 import ./database
+import ./practice
 
 fn add_routes(edit router: http.Router<Text>) {
   accounts.add_routes(edit router)
   authoring.add_routes(edit router)
+  practice.add_routes(edit router)
   router.health("/healthz", () => true)
 }
 

@@ -8,6 +8,7 @@ import server/scenarios {
   Reply, TestClient, anonymous, as_user, becomes_true, day, kill, start, wait,
 }
 import server/test_db
+import ./answers { Answer, Step }
 import ./helpers { asking, said }
 import ./questions { Conclusion, Question }
 
@@ -199,4 +200,91 @@ test "the database itself refuses to change a published question" {
 fn is_accepted(statement: sql.Statement) -> Bool {
   db.transaction(tx => tx.execute(statement)) catch _ { return false }
   true
+}
+
+fn attempt(candidate: TestClient, question_id: Int, sent: List<Answer>) -> Reply {
+  candidate.post("/practice/{question_id}/attempts", json.object().put("answers", sent).finish())
+}
+
+const certain = Answer { verdict: :certain }
+const undecided = Answer { verdict: :undecided }
+
+test "candidates see published questions only, and without their keys" {
+  with_server(() => {
+    (tara, chitra) = (join("tara", :tutor), join("chitra", :candidate))
+    hidden = draft(tara, asking("all a b", "all b a"))
+    id = published(tara, asking("all poets teachers", "all teachers poets"))
+    expect chitra.get("/practice").int_at("items.size") == 1
+    expect chitra.get("/practice/{id}").text_at("conclusions.0.text") == "all teachers are poets"
+    for path in ["/practice", "/practice/{id}"] {
+      expect not chitra.get(path).contains("undecided")
+    }
+
+    expect chitra.get("/questions/{id}").status() == 403
+    expect chitra.get("/practice/{hidden}").status() == 404
+    expect attempt(chitra, hidden, [undecided]).status() == 404
+    expect attempt(tara, id, [undecided]).status() == 403
+  })
+}
+
+test "a candidate is shown where their inference failed" {
+  with_server(() => {
+    var question = asking("all poets teachers, all teachers readers", "all poets readers", :certain)
+    question.conclusions.push(Conclusion { statement: said("all teachers poets"), key: :undecided })
+    id = published(join("tara", :tutor), question)
+    chitra = join("chitra", :candidate)
+    working = Answer {
+      verdict: :certain,
+      steps: [
+        Step { from: [1, 2], statement: said("all poets readers") },
+        Step { from: [3], statement: said("all readers poets") },
+      ],
+    }
+
+    marked = attempt(chitra, id, [working, certain])
+    expect marked.status() == 201 and (marked.int_at("score"), marked.int_at("out_of")) == (1, 2)
+    expect marked.int_at("feedback.0.explanation.proof.size") == 6
+    expect marked.int_at("feedback.0.mistake.step") == 2
+    expect marked.json_at("feedback.0.mistake.is_inferred") == "false"
+    expect marked.json_at("feedback.0.mistake.from") == `["all poets are readers"]`
+    expect marked.json_at("feedback.0.mistake.explanation.counterexample")
+      == `[{"member_of":["readers"],"not_member_of":["poets","teachers"]}]`
+    expect marked.json_at("feedback.1.is_correct") == "false"
+    expect marked.text_at("feedback.1.mistake.kind") == "reversed_all"
+    expect marked.json_at("feedback.1.mistake.is_inferred") == "true"
+    expect marked.json_at("feedback.1.explanation.counterexample")
+      == `[{"member_of":["teachers","readers"],"not_member_of":["poets"]}]`
+    expect not attempt(chitra, id, [certain, undecided]).contains("mistake")
+  })
+}
+
+test "an attempt is its candidate's alone, and outlasts a restart and a withdrawal" {
+  with_server(() => {
+    (tara, chitra, chand) =
+      (join("tara", :tutor), join("chitra", :candidate), join("chand", :candidate))
+    id = published(tara, asking("all a b", "all b a"))
+    marked = attempt(chitra, id, [certain])
+    expect tara.post("/questions/{id}/withdraw", "").status() == 204
+    kill()
+    start([])
+    path = "/attempts/{marked.int_at("id")}"
+    expect chitra.get(path).body == marked.body
+      and chitra.get("/attempts").int_at("items.size") == 1
+    expect chand.get(path).status() == 404 and chand.get("/attempts").int_at("items.size") == 0
+    expect attempt(chitra, id, [undecided]).status() == 404
+  })
+}
+
+test "an attempt that doesn't fit its question is refused" {
+  with_server(() => {
+    id = published(join("tara", :tutor), asking("all a b", "all b a"))
+    chitra = join("chitra", :candidate)
+    own_line = Answer { verdict: :certain, steps: [Step { from: [2], statement: said("all b a") }] }
+    stranger = Answer { verdict: :certain, steps: [Step { from: [1], statement: said("all z a") }] }
+    expect attempt(chitra, id, []).text_at("code") == "answer_count"
+    expect attempt(chitra, id, [certain, certain]).text_at("code") == "answer_count"
+    expect attempt(chitra, id, [own_line]).text_at("code") == "unknown_line"
+    expect attempt(chitra, id, [stranger]).text_at("code") == "unknown_group"
+    expect chitra.get("/attempts").int_at("items.size") == 0
+  })
 }

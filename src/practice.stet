@@ -1,0 +1,148 @@
+// The routes by which candidates find questions and answer them.
+import error
+import format
+import json { Json }
+import sql { Row }
+import server/db { Page, Tx }
+import server/http { Created, SignedIn }
+import server/owned
+import server/row
+import server/verbs { Verbs }
+import ./access { Candidate, OpenQuestion }
+import ./answers { Answer }
+import ./database { Saved }
+import ./feedback { Feedback }
+import ./grading { Grade }
+import ./questions { Question }
+import ./statements { Statement }
+
+pub fn add_routes(edit router: http.Router<Text>) {
+  router.read("GET /practice", list_posed)
+  router.query("GET /practice/:id", show_posed)
+  router.change_then(
+    "POST /practice/:id/attempts",
+    add_attempt,
+    (candidate, tx, id) => Created(try find_marked(candidate, edit tx, id)),
+  )
+  router.read("GET /attempts", list_attempts)
+  router.query("GET /attempts/:id", show_attempt)
+}
+
+// ## Questions
+
+data Line is Json { number: Int, text: Text, statement: Statement }
+
+// A question without its key.
+data Posed is Json {
+  id: Int,
+  title: Text,
+  groups_have_members: Bool,
+  statements: List<Line>,
+  conclusions: List<Line>,
+}
+
+fn numbered(list: [Statement]) -> List<Line> {
+  List.filled_by(list.size, at => Line {
+    number: at + 1,
+    text: list[at].in_words(),
+    statement: list[at],
+  })
+}
+
+fn pose(open: OpenQuestion) -> Posed {
+  question = open.content.value
+  Posed {
+    id: open.id,
+    title: question.title,
+    groups_have_members: question.groups_have_members,
+    statements: numbered(question.statements),
+    conclusions: numbered(question.conclusions.map(conclusion => conclusion.statement)),
+  }
+}
+
+fn list_posed(_: SignedIn<Text>, paging: owned.Wanted<100>) -> Page<Posed> {
+  page = db.page<OpenQuestion>(access.published_questions(), "id", paging.page())
+  Page { items: page.items.map(open => pose(open)), next: page.next }
+}
+
+fn show_posed(_: SignedIn<Text>, edit tx: Tx, id: Int) -> Posed {
+  pose(error.found(tx.find<OpenQuestion>(access.published_questions(), id)))
+}
+
+// ## Attempts
+
+const max_attempts_per_question = 100
+
+data NewAttempt is Json { answers: List<Answer> }
+data Attempt is Json, Row { id: Int, question_id: Int, created_at: Moment, score: Int, out_of: Int }
+data Stored is Row { attempt: Attempt, answers: json.AsText<List<Answer>> }
+data Marked is Json { attempt: format.Flat<Attempt>, feedback: List<Feedback> }
+
+fn grade_all(question: Question, sent: [Answer]) -> List<Grade> {
+  if sent.size != question.conclusions.size {
+    fail error.bad_request("Send one answer for each conclusion, in order.", code: "answer_count")
+  }
+
+  var grades = List<Grade>()
+  for at, answer in sent {
+    steps = answer.inferences(question) catch e {
+      fail match e {
+        :unknown_line(step) => error.bad_request(
+          "Step {step} of answer {at + 1} cites a line that doesn't come before it.",
+          code: "unknown_line",
+        )
+        :unknown_group(step) => error.bad_request(
+          "Step {step} of answer {at + 1} names a group that the question doesn't.",
+          code: "unknown_group",
+        )
+      }
+    }
+
+    grades.push(grading.grade(question, question.conclusions[at].statement, answer.verdict, steps))
+  }
+
+  grades
+}
+
+fn add_attempt(candidate: Candidate, edit tx: Tx, id: Int, new: NewAttempt) -> Saved {
+  question = error.found(tx.find<OpenQuestion>(access.published_questions(), id)).content.value
+  own = access.own_attempts(candidate)
+  earlier = row.required(tx.one<Int>("select count(*) from {own} where question_id = {id}"))
+  if earlier >= max_attempts_per_question {
+    fail error.conflict(
+      "You've tried this question as often as one candidate may.",
+      code: "over_quota",
+    )
+  }
+
+  grades = grade_all(question, new.answers)
+  score = grades.count(grade => grade.is_correct)
+  attempt_id = row.required(tx.execute_one<Int>("""
+    insert into {own} (question_id, answers, score, out_of)
+    values ({id}, {json.AsText(new.answers)}, {score}, {grades.size}) returning id
+    """))
+  database.saved(attempt_id)
+}
+
+// A published question never changes, so the feedback can be worked out again from the answers.
+fn find_marked(candidate: Candidate, edit tx: Tx, id: Int) -> Marked? {
+  Stored { attempt, answers: sent } = try tx.find<Stored>(access.own_attempts(candidate), id)
+  question = row.required(
+    tx.find<OpenQuestion>(access.attempted_questions(candidate), attempt.question_id)
+  ).content.value
+  grades = grade_all(question, sent.value)
+  Marked {
+    attempt: format.Flat(attempt),
+    feedback: List.filled_by(grades.size, at => {
+      feedback.give(question, question.conclusions[at].statement, sent.value[at], grades[at])
+    }),
+  }
+}
+
+fn list_attempts(candidate: Candidate, paging: owned.Wanted<100>) -> Page<Attempt> {
+  db.page<Attempt>(access.own_attempts(candidate), "id desc", paging.page())
+}
+
+fn show_attempt(candidate: Candidate, edit tx: Tx, id: Int) -> Marked {
+  error.found(find_marked(candidate, edit tx, id))
+}
