@@ -9,6 +9,7 @@ import server/auth
 import server/http { SignedIn, Staff }
 import server/tables
 import server/verbs
+import ./mistakes { Mistake }
 import ./questions { Question }
 
 // ## Callers
@@ -102,4 +103,31 @@ Attempts is tables.OfMember {
 pub fn own_attempts(candidate: Candidate) -> sql.Writable<Attempts> {
   tables.any_owner_references<Attempts>()  // A candidate answers a tutor's question.
   Attempts.writable(candidate.caller.owner())
+}
+
+pub type Mistakes {}
+
+Mistakes is tables.OfMember {
+  name = "mistake"
+  member_column = "candidate_id"
+}
+
+pub fn own_mistakes(candidate: Candidate) -> sql.Writable<Mistakes> {
+  Mistakes.writable(candidate.caller.owner())
+}
+
+pub data SeenMistake is Row {
+  id: Int,
+  candidate_id: Int,
+  question_id: Int,
+  kind: Mistake,
+  is_inferred: Bool,
+  from_lines: List<Text>,
+  to_line: Text,
+}
+
+pub fn mistakes_on_own_questions(tutor: Tutor) -> sql.Rows<SeenMistake> {
+  Mistakes.whole().any_owner_read<SeenMistake>(
+    "question_id in (select question.id from {own_questions(tutor)})"
+  )
 }

@@ -75,5 +75,25 @@ pub Migrations is db.Schema {
         create index attempt_by_question on attempt (question_id, candidate_id)
         """,
     ),
+    db.step(
+      "create_mistake",
+      """
+        alter table attempt add unique (candidate_id, question_id, id);
+        create table mistake (
+          id bigserial primary key,
+          candidate_id bigint not null,
+          question_id bigint not null,
+          attempt_id bigint not null,
+          conclusion bigint not null,
+          kind text not null,
+          is_inferred boolean not null,
+          from_lines text[] not null,
+          to_line text not null,
+          foreign key (candidate_id, question_id, attempt_id)
+            references attempt (candidate_id, question_id, id),
+          constraint counted_once unique (candidate_id, attempt_id, conclusion));
+        create index mistake_by_question on mistake (question_id)
+        """,
+    ),
   ]
 }

@@ -13,11 +13,13 @@ import ./accounts
 import ./authoring
 import ./database
 import ./practice
+import ./reports
 
 fn add_routes(edit router: http.Router<Text>) {
   accounts.add_routes(edit router)
   authoring.add_routes(edit router)
   practice.add_routes(edit router)
+  reports.add_routes(edit router)
   router.health("/healthz", () => true)
 }
 

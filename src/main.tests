@@ -288,3 +288,72 @@ test "an attempt that doesn't fit its question is refused" {
     expect chitra.get("/attempts").int_at("items.size") == 0
   })
 }
+
+test "a tutor sees which mistakes recur, led by those that the most candidates make" {
+  with_server(() => {
+    (tara, chitra, chand) =
+      (join("tara", :tutor), join("chitra", :candidate), join("chand", :candidate))
+    reversal = published(tara, asking("all a b", "all b a"))
+    chain = published(tara, asking("all a b, all b c", "all a c", :certain))
+    backward = Answer { verdict: :certain, steps: [Step { from: [1], statement: said("all B A") }] }
+    _ = attempt(chitra, reversal, [certain])
+    _ = attempt(chand, reversal, [backward])
+    _ = attempt(chand, reversal, [undecided])
+    _ = attempt(chand, chain, [backward])
+    for _ in 0..4 { _ = attempt(chitra, chain, [undecided]) }
+
+    kinds = tara.get("/mistakes")
+    expect kinds.int_at("items.size") == 2
+    expect tally_at(kinds, 0) == ("reversed_all", 2, 3, 1)
+    expect tally_at(kinds, 1) == ("missed_chain", 1, 4, 4)
+    expect tally_at(tara.get("/mistakes?question_id={chain}"), 1) == ("reversed_all", 1, 1, 0)
+
+    first = tara.get("/mistakes/steps?limit=1")
+    expect first.json_at("items")
+      == `[{"question_id":1,"kind":"reversed_all","from":["all a are b"],"to":"all b are a","candidates":2,"times":2,"times_inferred":1}]`
+    rest = tara.get("/mistakes/steps?after={first.text_at("next")}")
+    expect rest.int_at("items.size") == 2 and tally_at(rest, 0) == ("missed_chain", 1, 4, 4)
+    expect tara.get("/mistakes/steps?kind=missed_chain").int_at("items.size") == 1
+
+    tariq = join("tariq", :tutor)
+    for path in ["/mistakes", "/mistakes/steps", "/mistakes/steps?question_id={chain}"] {
+      expect tariq.get(path).int_at("items.size") == 0 and chitra.get(path).status() == 403
+    }
+  })
+}
+
+fn tally_at(report: Reply, at: Int) -> (Text, Int, Int, Int) {
+  item = "items.{at}"
+  (
+    report.text_at("{item}.kind"),
+    report.int_at("{item}.candidates"),
+    report.int_at("{item}.times"),
+    report.int_at("{item}.times_inferred"),
+  )
+}
+
+test "a retry isn't counted twice, even if a reply is lost" {
+  with_server(() => {
+    tara = join("tara", :tutor)
+    id = published(tara, asking("all a b", "all b a"))
+    chitra = join("chitra", :candidate).with_header("idempotency-key", "k")
+    _ = simulate(only: [:lost_reply], () => attempt(chitra, id, [certain]))
+    expect attempt(chitra, id, [certain]).status() == 201
+    expect chitra.get("/attempts").int_at("items.size") == 1
+    expect tally_at(tara.get("/mistakes"), 0) == ("reversed_all", 1, 1, 1)
+  })
+}
+
+test "candidates who answer at once are each counted" {
+  with_server(() => {
+    tara = join("tara", :tutor)
+    id = published(tara, asking("all a b", "all b a"))
+    candidates = [join("chitra", :candidate), join("chand", :candidate)]
+    statuses = simulate(
+      only: [],
+      () => tasks.map_index(3, i => attempt(candidates[i % 2], id, [certain]).status()),
+    )
+    expect statuses == [201, 201, 201]
+    expect tally_at(tara.get("/mistakes"), 0) == ("reversed_all", 2, 3, 3)
+  })
+}

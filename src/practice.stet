@@ -14,6 +14,7 @@ import ./database { Saved }
 import ./feedback { Feedback }
 import ./grading { Grade }
 import ./questions { Question }
+import ./reports
 import ./statements { Statement }
 
 pub fn add_routes(edit router: http.Router<Text>) {
@@ -121,6 +122,7 @@ fn add_attempt(candidate: Candidate, edit tx: Tx, id: Int, new: NewAttempt) -> S
     insert into {own} (question_id, answers, score, out_of)
     values ({id}, {json.AsText(new.answers)}, {score}, {grades.size}) returning id
     """))
+  reports.record(candidate, edit tx, id, attempt_id, grades)
   database.saved(attempt_id)
 }
 
