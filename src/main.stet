@@ -17,8 +17,13 @@ import ./reports
 
 fn add_routes(edit router: http.Router<Text>) {
   accounts.add_routes(edit router)
-  authoring.add_routes(edit router)
-  practice.add_routes(edit router)
+
+  // An exam's question is quick to mark, but the largest attempt allowed takes most of a second.
+  router.with(http.Options { cpu: 10s }, group => {
+    authoring.add_routes(edit group)
+    practice.add_routes(edit group)
+  })
+
   reports.add_routes(edit router)
   router.health("/healthz", () => true)
 }
@@ -33,7 +38,8 @@ fn main() {
     fail config.invalid("ADMIN_TOKEN", "it's under 16 bytes, so it could be guessed")
   }
 
-  http_config = http.Config { max_body: 65_536, staff_role: Int(Role.admin) }
+  // The largest attempt is about 330 KB, if every character of its groups is escaped.
+  http_config = http.Config { max_body: 512 << 10, staff_role: Int(Role.admin) }
 
   // Check the settings first, since a migration can't be undone.
   http_config.validate(host)

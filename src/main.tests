@@ -3,6 +3,7 @@ import json
 import keys { FakeKeys }
 import sql
 import tasks
+import server/access_test { Customer }
 import server/db { Schema }
 import server/scenarios {
   Reply, TestClient, anonymous, as_user, becomes_true, day, kill, start, wait,
@@ -355,5 +356,60 @@ test "candidates who answer at once are each counted" {
     )
     expect statuses == [201, 201, 201]
     expect tally_at(tara.get("/mistakes"), 0) == ("reversed_all", 2, 3, 3)
+  })
+}
+
+// A tutor with a draft and a published question, and a candidate who has answered it.
+fn set_up_class(name: Str) -> Customer {
+  (tutor, candidate) = (join("{name} tutor", :tutor), join("{name} candidate", :candidate))
+  private = Question { ..asking("all a b", "all b a"), title: "{name}'s draft" }
+  expect tutor.put("/questions/{draft(tutor, private)}", json.encode(private)).status() == 200
+  id = published(tutor, asking("all a b", "all b a"))
+  _ = attempt(candidate, id, [certain])
+  _ = attempt(candidate, id, [Answer { verdict: :impossible }])
+  for (reader, path) in [
+    (tutor, "/questions"),
+    (tutor, "/mistakes/steps"),
+    (candidate, "/attempts"),
+  ] {
+    _ = reader.get("{path}?after={reader.get("{path}?limit=1").text_at("next")}")
+  }
+
+  Customer {
+    people: [tutor, candidate],
+    refused: [(candidate, "/questions/*"), (candidate, "/mistakes/*")],
+  }
+}
+
+// The test below knows a row by its id alone, and would take one class's account 3 for the other's
+// question 3.
+fn with_distinct_ids(scene: fn()) {
+  inserts: [Sql; 2] = [
+    "alter sequence question_id_seq restart with 1001",
+    "alter sequence attempt_id_seq restart with 2001",
+  ]
+  test_db.run(main, database.Migrations.steps, inserts: inserts, scene)
+}
+
+// This finds each route by itself, and fails if one class can see or change another's data.
+test "each route keeps tutors and candidates apart" {
+  set_time_limit(5m)
+  access_test.run(with_distinct_ids, set_up_class, [
+    :shared("/practice/*"),
+    :untested("/accounts/*"),  // Only an admin can call these.
+  ])
+}
+
+test "a tutor who has 10,000 questions has to delete one to add another" {
+  inserts: [Sql; 2] = [
+    "insert into account (name, role) values ('tara', 'tutor')",
+    "insert into question (tutor_id, content) select 2, '[]' from generate_series(1, 9999)",
+  ]
+  test_db.run(main, database.Migrations.steps, inserts: inserts, () => {
+    tara = with_token("tara", admin().post("/accounts/2/token", "").text_at("token"))
+    last = draft(tara, asking("all a b", "all b a"))
+    expect tara.post("/questions", poets).text_at("code") == "over_quota"
+    expect tara.delete("/questions/{last}").status() == 204
+    expect tara.post("/questions", poets).status() == 201
   })
 }

@@ -1,0 +1,123 @@
+#!/usr/bin/env python3
+"""Runs the built server on the largest questions and attempts that it allows, and up to a quota."""
+import json, os, subprocess, time, urllib.error, urllib.request
+from concurrent.futures import ThreadPoolExecutor
+
+ADMIN = "the admin's token for this script"
+URL = os.environ["URL"]
+opener = urllib.request.build_opener(urllib.request.ProxyHandler({}))
+
+
+def call(token, method, path, body=None, expected=200):
+    data = None if body is None else json.dumps(body).encode()
+    headers = {"authorization": f"Bearer {token}", "content-type": "application/json"}
+    request = urllib.request.Request(URL + path, data, headers, method=method)
+    try:
+        reply = opener.open(request, timeout=60)
+    except urllib.error.HTTPError as refusal:
+        reply = refusal
+    text = reply.read()
+    assert reply.status == expected, (method, path, reply.status, text[:300])
+    return json.loads(text) if text else None
+
+
+def timed(token, method, path, body=None, expected=200):
+    started = time.monotonic()
+    reply = call(token, method, path, body, expected)
+    print(f"  {method} {path}: {time.monotonic() - started:.3f} s", flush=True)
+    return reply
+
+
+def join(role):
+    account = call(ADMIN, "POST", "/accounts", {"name": role, "role": role}, 201)
+    return call(ADMIN, "POST", f"/accounts/{account['id']}/token", None, 201)["token"]
+
+
+def said(form, subject, predicate):
+    """Each group's name has 60 characters of four bytes, and they differ only at the end."""
+    name = lambda number: "\U00011013" * 59 + chr(0x20000 + number)
+    return {"form": form, "subject": name(subject), "predicate": name(predicate)}
+
+
+def holds(statement, individuals):
+    inside = [statement["predicate"] in one["member_of"]
+              for one in individuals if statement["subject"] in one["member_of"]]
+    return {"all": all(inside), "no": not any(inside),
+            "some": any(inside), "some_not": not all(inside)}[statement["form"]]
+
+
+# Each has 20 statements, in a shape that makes one part of the work as large as it can be.
+SHAPES = {
+    "one chain": [said("all", n, n + 1) for n in range(20)],
+    "separate pairs": [said("no", 2 * n, 2 * n + 1) for n in range(20)],
+    "a star of somes": [said("some", 0, n + 1) for n in range(20)],
+    "a star of exceptions": [said("some_not", n + 1, 0) for n in range(20)],
+    "a ring of exceptions": [said("some_not", n, (n + 1) % 20) for n in range(20)],
+    "a chain and a star": [said("all", n, n + 1) for n in range(8)]
+    + [said("some", 0, n + 9) for n in range(12)],
+}
+
+
+def try_shape(tutor, candidate, statements):
+    conclusions = [said("some", 40 + 2 * n, 41 + 2 * n) for n in range(10)]
+    question = {"title": "t" * 200, "groups_have_members": True, "statements": statements,
+                "conclusions": [{"statement": each, "key": "undecided"} for each in conclusions]}
+    call(tutor, "POST", "/questions", {**question, "statements": statements + statements[:1]}, 400)
+    number = timed(tutor, "POST", "/questions", question, 201)["id"]
+    timed(tutor, "POST", f"/questions/{number}/publish", None, 204)
+
+    # Nineteen sound steps cite all that they can, and no misreading explains the last.
+    def working(conclusion):
+        return [{"from": list(range(1, 21 + n)), "statement": statement}
+                for n, statement in enumerate(statements[:19] + [conclusion])]
+
+    answers = [{"verdict": "certain", "steps": working(each)} for each in conclusions]
+    marked = timed(candidate, "POST", f"/practice/{number}/attempts", {"answers": answers}, 201)
+    assert timed(candidate, "GET", f"/attempts/{marked['id']}") == marked
+    for conclusion, feedback in zip(conclusions, marked["feedback"], strict=True):
+        assert feedback["mistake"]["step"] == 20
+        individuals = feedback["explanation"]["counterexample"]
+        assert all(holds(each, individuals) for each in statements)
+        assert not holds(conclusion, individuals) and len(individuals) <= 20
+
+
+def try_quota(tutor):
+    question = {"title": "Small", "groups_have_members": False, "statements": [said("all", 0, 1)],
+                "conclusions": [{"statement": said("all", 1, 0), "key": "undecided"}]}
+    number = call(tutor, "POST", "/questions", question, 201)["id"]
+    call(tutor, "POST", f"/questions/{number}/publish", None, 204)
+    path, body = f"/practice/{number}/attempts", {"answers": [{"verdict": "certain"}]}
+
+    def use_up(candidate):
+        for _ in range(100):
+            call(candidate, "POST", path, body, 201)
+        assert call(candidate, "POST", path, body, 409)["code"] == "over_quota"
+
+    with ThreadPoolExecutor(4) as pool:
+        list(pool.map(use_up, [join("candidate") for _ in range(4)]))
+    [kind] = call(tutor, "GET", f"/mistakes?question_id={number}")["items"]
+    assert (kind["kind"], kind["candidates"], kind["times"]) == ("reversed_all", 4, 400)
+
+
+def wait_until_up():
+    for _ in range(600):
+        try:
+            return opener.open(URL + "/healthz", timeout=5).close()
+        except OSError:
+            time.sleep(0.1)
+    raise SystemExit("the server didn't start")
+
+
+server = subprocess.Popen([os.environ["PROGRAM"]], env={**os.environ, "ADMIN_TOKEN": ADMIN})
+try:
+    wait_until_up()
+    tutor, candidate = join("tutor"), join("candidate")
+    for shape, statements in SHAPES.items():
+        print(shape)
+        try_shape(tutor, candidate, statements)
+    for path in ["/questions", "/practice", "/mistakes", "/mistakes/steps"]:
+        assert timed(tutor, "GET", path)["items"]
+    try_quota(tutor)
+finally:
+    server.terminate()
+    server.wait()
