@@ -90,6 +90,11 @@ pub fn contradiction(question: Question) -> List<Text>? {
 
 fn describe(world: World, question: Question) -> List<Imaginary> {
   claim result.map(one => one.member_of) == world
+  claim every one in result {
+    every group: Group {
+      one.not_member_of.has(group) == (question.names(group) and not one.member_of.has(group))
+    }
+  }
 
   groups = question.groups()
   world.map(one => Imaginary {

@@ -48,21 +48,26 @@ pub spec fn Question.names(self, group: Group) -> Bool {
     })
 }
 
-// Whether a world is as the question describes.
-pub spec fn Question.allows(self, world: World) -> Bool {
-  are_true(@statements, world)
-    and if @groups_have_members {
-      every group: Group {
-        if @names(group) {
-          any one in world { one.has(group) }
-        }
+pub spec fn Question.has_assumed_members(self, world: World) -> Bool {
+  if @groups_have_members {
+    every group: Group {
+      if @names(group) {
+        any one in world { one.has(group) }
       }
     }
+  }
+}
+
+// Whether a world is as the question describes.
+pub spec fn Question.allows(self, world: World) -> Bool {
+  are_true(@statements, world) and @has_assumed_members(world)
 }
 
 // That each group has members, if the question assumes so. "Some poets are poets" says just that
 // there are poets.
 pub fn Question.assumptions(self) -> List<Statement> {
+  claim every world: World { are_true(result, world) == @has_assumed_members(world) }
+
   if not @groups_have_members { return [] }
   @groups().map(group => Statement { form: :some_are, subject: group, predicate: group })
 }
