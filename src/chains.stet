@@ -141,7 +141,6 @@ fn without_detours(take found: Contradiction, premises: [Statement]) -> Contradi
   Contradiction { start, links: all_links, end } = take found
   var links = all_links
   for at in reverse 0..links.size {
-    invariant at <= links.size
     invariant runs_forward(premises, start, links) and forbids(start, links, end)
 
     group = links[at].predicate
