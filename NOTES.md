@@ -22,3 +22,22 @@
 6. Nobody sees another tutor's drafts or another candidate's attempts, and a candidate sees no key
    before answering.
 7. A tutor's report counts each mistake once.
+
+## Other rules
+- A question has a title of up to 200 characters, 1 to 20 statements and 1 to 10 conclusions. A group's
+  name has up to 60 characters, and an answer up to 20 steps.
+- A tutor may keep 10,000 questions, and a candidate may try each question 100 times.
+- `groups_have_members` has no default. It covers a group that only a conclusion names.
+- Without that assumption, "all poets are teachers" and "no poets are teachers" don't contradict each
+  other, since there may be no poets. A counterexample may then be an empty list, with nobody in it.
+- Names that differ only in case or spacing are one group, spelled as it first appears. "Poet" and
+  "poets" are two. A name can't begin or end with a space, and a step can only name the question's groups.
+- A draft may be contradictory or have a wrong key, so that its tutor can read the review and mend it.
+- A step is sound if it follows from the lines that it cites, however long the leap. Steps needn't
+  reach the conclusion.
+- The score counts right verdicts. A right verdict with an unsound step scores, but the mistake is
+  still shown and counted.
+- Each answer adds at most one mistake to the reports, and every attempt counts. Reports lead with what
+  the most candidates got wrong, and don't name them.
+- Withdrawing a question keeps its attempts and its mistakes.
+- The account with id 1 is the admin whom `ADMIN_TOKEN` signs in.

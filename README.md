@@ -1,3 +1,96 @@
 # Syllogism Practice Checker
 
-An HTTP service on Postgres, where tutors publish syllogism questions and candidates practice them.
+An HTTP service on Postgres for practicing "all, some and no" reasoning questions. Tutors enter
+statements, conclusions and an answer key. The service marks each conclusion `certain`, `impossible`
+or `undecided`, and won't publish a question that's wrong. Candidates answer, and get a short proof or
+a tiny counterexample, with the step where they went wrong. Tutors see which mistakes recur.
+
+## Running it
+Postgres 14 or later has to be installed.
+
+    export ADMIN_TOKEN=$(openssl rand -hex 16)
+    stet run        # serves http://127.0.0.1:8080, on a development database
+
+For production, `stet release` writes the program to out/. It needs `ADMIN_TOKEN` and `DATABASE_URL`,
+and also reads `HOST`, `PORT` and `HOSTS` (the names that it answers to).
+
+In another shell with the same `ADMIN_TOKEN`, on a new database:
+
+```sh
+call() { token=$1 route=$2; shift 2; curl -s "127.0.0.1:8080$route" -H "Authorization: Bearer $token" "$@"; }
+
+call "$ADMIN_TOKEN" /accounts --json '{"name": "Tara", "role": "tutor"}'
+call "$ADMIN_TOKEN" /accounts --json '{"name": "Chitra", "role": "candidate"}'
+TUTOR=$(call "$ADMIN_TOKEN" /accounts/2/token -X POST | cut -d'"' -f4)
+CANDIDATE=$(call "$ADMIN_TOKEN" /accounts/3/token -X POST | cut -d'"' -f4)
+
+call "$TUTOR" /questions --json '{
+  "title": "Poets", "groups_have_members": true,
+  "statements": [{"form": "all", "subject": "poets", "predicate": "teachers"},
+                 {"form": "some", "subject": "teachers", "predicate": "singers"}],
+  "conclusions": [
+    {"statement": {"form": "some", "subject": "teachers", "predicate": "poets"}, "key": "certain"},
+    {"statement": {"form": "some", "subject": "poets", "predicate": "singers"}, "key": "undecided"}]}'
+call "$TUTOR" /questions/1/publish -X POST
+
+call "$CANDIDATE" /practice/1/attempts --json '{"answers": [
+  {"verdict": "certain"},
+  {"verdict": "certain", "steps": [
+    {"from": [1, 2], "statement": {"form": "some", "subject": "poets", "predicate": "singers"}}]}]}'
+call "$TUTOR" /mistakes/steps
+```
+
+The first answer is right, and gets a `proof`. The second is told that its step 1 is a `reversed_all`
+of "all poets are teachers", and gets this `counterexample`:
+
+    [{"member_of": ["teachers", "singers"], "not_member_of": ["poets"]},
+     {"member_of": ["poets", "teachers"], "not_member_of": ["singers"]}]
+
+## Routes
+| Who | Route | What it does |
+|-|-|-|
+| Admin | `POST /accounts` | Adds a `candidate`, a `tutor` or an `admin`. An admin can also act as a tutor |
+| | `POST /accounts/:id/token` | Issues a token, which ends the account's last one |
+| Tutor | `POST /questions` | Saves a draft. Its `review` has any contradiction, or each conclusion's verdict and whether the key agrees |
+| | `GET /questions`, `GET /questions/:id` | Their own questions, or one with its review |
+| | `PUT /questions/:id`, `DELETE /questions/:id` | Replaces or deletes a draft |
+| | `POST /questions/:id/publish` | Publishes it, or is 409 with the code `contradictory` or `wrong_key` |
+| | `POST /questions/:id/withdraw` | Hides it from candidates until it's published again |
+| | `GET /mistakes`, `GET /mistakes/steps` | Mistakes on their questions, by kind or by exact step. Both take `?question_id=` and `?kind=` |
+| Anyone signed in | `GET /practice`, `GET /practice/:id` | Published questions, without their keys |
+| Candidate | `POST /practice/:id/attempts` | Takes one answer for each conclusion, and replies with a score and feedback |
+| | `GET /attempts`, `GET /attempts/:id` | Their own attempts, or one with its feedback |
+| Anyone | `GET /healthz` | Says whether the server is ready |
+
+- A statement's `form` is `all`, `no`, `some` or `some_not`.
+- `steps` are optional. A step's `from` cites lines by number: the question's statements come first,
+  and that answer's own steps follow them.
+- Without a faulty step to point at, the mistake behind a wrong verdict is a best guess, and has
+  `is_inferred`. src/mistakes.stet lists the kinds.
+- A long list has a `next`, to pass as `?after=`, and takes a `?limit=`. To retry a write safely, send
+  an `Idempotency-Key` header.
+
+## What's proved
+These hold for every question, whenever the code returns an answer. src/meaning.stet defines their
+words.
+- Each verdict is right, over every possible collection of individuals, with or without the
+  assumption that groups have members. Statements are called contradictory just when they are.
+- Every conclusion that isn't certain gets a counterexample. It satisfies all the statements, gives
+  each group a member if that's assumed, and breaks the conclusion.
+- The chain behind every proof is valid, and uses each all statement only from its subject to its
+  predicate. Putting the chain into sentences is only tested.
+- The function that publishes is only ever given a question whose statements agree and whose keys are
+  all right, and the check before it passes every such question.
+- An answer is graded correct just when its verdict is right. The step that's blamed is the first that
+  doesn't follow from the lines it cites, and a right answer with sound steps is blamed for nothing.
+  Looking up those lines by number is only tested.
+
+## What's only tested, or checked at run time
+- The database refuses any change to the content of a question that has been published, and a second
+  mistake for one answer.
+- Tests cover the name that a mistake is given, how short proofs and counterexamples are, matching the
+  spellings of a group, scores and reports, who may see what, races and retries, and the SQL and JSON
+  around the proved code. Verdicts are also compared with trying every world of three groups, and with
+  the textbook counts of valid syllogisms.
+- test/largest.py runs the largest questions and attempts through the built server. The slowest takes
+  under a second.
