@@ -42,10 +42,31 @@ const poets: Str = """
      \{"statement": \{"form": "all", "subject": "teachers", "predicate": "poets"}, "key": "undecided"}]}
   """
 
+test "only an admin adds an account, whatever its role" {
+  with_server(() => {
+    (tara, chitra, adil) = (join("tara", :tutor), join("chitra", :candidate), join("adil", :admin))
+    for role in Role.all {
+      body = json.object().text("name", "new").text("role", role.name).finish()
+      expect tara.post("/accounts", body).status() == 403
+      expect chitra.post("/accounts", body).status() == 403
+      expect anonymous().post("/accounts", body).status() == 401
+      expect with_token("guesser", "{admin_token}!").post("/accounts", body).status() == 401
+      expect adil.post("/accounts", body).status() == 201
+    }
+
+    added = test_db.rows("select role from account where name = 'new' order by id")
+    expect added.map(row => row[0] else "null") == ["candidate", "tutor", "admin"]
+  })
+}
+
 test "only an admin hands out tokens, and a new token ends the last one" {
   with_server(() => {
-    tara = join("tara", :tutor)
-    expect tara.post("/accounts/2/token", "").status() == 403
+    (tara, chitra) = (join("tara", :tutor), join("chitra", :candidate))
+    for id in 1..=3 {
+      expect tara.post("/accounts/{id}/token", "").status() == 403
+      expect chitra.post("/accounts/{id}/token", "").status() == 403
+    }
+
     expect admin().post("/accounts/2/token", "").status() == 201
     expect tara.post("/questions", poets).status() == 401
   })
@@ -377,6 +398,8 @@ fn set_up_class(name: Str) -> Customer {
 
   Customer {
     people: [tutor, candidate],
+    staff: [admin()],
+    staff_only: ["/accounts/*"],
     refused: [(candidate, "/questions/*"), (candidate, "/mistakes/*")],
   }
 }
@@ -394,10 +417,7 @@ fn with_distinct_ids(scene: fn()) {
 // This finds each route by itself, and fails if one class can see or change another's data.
 test "each route keeps tutors and candidates apart" {
   set_time_limit(5m)
-  access_test.run(with_distinct_ids, set_up_class, [
-    :shared("/practice/*"),
-    :untested("/accounts/*"),  // Only an admin can call these.
-  ])
+  access_test.run(with_distinct_ids, set_up_class, [:shared("/practice/*")])
 }
 
 test "a tutor who has 10,000 questions has to delete one to add another" {
