@@ -79,7 +79,8 @@ pub fn Question.premises(self) -> List<Statement> {
   @statements + @assumptions()
 }
 
-fn name_key(group: Group) -> Text { unicode.name_key(group).words().list().join(" ") }
+// Any kind of space separates words, since a name that's pasted in often has a no-break space.
+fn name_key(group: Group) -> Text { unicode.words(unicode.name_key(group)).join(" ") }
 
 // How a question spells each of its groups. Names that differ only in case or spacing are one
 // group.

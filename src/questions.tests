@@ -17,3 +17,62 @@ test "spacing inside a name is ignored, and an unknown name isn't guessed at" {
   expect spellings.respell(Statement { ..statement, subject: "Civil  servants" }) == statement
   expect spellings.respell(said("all poet poets")) is none
 }
+
+fn are_one_group(first: Group, second: Group) -> Bool {
+  statement = Statement { form: :all_are, subject: first, predicate: second }
+  [kept] = Question {
+    ..asking("all a b", "all a b"),
+    statements: [statement],
+  }.respelled().statements else panic("a statement was added or lost")
+
+  kept.subject == kept.predicate
+}
+
+test are_one_group {
+  "civil servants", "CIVIL   Servants"       => true
+  "civil servants", "civil\u{a0}servants"    => true
+  "civil servants", "civil \u{3000}servants" => true
+  "caf\u{e9}s", "CAFE\u{301}S"               => true
+  "caf\u{e9}s", "cafes"                      => false
+  "poet", "poets"                            => false
+  "poets", "non-poets"                       => false
+  "civil servants", "servants civil"         => false
+  "civil servants", "civil engineers"        => false
+  "a head", "ahead"                          => false
+  "grade 1", "grade 2"                       => false
+  "c", "c++"                                 => false
+  "कवि", "कवी"                               => false
+}
+
+type Word = art | artist | artists | tea
+type Gap = space | two_spaces | no_break
+data Typed { word: Word, is_capitals: Bool, gap_before: Gap }
+type TypedName = List<Typed> where 1 <= it.size <= 3
+
+fn type_out(name: TypedName) -> Group {
+  var text = ""
+  for at, typed in name {
+    if at > 0 {
+      text.add(match typed.gap_before {
+        :space => " "
+        :two_spaces => "  "
+        :no_break => "\u{a0}"
+      })
+    }
+
+    text.add(if typed.is_capitals { typed.word.name.upper_ascii() } else { copy typed.word.name })
+  }
+
+  text
+}
+
+test "two names are one group just when they have the same words" (
+  first: TypedName,
+  second: TypedName,
+) {
+  has_same_words = first.map(typed => typed.word) == second.map(typed => typed.word)
+  expect are_one_group(type_out(first), type_out(second)) == has_same_words
+
+  retyped: TypedName = first.map(typed => Typed { ..second[0], word: typed.word })
+  expect are_one_group(type_out(first), type_out(retyped))
+}
