@@ -117,6 +117,18 @@ test "a tutor is shown a wrong key or a contradiction, and can mend the question
   })
 }
 
+test "a question is respelled whenever it's saved" {
+  with_server(() => {
+    tara = join("tara", :tutor)
+    typed = json.encode(asking("all Poets teachers, no TEACHERS poet", "no poets Poet", :certain))
+    spelled = json.encode(asking("all Poets teachers, no teachers poet", "no Poets poet", :certain))
+    for saved in [tara.post("/questions", typed), tara.put("/questions/1", typed)] {
+      expect saved.json_at("question") == spelled
+      expect saved.json_at("review.conclusions.0.is_key_right") == "true"
+    }
+  })
+}
+
 test "another tutor can't reach a question" {
   with_server(() => {
     path = "/questions/{join("tara", :tutor).post("/questions", poets).int_at("id")}"

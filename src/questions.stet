@@ -82,11 +82,35 @@ pub fn Question.premises(self) -> List<Statement> {
 // Any kind of space separates words, since a name that's pasted in often has a no-break space.
 fn name_key(group: Group) -> Text { unicode.words(unicode.name_key(group)).join(" ") }
 
-// How a question spells each of its groups. Names that differ only in case or spacing are one
-// group.
+// Names that differ only in case or spacing are one group.
+pub spec fn is_same_group(one: Group, other: Group) -> Bool { name_key(one) == name_key(other) }
+
+// Whether two statements differ at most in how they spell their groups.
+pub spec fn say_the_same(one: Statement, other: Statement) -> Bool {
+  one.form == other.form
+    and is_same_group(one.subject, other.subject)
+    and is_same_group(one.predicate, other.predicate)
+}
+
+pub spec fn Question.names_in_any_spelling(self, group: Group) -> Bool {
+  any named: Group { @names(named) and is_same_group(named, group) }
+}
+
+// How a question spells each of its groups.
 pub type Spellings { by_key: Map<Text, Group> }
+  claim every key, group in @by_key { name_key(group) == key }
+
+pub spec fn Spellings.uses(self, group: Group) -> Bool { @by_key.get(name_key(group)) == group }
+
+pub spec fn Spellings.knows(self, group: Group) -> Bool { @by_key.has(name_key(group)) }
 
 pub fn Question.spellings(self) -> Spellings {
+  claim every group: Group {
+    if result.uses(group) { @names(group) }
+  }
+
+  claim every group: Group { result.knows(group) == @names_in_any_spelling(group) }
+
   var by_key = Map<Text, Group>()
   for group in @groups() { _ = by_key.get_or_insert(name_key(group), group) }
   Spellings { by_key }
@@ -94,6 +118,11 @@ pub fn Question.spellings(self) -> Spellings {
 
 // Returns none if the statement names a group that the question doesn't.
 pub fn Spellings.respell(self, statement: Statement) -> Statement? {
+  claim (result is not none) == (@knows(statement.subject) and @knows(statement.predicate))
+  claim if result is some(spelled) {
+    say_the_same(spelled, statement) and @uses(spelled.subject) and @uses(spelled.predicate)
+  }
+
   Statement {
     form: statement.form,
     subject: try @by_key.get(name_key(statement.subject)),
@@ -102,17 +131,34 @@ pub fn Spellings.respell(self, statement: Statement) -> Statement? {
 }
 
 // Spells each group throughout as it was first spelled, so that names can be compared exactly.
-pub fn Question.respelled(take self) -> Question {
+pub fn Question.respelled(self) -> Question {
+  // It's still the tutor's question, so groups that were different still are.
+  claim result.title == @title and result.groups_have_members == @groups_have_members
+  claim result.statements.size == @statements.size
+    and every at, statement in @statements { say_the_same(result.statements[at], statement) }
+
+  claim result.conclusions.size == @conclusions.size and every at, conclusion in @conclusions {
+    say_the_same(result.conclusions[at].statement, conclusion.statement)
+      and result.conclusions[at].key == conclusion.key
+  }
+
+  // No group is left with two spellings.
+  claim every one: Group {
+    every other: Group {
+      if result.names(one) and result.names(other) and is_same_group(one, other) { one == other }
+    }
+  }
+
   spellings = @spellings()
-  var question = self
-  for edit statement in question.statements {
-    statement = spellings.respell(statement) else panic("the question names these groups")
-  }
+  statements = @statements.map(statement => {
+    spellings.respell(statement) else panic("the question names these groups")
+  })
 
-  for edit conclusion in question.conclusions {
-    conclusion.statement =
-      spellings.respell(conclusion.statement) else panic("the question names these groups")
-  }
+  conclusions = @conclusions.map(conclusion => Conclusion {
+    ..conclusion,
+    statement: spellings.respell(conclusion.statement)
+      else panic("the question names these groups"),
+  })
 
-  question
+  Question { ..self, statements, conclusions }
 }
