@@ -17,21 +17,82 @@ pub data Inference { from: List<Statement>, to: Statement }
 
 pub type Unreadable = unknown_line(step: Int) | unknown_group(step: Int)
 
+// Whether a step cites only lines that come before it, and names only the question's groups.
+spec fn is_readable(step: Step, steps_before: Int, question: Question) -> Bool {
+  (every number in step.from { 1 <= number <= question.statements.size + steps_before })
+    and question.names_in_any_spelling(step.statement.subject)
+    and question.names_in_any_spelling(step.statement.predicate)
+}
+
+pub spec fn Answer.is_readable(self, question: Question) -> Bool {
+  every at, step in @steps { is_readable(step, at, question) }
+}
+
+// Whether an inference is from just the lines that a step cites, to what the step says in the
+// question's own spelling.
+spec fn stands_for(inference: Inference, step: Step, lines: [Statement]) -> Bool {
+  questions.say_the_same(inference.to, step.statement) and every line: Statement {
+    inference.from.has(line) == any number in step.from { lines.get(number - 1) == line }
+  }
+}
+
 // Looks up the lines that each step cites, and gives them in the order of their numbers.
 pub fn Answer.inferences(self, question: Question) -> List<Inference> {
+  claim succeeds == @is_readable(question)
+  claim if succeeds {
+    result.size == @steps.size and every at, inference in result {
+      stands_for(inference, @steps[at], question.statements + result[..at].map(each => each.to))
+        and question.names(inference.to.subject)
+        and question.names(inference.to.predicate)
+    }
+  }
+
   spellings = question.spellings()
   var lines: List<Statement> = question.statements, inferences = List<Inference>()
   for at, step in @steps {
+    invariant inferences.size == at
+    invariant lines == question.statements + inferences.map(each => each.to)
+    invariant every done in 0..at { is_readable(@steps[done], done, question) }
+    invariant every done, inference in inferences {
+      stands_for(
+        inference,
+        @steps[done],
+        question.statements + inferences[..done].map(each => each.to),
+      )
+        and question.names(inference.to.subject)
+        and question.names(inference.to.predicate)
+    }
+
     if not step.from.all(number => 1 <= number <= lines.size) {
       fail Unreadable.unknown_line(at + 1)
     }
 
     to = spellings.respell(step.statement) else fail Unreadable.unknown_group(at + 1)
-    var from = List<Statement>()
-    for number in step.from.sorted() { from.push_unique(lines[number - 1]) }
-    inferences.push(Inference { from, to })
+    inferences.push(Inference { from: look_up(step.from, lines), to })
     lines.push(to)
   }
 
   inferences
+}
+
+fn look_up(numbers: [Int], lines: [Statement]) -> List<Statement> {
+  claim every line: Statement {
+    result.has(line) == any number in numbers { lines.get(number - 1) == line }
+  }
+
+  var found = List<Statement>()
+  in_order = numbers.sorted()
+  for at, number in in_order {
+    invariant every line in found {
+      any cited in numbers { lines.get(cited - 1) == line }
+    }
+
+    invariant every done in in_order[..at] { lines.get(done - 1) is some(line) and found.has(line) }
+
+    prove numbers.has(number)
+    found.push_unique(lines[number - 1])
+  }
+
+  prove every number in numbers { in_order.has(number) }
+  found
 }
