@@ -2,7 +2,7 @@
 import ./answers { Inference }
 import ./chains
 import ./marking
-import ./meaning { can_be_false, is_right }
+import ./meaning { are_among, can_be_false, can_be_true, is_right }
 import ./mistakes { Mistake }
 import ./questions { Question }
 import ./statements { Statement, Verdict }
@@ -17,6 +17,58 @@ pub data Grade { is_correct: Bool, slip: Slip? }
 // assumes.
 spec fn is_sound(step: Inference, assumed: [Statement]) -> Bool {
   not can_be_false(step.from + assumed, step.to)
+}
+
+// Whether `shown` is fairly blamed on someone who made the inference `made`: it has their
+// conclusion and some of their lines, it isn't sound, and the mistake's advice is true of it.
+spec fn is_fault_in(
+  made: Inference,
+  mistake: Mistake,
+  shown: Inference,
+  question: Question,
+) -> Bool {
+  shown.to == made.to
+    and are_among(shown.from, made.from)
+    and not is_sound(shown, question.assumptions())
+    and match mistake {
+      :unsupported | :unproved_as_false => shown.from == made.from
+      :wrong_lines => shown.from == made.from and not can_be_false(question.premises(), shown.to)
+      :opposite => not can_be_true(shown.from + question.assumptions(), shown.to)
+      else => mistakes.is_misreading_of(mistake, shown.from)
+    }
+}
+
+// Whether `shown` is a sound way from the statements to the conclusion or its denial.
+spec fn is_missed_way(
+  conclusion: Statement,
+  mistake: Mistake,
+  shown: Inference,
+  question: Question,
+) -> Bool {
+  (shown.to == conclusion or shown.to == conclusion.denial())
+    and are_among(shown.from, question.statements)
+    and match mistake {
+      :missed_chain => not can_be_false(shown.from, shown.to)
+      :overlooked_members =>
+        is_sound(shown, question.assumptions()) and can_be_false(question.statements, shown.to)
+      else => false
+    }
+}
+
+spec fn accounts_for(
+  given: Verdict,
+  conclusion: Statement,
+  mistake: Mistake,
+  shown: Inference,
+  question: Question,
+) -> Bool {
+  from = question.statements
+  match given {
+    :certain => is_fault_in(Inference { from, to: conclusion }, mistake, shown, question)
+    :impossible =>
+      is_fault_in(Inference { from, to: conclusion.denial() }, mistake, shown, question)
+    :undecided => is_missed_way(conclusion, mistake, shown, question)
+  }
 }
 
 // The question's statements must agree, as those of a published one do.
@@ -39,6 +91,22 @@ pub fn grade(
     }
   }
 
+  // What the candidate is shown, and the tutor's report counts, is their own step or verdict.
+  claim if result.slip is some(slip) {
+    if slip.step is some(number) {
+      steps.get(number - 1) is some(step)
+        and is_fault_in(step, slip.mistake, slip.inference, question)
+    } else {
+      accounts_for(given, conclusion, slip.mistake, slip.inference, question)
+    }
+  }
+
+  // A sound inference is only ever shown as one that the candidate missed.
+  claim if result.slip is some(slip) {
+    is_sound(slip.inference, question.assumptions())
+      == (slip.mistake is :missed_chain | :overlooked_members)
+  }
+
   right = marking.verdict(question.premises(), conclusion) else panic("the statements agree")
   is_correct = given == right
   assumed = question.assumptions()
@@ -54,6 +122,9 @@ pub fn grade(
 
 // Names what's wrong with an unsound inference, and narrows it to the lines at fault.
 fn diagnose(question: Question, unsound: Inference) -> (Mistake, Inference) {
+  proved require not is_sound(unsound, question.assumptions())
+  claim is_fault_in(unsound, result.0, result.1, question)
+
   Inference { from, to } = unsound
   assumed = question.assumptions()
   if mistakes.find_misreading(from, assumed, to) is some(misreading) {
@@ -75,6 +146,9 @@ fn diagnose_verdict(
   given: Verdict,
   right: Verdict,
 ) -> (Mistake, Inference) {
+  proved require is_right(right, question.premises(), conclusion) and given != right
+  claim accounts_for(given, conclusion, result.0, result.1, question)
+
   from = question.statements
   match given {
     :certain => diagnose(question, Inference { from, to: conclusion })
@@ -95,7 +169,11 @@ fn diagnose_verdict(
 
 // Returns the lines that the proof of `proved` uses.
 fn grounds(lines: [Statement], assumed: [Statement], proved: Statement) -> List<Statement> {
+  claim are_among(result, lines) and not can_be_false(result + assumed, proved)
+
   :contradictory(found) =
     chains.search(lines + assumed + [proved.denial()]) else panic("it follows")
-  lines.filter(line => line == found.start or found.links.has(line) or line == found.end)
+  used = lines.filter(line => line == found.start or found.links.has(line) or line == found.end)
+  proof chains.valid_means_contradictory(found, used + assumed + [proved.denial()])
+  used
 }

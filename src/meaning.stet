@@ -57,3 +57,7 @@ pub spec fn is_right(verdict: Verdict, premises: [Statement], conclusion: Statem
     :undecided => can_be_true(premises, conclusion) and can_be_false(premises, conclusion)
   }
 }
+
+pub spec fn are_among(quoted: [Statement], lines: [Statement]) -> Bool {
+  every line in quoted { lines.has(line) }
+}

@@ -3,6 +3,7 @@
 import json { Json }
 import sql { Row }
 import ./marking
+import ./meaning { are_among }
 import ./statements { Form, Group, Statement }
 
 pub table Mistake      | advice: Str {
@@ -27,6 +28,26 @@ pub Mistake is Row
 // `from` has the statements that were misread, and `belief` what they were taken to say.
 pub data Misreading { mistake: Mistake, from: List<Statement>, belief: Statement }
 
+// Whether it's a kind of misreading, and quotes the sort of statements that its advice is about.
+pub spec fn is_misreading_of(mistake: Mistake, from: [Statement]) -> Bool {
+  match mistake {
+    :assumed_members => from.size == 1
+    :reversed_all => from.size == 1 and from[0].form == :all_are
+    :reversed_some_not => from.size == 1 and from[0].form == :some_are_not
+    :some_as_only_some | :some_as_all =>
+      from.size == 1 and from[0].form is :some_are | :some_are_not
+    :joined_two_somes => from.size == 2
+      and every line in from { line.form is :some_are | :some_are_not }
+    :joined_two_negatives => from.size == 2
+      and every line in from { line.form is :none_are | :some_are_not }
+    else => false
+  }
+}
+
+spec fn Misreading.fits(self, lines: [Statement]) -> Bool {
+  is_misreading_of(@mistake, @from) and are_among(@from, lines)
+}
+
 // Returns the likeliest misreading of `lines` that makes `claimed` certain. `assumed` is what the
 // question takes for granted beside them.
 pub fn find_misreading(
@@ -34,6 +55,8 @@ pub fn find_misreading(
   assumed: [Statement],
   claimed: Statement,
 ) -> Misreading? {
+  claim if result is some(found) { found.fits(lines) }
+
   misreadings(lines, claimed).first_where(misreading => {
     believed = lines + assumed + [misreading.belief]
     marking.follows(believed, claimed) and not marking.follows(believed, claimed.denial())
@@ -42,6 +65,8 @@ pub fn find_misreading(
 
 // The likelier ones come first.
 fn misreadings(lines: [Statement], claimed: Statement) -> List<Misreading> {
+  claim every misreading in result { misreading.fits(lines) }
+
   var found = List<Misreading>()
   for line in lines {
     for group in [line.subject, line.predicate] {

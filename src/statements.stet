@@ -1,6 +1,7 @@
 // The four kinds of statement that questions are made of.
 import json { Json }
 import unicode
+import ./meaning { World, is_true }
 
 // The name of a group, in the plural, such as "poets".
 pub type Group = Text
@@ -40,6 +41,8 @@ pub fn Statement.in_words(self) -> Text {
 
 // The statement that's true just when this one is false.
 pub fn Statement.denial(self) -> Statement {
+  claim every world: World { is_true(result, world) != is_true(self, world) }
+
   form: Form = match @form {
     :all_are => :some_are_not
     :none_are => :some_are
