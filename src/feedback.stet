@@ -26,8 +26,40 @@ pub data Feedback is Json {
   explanation: Explanation,
 }
 
+spec fn ShownMistake.shows(self, slip: Slip, question: Question) -> Bool {
+  @kind == slip.mistake
+    and @advice == slip.mistake.advice
+    and @step == slip.step
+    and @is_inferred == (slip.step is none)
+    and @from.size == slip.inference.from.size
+    and (every at, line in slip.inference.from { @from[at] == line.in_words() })
+    and @to == slip.inference.to.in_words()
+    and if @is_inferred {
+      @explanation is none
+    } else {
+      @explanation == explanations.explain(question, slip.inference.to)
+    }
+}
+
+// Whether it gives just this grade, with the explanation of this conclusion.
+pub spec fn Feedback.conveys(
+  self,
+  grade: Grade,
+  question: Question,
+  conclusion: Statement,
+) -> Bool {
+  @is_correct == grade.is_correct
+    and explanations.explain(question, conclusion) == @explanation
+    and match grade.slip {
+      some(slip) => @mistake is some(shown) and shown.shows(slip, question)
+      none => @mistake is none
+    }
+}
+
 // The question's statements must agree, as those of a published one do.
 pub fn give(question: Question, conclusion: Statement, answer: Answer, grade: Grade) -> Feedback {
+  claim result.answer == answer and result.conveys(grade, question, conclusion)
+
   Feedback {
     answer,
     is_correct: grade.is_correct,

@@ -10,10 +10,9 @@ import server/row
 import server/verbs { Verbs }
 import ./access { Candidate, OpenQuestion }
 import ./answers { Answer }
+import ./attempts
 import ./database { Saved }
 import ./feedback { Feedback }
-import ./grading { Grade }
-import ./questions { Question }
 import ./reports
 import ./statements { Statement }
 
@@ -79,32 +78,6 @@ data Attempt is Json, Row { id: Int, question_id: Int, created_at: Moment, score
 data Stored is Row { attempt: Attempt, answers: json.AsText<List<Answer>> }
 data Marked is Json { attempt: format.Flat<Attempt>, feedback: List<Feedback> }
 
-fn grade_all(question: Question, sent: [Answer]) -> List<Grade> {
-  if sent.size != question.conclusions.size {
-    fail error.bad_request("Send one answer for each conclusion, in order.", code: "answer_count")
-  }
-
-  var grades = List<Grade>()
-  for at, answer in sent {
-    steps = answer.inferences(question) catch e {
-      fail match e {
-        :unknown_line(step) => error.bad_request(
-          "Step {step} of answer {at + 1} cites a line that doesn't come before it.",
-          code: "unknown_line",
-        )
-        :unknown_group(step) => error.bad_request(
-          "Step {step} of answer {at + 1} names a group that the question doesn't.",
-          code: "unknown_group",
-        )
-      }
-    }
-
-    grades.push(grading.grade(question, question.conclusions[at].statement, answer.verdict, steps))
-  }
-
-  grades
-}
-
 fn add_attempt(candidate: Candidate, edit tx: Tx, id: Int, new: NewAttempt) -> Saved {
   question = error.found(tx.find<OpenQuestion>(access.published_questions(), id)).content.value
   own = access.own_attempts(candidate)
@@ -116,8 +89,7 @@ fn add_attempt(candidate: Candidate, edit tx: Tx, id: Int, new: NewAttempt) -> S
     )
   }
 
-  grades = grade_all(question, new.answers)
-  score = grades.count(grade => grade.is_correct)
+  attempts.Graded { grades, score } = attempts.grade(question, new.answers)
   attempt_id = row.required(tx.execute_one<Int>("""
     insert into {own} (question_id, answers, score, out_of)
     values ({id}, {json.AsText(new.answers)}, {score}, {grades.size}) returning id
@@ -132,13 +104,7 @@ fn find_marked(candidate: Candidate, edit tx: Tx, id: Int) -> Marked? {
   question = row.required(
     tx.find<OpenQuestion>(access.attempted_questions(candidate), attempt.question_id)
   ).content.value
-  grades = grade_all(question, sent.value)
-  Marked {
-    attempt: format.Flat(attempt),
-    feedback: List.filled_by(grades.size, at => {
-      feedback.give(question, question.conclusions[at].statement, sent.value[at], grades[at])
-    }),
-  }
+  Marked { attempt: format.Flat(attempt), feedback: attempts.give_feedback(question, sent.value) }
 }
 
 fn list_attempts(candidate: Candidate, paging: owned.Wanted<100>) -> Page<Attempt> {
