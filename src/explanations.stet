@@ -6,6 +6,7 @@ import ./marking
 import ./meaning { World, are_contradictory, is_right, is_true }
 import ./questions { Question }
 import ./statements { Group, Statement, Verdict }
+import ./wording
 
 pub data Imaginary is Json { member_of: List<Group>, not_member_of: List<Group> }
 
@@ -49,6 +50,15 @@ pub fn explain(question: Question, conclusion: Statement) -> Explanation? {
     shows(individuals, question, conclusion, true)
   }
 
+  claim if result is some(given) { given.statement == wording.words(conclusion) }
+  claim if result is some(given) and given.proof is some(lines) {
+    if given.verdict == :certain {
+      wording.proves(lines, question, conclusion)
+    } else {
+      wording.disproves(lines, question, conclusion)
+    }
+  }
+
   statement = conclusion.in_words()
   match try marking.mark(question.premises(), conclusion) {
     :certain(found) => {
@@ -81,6 +91,7 @@ pub fn explain(question: Question, conclusion: Statement) -> Explanation? {
 // Returns a proof that the question's statements contradict each other, if they do.
 pub fn contradiction(question: Question) -> List<Text>? {
   claim (result is not none) == are_contradictory(question.premises())
+  claim if result is some(lines) { wording.proves_contradictory(lines, question) }
 
   :contradictory(found) = chains.search(question.premises()) else return none
   var proof = narrate(found, question, none)
@@ -104,32 +115,43 @@ fn describe(world: World, question: Question) -> List<Imaginary> {
 }
 
 fn narrate(found: Contradiction, question: Question, supposed: Statement?) -> List<Text> {
-  Contradiction { start, links, end } = found
-  var lines = List<Text>()
-  lines.push(match cite(start, question, supposed) {
-    some(cited) => {
-      joint = if start.form == :some_are { "and" } else { "but not" }
-      "Since {cited}, someone is among the {start.subject} {joint} the {start.predicate}. Call them Asha."
-    }
-    none => "Every group has members, so someone is among the {start.subject}. Call them Asha."
-  })
+  proved require wording.is_chain_from(found, question, supposed)
+  claim wording.tells(result, found, question, supposed)
 
-  for link in links {
-    cited = cite(link, question, supposed) else panic("an all statement is stated or supposed")
-    lines.push(
-      "Asha is among the {link.subject}, and {cited}, so Asha is among the {link.predicate}."
-    )
-  }
-
-  lines.push(
-    if end.form == :none_are {
-      cited = cite(end, question, supposed) else panic("a no statement is stated or supposed")
-      "So Asha is among both the {end.subject} and the {end.predicate}, yet {cited}."
-    } else {
-      "So Asha both is and isn't among the {end.predicate}."
-    }
-  )
+  var lines: List<Text> = [introduce(found.start, question, supposed)]
+  lines.append(found.links.map(link => go_along(link, question, supposed)))
+  lines.push(clash(found.end, question, supposed))
   lines
+}
+
+fn introduce(start: Statement, question: Question, supposed: Statement?) -> Text {
+  proved require start.is_particular() and (question.premises().has(start) or supposed == start)
+  claim wording.introduces(result, start, question, supposed)
+
+  match cite(start, question, supposed) {
+    some(cited) if start.form == :some_are => "Since {cited}, someone is among the {start.subject} and the {start.predicate}. Call them Asha."
+    some(cited) => "Since {cited}, someone is among the {start.subject} but not the {start.predicate}. Call them Asha."
+    none => "Every group has members, so someone is among the {start.subject}. Call them Asha."
+  }
+}
+
+fn go_along(link: Statement, question: Question, supposed: Statement?) -> Text {
+  claim wording.goes_along(result, link, question, supposed)
+
+  cited = cite(link, question, supposed) else panic("an all statement is stated or supposed")
+  "Asha is among the {link.subject}, and {cited}, so Asha is among the {link.predicate}."
+}
+
+fn clash(end: Statement, question: Question, supposed: Statement?) -> Text {
+  proved require end.form is :none_are | :some_are_not
+  claim wording.clashes(result, end, question, supposed)
+
+  if end.form == :none_are {
+    cited = cite(end, question, supposed) else panic("a no statement is stated or supposed")
+    "So Asha is among both the {end.subject} and the {end.predicate}, yet {cited}."
+  } else {
+    "So Asha both is and isn't among the {end.predicate}."
+  }
 }
 
 // Quotes a premise with its source. Returns none for the assumption that a group has members.

@@ -63,10 +63,18 @@ pub spec fn Question.allows(self, world: World) -> Bool {
   are_true(@statements, world) and @has_assumed_members(world)
 }
 
+pub spec fn Question.assumes(self, statement: Statement) -> Bool {
+  @groups_have_members
+    and @names(statement.subject)
+    and statement.form == :some_are
+    and statement.predicate == statement.subject
+}
+
 // That each group has members, if the question assumes so. "Some poets are poets" says just that
 // there are poets.
 pub fn Question.assumptions(self) -> List<Statement> {
   claim every world: World { are_true(result, world) == @has_assumed_members(world) }
+  claim every assumed in result { @assumes(assumed) }
 
   if not @groups_have_members { return [] }
   @groups().map(group => Statement { form: :some_are, subject: group, predicate: group })
@@ -75,6 +83,7 @@ pub fn Question.assumptions(self) -> List<Statement> {
 // All that may be reasoned from.
 pub fn Question.premises(self) -> List<Statement> {
   claim every world: World { are_true(result, world) == @allows(world) }
+  claim every premise in result { @statements.has(premise) or @assumes(premise) }
 
   @statements + @assumptions()
 }

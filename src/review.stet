@@ -21,6 +21,14 @@ pub fn review(question: Question) -> Review {
       }
   }
 
+  // The tutor is shown the evidence for each conclusion, beside its own key.
+  claim result.contradiction == explanations.contradiction(question)
+  claim every at, checked in result.conclusions {
+    question.conclusions.get(at) is some(each)
+      and checked.key == each.key
+      and explanations.explain(question, each.statement) == checked.explanation
+  }
+
   if explanations.contradiction(question) is some(proof) {
     return Review { contradiction: proof, conclusions: [] }
   }

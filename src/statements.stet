@@ -2,6 +2,7 @@
 import json { Json }
 import unicode
 import ./meaning { World, is_true }
+import ./wording
 
 // The name of a group, in the plural, such as "poets".
 pub type Group = Text
@@ -31,6 +32,8 @@ pub Verdict is Json
 pub fn Statement.is_particular(self) -> Bool { @form is :some_are | :some_are_not }
 
 pub fn Statement.in_words(self) -> Text {
+  claim result == wording.words(self)
+
   match @form {
     :all_are => "all {@subject} are {@predicate}"
     :none_are => "no {@subject} are {@predicate}"
