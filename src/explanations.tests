@@ -1,4 +1,4 @@
-import ./helpers { Small, Smalls, asking, said }
+import ./helpers { Small, Smalls, asking, asking_about, holds, said, worlds_of }
 
 fn explained(given: Str, conclusion: Str, groups_have_members: Bool = false) -> Explanation {
   explain(asking(given, conclusion, groups_have_members: groups_have_members), said(conclusion))
@@ -89,4 +89,115 @@ test "the words of a proof never reverse an all statement" (
 
     known.push(to)
   }
+}
+
+// ## A candidate who checks each sentence, and knows nothing of the chain behind it
+
+data Reader {
+  question: Question,
+  supposed: Statement? = none,
+  inside: List<Text> = [],
+  outside: List<Text> = [],
+}
+
+const punctuation = ascii_set(",.()")
+
+fn bare_words(sentence: Str) -> List<Text> {
+  sentence.words().map(word => word.trim_chars(punctuation))
+}
+
+fn read_statement(words: [Text]) -> Statement {
+  match words {
+    ["some", subject, "are", "not", predicate] => said("some_not {subject} {predicate}")
+    [form, subject, "are", predicate] => said("{form} {subject} {predicate}")
+    else => panic("that's not a statement")
+  }
+}
+
+// Reads a statement and its source, and looks it up there.
+fn Reader.look_up(self, words: [Text]) -> Statement {
+  quoted = read_statement(words[..words.size - 2])
+  match words.last_items(2) {
+    ["statement", number] => expect @question.statements[(number.to_int() else 0) - 1] == quoted
+    source => expect source == ["as", "supposed"] and @supposed == quoted
+  }
+
+  quoted
+}
+
+fn Reader.meet(edit self, sentence: Str) {
+  (reason, rest) = sentence.cut_text("someone is among")
+  why = bare_words(reason)
+  match bare_words(rest else panic("nobody is introduced")) {
+    ["the", group, "Call", "them", "Asha"] => {
+      expect reason == "Every group has members, so " and @question.groups_have_members
+      @inside = [group]
+    }
+    ["the", one, "and", "the", other, "Call", "them", "Asha"] => {
+      expect @look_up(why[1..]) == said("some {one} {other}")
+      @inside = [one, other]
+    }
+    ["the", one, "but", "not", "the", other, "Call", "them", "Asha"] => {
+      expect @look_up(why[1..]) == said("some_not {one} {other}")
+      (@inside, @outside) = ([one], [other])
+    }
+    else => panic("that introduces nobody")
+  }
+}
+
+fn Reader.reach_a_clash(edit self, sentences: [Text]) {
+  @meet(sentences[0])
+  for sentence in sentences[1..sentences.size - 1] {
+    words = bare_words(sentence)
+    (from, to) = (words[4], words[words.size - 1])
+    expect @inside.has(from) and @look_up(words[6..words.size - 6]) == said("all {from} {to}")
+    expect not @inside.has(to)  // A proof has no needless step.
+    @inside.push(to)
+  }
+
+  last = bare_words(sentences[sentences.size - 1])
+  match last {
+    ["So", "Asha", "both", "is", "and", "isn't", "among", "the", group] =>
+      expect @inside.has(group) and @outside.has(group)
+    ["So", "Asha", "is", "among", "both", "the", one, "and", "the", other, "yet", ..] =>
+      expect @inside.has(one)
+        and @inside.has(other)
+        and @look_up(last[11..]) == said("no {one} {other}")
+    else => panic("that's not a clash")
+  }
+}
+
+fn statement_after(opening: Str, sentence: Str) -> Statement {
+  read_statement(bare_words(sentence.strip_prefix(opening) else panic("it begins another way")))
+}
+
+test "a reader who checks every sentence of a proof is convinced" (
+  smalls: Smalls,
+  small: Small,
+  groups_have_members: Bool,
+) {
+  conclusion = small.statement()
+  question = asking_about(smalls, [small], groups_have_members)
+  var reader = Reader { question }
+  if contradiction(question) is some(proof) {
+    reader.reach_a_clash(proof[..proof.size - 1])
+    expect proof.last() == "That can't be, so the statements contradict each other."
+    return
+  }
+
+  given = explain(question, conclusion) else panic("the statements agree")
+  proof = given.proof else return
+  is_certain = given.verdict == :certain
+  supposed = statement_after(
+    if is_certain { "Suppose, to the contrary, that" } else { "Suppose that" },
+    proof[0],
+  )
+  reader.supposed = supposed
+  reader.reach_a_clash(proof[1..proof.size - 1])
+
+  // What was supposed is now known to be false, and the last line may say no more than that.
+  closing = if is_certain { "That can't be, so" } else { "That can't be, so it's false that" }
+  expect statement_after(closing, proof[proof.size - 1]) == conclusion
+  expect worlds_of([])
+    .all(world => (holds(conclusion, world) != holds(supposed, world)) == is_certain)
 }

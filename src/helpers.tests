@@ -42,6 +42,16 @@ pub fn Small.statement(self) -> Statement {
   Statement { form: @form, subject: @subject.name, predicate: @predicate.name }
 }
 
+// Each key is `undecided`, which may be wrong.
+pub fn asking_about(given: Smalls, conclusions: [Small], groups_have_members: Bool) -> Question {
+  Question {
+    title: "Practice",
+    groups_have_members,
+    statements: given.map(small => small.statement()),
+    conclusions: conclusions.map(small => Conclusion { statement: small.statement(), key: :undecided }),
+  }
+}
+
 pub fn holds(statement: Statement, world: [List<Group>]) -> Bool {
   subjects = world.filter(one => one.has(statement.subject))
   both = subjects.count(one => one.has(statement.predicate))
