@@ -106,7 +106,8 @@ fn withdraw(tutor: Tutor, edit tx: Tx, id: Int) {
   set_status(tutor, edit tx, stored, :withdrawn)
 }
 
-// Every change of status has to come through here, with the row as this transaction read it.
+// `stored` is the row as this transaction read it. The database refuses to publish a question that
+// isn't fit however it's asked, but a route that leaves the check to it would fail with 500.
 fn set_status(tutor: Tutor, edit tx: Tx, stored: Stored, status: Status) {
   proved require if status == :published { review.is_fit_to_publish(stored.question.value) }
 

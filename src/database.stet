@@ -95,5 +95,58 @@ pub Migrations is db.Schema {
         create index mistake_by_question on mistake (question_id)
         """,
     ),
+    // The database marks a question for itself, so that no route or program can publish one
+    // unchecked. This follows each individual whom the premises promise, as src/chains.stet does.
+    db.step(
+      "create_are_contradictory",
+      """
+        create function are_contradictory(premises jsonb) returns boolean immutable return exists (
+          with recursive
+            premise as (
+              select * from jsonb_to_recordset(premises) as p (form text, subject text, predicate text)),
+            individual (inside, outside) as (
+              select array[subject, predicate], null from premise where form = 'some'
+              union all
+              select array[subject], predicate from premise where form = 'some_not'
+              union all
+              select inside || more, outside from individual, lateral (
+                select array_agg(predicate) as more from premise
+                where form = 'all' and subject = any (inside) and predicate <> all (inside)) as step
+              where more is not null)
+          select from individual where (outside = any (inside) or exists (
+            select from premise where form = 'no' and inside @> array[subject, predicate])))
+        """,
+    ),
+    // Contradictory statements rule out both a conclusion and its denial, which fits no key.
+    db.step(
+      "create_is_fit_to_publish",
+      """
+        create function is_fit_to_publish(content jsonb) returns boolean immutable set jit = off return (
+          with
+            named as (
+              select jsonb_path_query(content, '$.**.subject') as name
+              union select jsonb_path_query(content, '$.**.predicate')),
+            assumed as (
+              select jsonb_agg(jsonb_build_object('form', 'some', 'subject', name, 'predicate', name)) as members
+              from named where (content -> 'groups_have_members')::boolean),
+            given as (select (content -> 'statements') || coalesce(members, '[]') as premises from assumed)
+          select bool_and(
+            are_contradictory(premises || statement) = (key = 'impossible')
+              and are_contradictory(premises || denial) = (key = 'certain'))
+          from given,
+            jsonb_to_recordset(content -> 'conclusions') as c (statement jsonb, key text),
+            jsonb_set(statement, '\{form}', to_jsonb(case statement ->> 'form'
+              when 'all' then 'some_not' when 'some_not' then 'all'
+              when 'no' then 'some' when 'some' then 'no' end)) as denial)
+        """,
+    ),
+    // Questions that were published before this step were checked by the server, and can't change.
+    db.step(
+      "only_fit_questions_are_published",
+      """
+        alter table question add constraint only_fit_questions_are_published
+          check (status <> 'published' or is_fit_to_publish(content) is true) not valid
+        """,
+    ),
   ]
 }

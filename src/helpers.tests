@@ -48,7 +48,10 @@ pub fn asking_about(given: Smalls, conclusions: [Small], groups_have_members: Bo
     title: "Practice",
     groups_have_members,
     statements: given.map(small => small.statement()),
-    conclusions: conclusions.map(small => Conclusion { statement: small.statement(), key: :undecided }),
+    conclusions: conclusions.map(small => Conclusion {
+      statement: small.statement(),
+      key: :undecided,
+    }),
   }
 }
 
@@ -73,4 +76,18 @@ const small_worlds: List<List<List<Group>>> = subsets(subsets<Group>(["a", "b", 
 
 pub fn worlds_of(premises: [Statement]) -> List<List<List<Group>>> {
   small_worlds.filter(world => premises.all(premise => holds(premise, world)))
+}
+
+// Returns none if no world is as the question describes. Its groups have to be a, b and c.
+pub fn verdict_by_trying(question: Question, conclusion: Statement) -> Verdict? {
+  named = (question.statements + question.conclusions.map(each => each.statement)).flat_map(
+    statement => [statement.subject, statement.predicate]
+  )
+  possible = worlds_of(question.statements).filter(world => {
+    not question.groups_have_members or named.all(group => world.any(one => one.has(group)))
+  })
+
+  if possible.is_empty() { return none }
+  true_in = possible.count(world => holds(conclusion, world))
+  if true_in == possible.size { :certain } else if true_in == 0 { :impossible } else { :undecided }
 }

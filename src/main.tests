@@ -10,8 +10,9 @@ import server/scenarios {
 }
 import server/test_db
 import ./answers { Answer, Step }
-import ./helpers { asking, said }
+import ./helpers { Small, Smalls, asking, asking_about, said, verdict_by_trying }
 import ./questions { Conclusion, Question }
+import ./statements { Verdict }
 
 with scenarios
 
@@ -226,7 +227,85 @@ test "the database itself refuses to change a published question" {
       expect not is_accepted(
         "insert into question (tutor_id, content, status) values (2, '[]', 'published')"
       )
+
+      // Being fit to publish doesn't make other content acceptable.
+      fit = json.AsText(asking("all a b", "all a b", :certain))
+      expect not is_accepted("update question set content = {fit} where id = 1")
+      expect not is_accepted(
+        "update question set content = {fit}, status = 'published' where id = 2"
+      )
       expect is_accepted("update question set content = '[]' where id = 2")
+      expect not is_accepted("update question set status = 'published' where id = 2")
+    }
+  })
+}
+
+// Whether the question is published by a statement that goes round the server's check, and then
+// whether the server's own route publishes it.
+fn try_publishing(tutor: TestClient, question: Question) -> (Bool, Int) {
+  id = draft(tutor, question)
+  with db.Pool = db.new_pool(), Db = test_db.of_scene() {
+    is_taken = is_accepted("update question set status = 'published' where id = {id}")
+    (is_taken, tutor.post("/questions/{id}/publish", "").status())
+  }
+}
+
+test "the database itself refuses to publish a question that isn't fit" {
+  with_server(() => {
+    tara = join("tara", :tutor)
+    chain = "all d e, all b c, all a b, all c d, no e f"
+    cases: List<(Str, Str, Bool, Verdict?)> = [
+      (chain, "all a e", false, :certain),
+      (chain, "all e a", false, :undecided),
+      (chain, "some f a", false, :impossible),
+      (chain, "some_not a f", false, :undecided),
+      (chain, "some_not a f", true, :certain),
+      (chain, "some z z", true, :certain),
+      ("some a b, some b c", "some a c", true, :undecided),
+      ("some_not a b", "all a b", false, :impossible),
+      ("all a b, no a b", "no a c", false, :certain),
+      ("all a b, no a b", "no a c", true, none),
+      ("all a b, all b a, some_not a b", "all x y", false, none),
+    ]
+    for (given, conclusion, groups_have_members, right) in cases {
+      for key in Verdict.all {
+        question = asking(given, conclusion, key, groups_have_members)
+        expect try_publishing(tara, question)
+          == if right == key { (true, 204) } else { (false, 409) }
+      }
+    }
+  })
+}
+
+data Drawn { given: Smalls, first: Small, second: Small, groups_have_members: Bool }
+type Batch = List<Drawn> where 4 <= it.size <= 8
+
+// The keys are right, unless the statements are contradictory.
+fn Drawn.question(self) -> Question {
+  var question = asking_about(@given, [@first, @second], @groups_have_members)
+  for at in 0..2 {
+    question.conclusions[at].key =
+      verdict_by_trying(question, question.conclusions[at].statement) else :undecided
+  }
+
+  question
+}
+
+test "the database and the server publish just the questions that trying every world finds fit" (
+  batch: Batch,
+) {
+  set_time_limit(2m)
+  with_server(() => {
+    tara = join("tara", :tutor)
+    for at, drawn in batch {
+      fit = drawn.question()
+      is_consistent = verdict_by_trying(fit, fit.statements[0]) is not none
+      for key in Verdict.all {
+        var question = copy fit
+        question.conclusions[at % 2].key = key
+        is_fit = is_consistent and question == fit
+        expect try_publishing(tara, question) == if is_fit { (true, 204) } else { (false, 409) }
+      }
     }
   })
 }
