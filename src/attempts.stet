@@ -1,6 +1,7 @@
 // Grades a whole attempt, which has one answer for each of a question's conclusions.
 import error
 import ./answers { Answer, Inference }
+import ./chains
 import ./feedback { Feedback }
 import ./grading { Grade }
 import ./meaning { is_right }
@@ -14,6 +15,8 @@ spec fn fits(sent: [Answer], question: Question) -> Bool {
 
 // Returns each answer's steps, or refuses the attempt.
 fn read(question: Question, sent: [Answer]) -> List<List<Inference>> {
+  // A refused attempt isn't recorded, so a refusal mustn't hint at a verdict.
+  claim never uses chains.search
   claim succeeds == fits(sent, question)
   claim if succeeds {
     result.size == sent.size

@@ -9,6 +9,7 @@ import server/scenarios {
   Reply, TestClient, anonymous, as_user, becomes_true, day, kill, start, wait,
 }
 import server/test_db
+import server/two_worlds
 import ./answers { Answer, Step }
 import ./helpers { Small, Smalls, asking, asking_about, said, verdict_by_trying }
 import ./questions { Conclusion, Question }
@@ -337,6 +338,98 @@ test "candidates see published questions only, and without their keys" {
     expect chitra.get("/practice/{hidden}").status() == 404
     expect attempt(chitra, hidden, [undecided]).status() == 404
     expect attempt(tara, id, [undecided]).status() == 403
+  })
+}
+
+test "a candidate is sent the question's words, and nothing more" {
+  with_server(() => {
+    id = published(join("tara", :tutor), asking("all a b", "some_not a b", :impossible))
+    chitra = join("chitra", :candidate)
+    posed = `{"id":1,"title":"Practice","groups_have_members":false,`
+      + `"statements":[{"number":1,"text":"all a are b","statement":{"form":"all","subject":"a","predicate":"b"}}],`
+      + `"conclusions":[{"number":1,"text":"some a are not b","statement":{"form":"some_not","subject":"a","predicate":"b"}}]}`
+    expect chitra.get("/practice/{id}").body == posed
+    expect chitra.get("/practice").json_at("items") == "[{posed}]"
+  })
+}
+
+// A question has only one right key, so two that differ in nothing else can't both be published
+// while the database checks them.
+fn with_any_key_allowed(scene: fn()) {
+  inserts: [Sql; 1] = ["alter table question drop constraint only_fit_questions_are_published"]
+  test_db.run(main, database.Migrations.steps, inserts: inserts, scene)
+}
+
+test "no reply to a candidate depends on a published question's key" {
+  set_time_limit(5m)
+  other_key = each(Verdict.certain, :impossible)
+  two_worlds.run(with_any_key_allowed, worlds => {
+    (tara, chitra) = (join("tara", :tutor), join("chitra", :candidate))
+    save = "/questions/{draft(tara, asking("all a b", "all a b"))}"
+    _ = worlds.secretly_either(
+      owner: tara,
+      outsiders: [chitra, anonymous()],
+      () => tara.put(save, json.encode(asking("all a b", "all b a", :undecided))),
+      () => tara.put(save, json.encode(asking("all a b", "all b a", other_key))),
+    )
+
+    with db.Pool = db.new_pool(), Db = test_db.of_scene() {
+      expect is_accepted("update question set status = 'published'")
+    }
+
+    for verdict in Verdict.all {
+      answer = Answer { verdict }
+      expect attempt(chitra, 1, [answer, answer]).status() == 400
+      for step in [
+        Step { from: [2], statement: said("all b a") },
+        Step { from: [1], statement: said("all z a") },
+      ] {
+        expect attempt(chitra, 1, [Answer { verdict, steps: [step] }]).status() == 400
+      }
+    }
+
+    worlds.also_get(["/practice?limit=1"])
+  })
+}
+
+test "no reply to anyone else depends on what a draft says" {
+  set_time_limit(5m)
+  two_worlds.run(with_server, worlds => {
+    (tara, tariq, chitra) =
+      (join("tara", :tutor), join("tariq", :tutor), join("chitra", :candidate))
+    _ = attempt(chitra, published(tariq, asking("all a b", "all b a")), [certain])
+    saved = worlds.secretly_either(
+      owner: tara,
+      outsiders: [tariq, chitra, anonymous()],
+      () => tara.post("/questions", poets),
+      () => tara.post(
+        "/questions",
+        json.encode(asking("all a b, some_not a b", "no a b", :certain)),
+      ),
+    )
+
+    for outsider in [tariq, chitra, anonymous()] {
+      _ = outsider.put("/questions/{saved.int_at("id")}", poets)
+    }
+  })
+}
+
+test "no reply to another candidate or tutor depends on how a candidate answered" {
+  set_time_limit(5m)
+  two_worlds.run(with_server, worlds => {
+    (tara, tariq) = (join("tara", :tutor), join("tariq", :tutor))
+    (chitra, chand) = (join("chitra", :candidate), join("chand", :candidate))
+    id = published(tara, asking("all a b", "all b a"))
+    _ = worlds.secretly_either(
+      owner: chitra,
+      outsiders: [chand, tariq, anonymous()],
+      () => attempt(chitra, id, [certain]),
+      () => attempt(chitra, id, [undecided]),
+    )
+
+    expect attempt(chand, id, [certain]).status() == 201
+    _ = attempt(chand, published(tariq, asking("all a b", "all b a")), [certain])
+    worlds.also_get(["/mistakes?question_id={id}", "/mistakes/steps?question_id={id}"])
   })
 }
 

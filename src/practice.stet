@@ -11,12 +11,16 @@ import server/verbs { Verbs }
 import ./access { Candidate, OpenQuestion }
 import ./answers { Answer }
 import ./attempts
+import ./chains
 import ./database { Saved }
 import ./feedback { Feedback }
 import ./reports
 import ./statements { Statement }
 
 pub fn add_routes(edit router: http.Router<Text>) {
+  // A verdict would give a key away, so one is only worked out for an attempt.
+  claim never uses chains.search except [add_attempt, find_marked]
+
   router.read("GET /practice", list_posed)
   router.query("GET /practice/:id", show_posed)
   router.change_then(
@@ -58,6 +62,12 @@ fn pose(open: OpenQuestion) -> Posed {
     statements: numbered(question.statements),
     conclusions: numbered(question.conclusions.map(conclusion => conclusion.statement)),
   }
+}
+
+// A question is posed in the same way whatever its keys are.
+pub proof fn keys_are_not_posed(one: OpenQuestion, other: OpenQuestion) {
+  require one.id == other.id and one.content.value.differs_only_in_keys(other.content.value)
+  claim pose(one) == pose(other)
 }
 
 fn list_posed(_: SignedIn<Text>, paging: owned.Wanted<100>) -> Page<Posed> {

@@ -23,6 +23,11 @@ pub data Question is Json {
   conclusions: Conclusions,
 }
 
+pub spec fn Question.differs_only_in_keys(self, other: Question) -> Bool {
+  Question { ..other, conclusions: @conclusions } == self
+    and other.conclusions.map(each => each.statement) == @conclusions.map(each => each.statement)
+}
+
 // Every group that the question names, in the order that they first appear.
 pub fn Question.groups(self) -> List<Group> {
   claim every group: Group { result.has(group) == @names(group) }
