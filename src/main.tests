@@ -1,5 +1,5 @@
 // These tests run the real server beside an empty database, on a simulated network and clock.
-import json
+import json { Json }
 import keys { FakeKeys }
 import sql
 import tasks
@@ -14,6 +14,7 @@ import ./answers { Answer, Step }
 import ./helpers { Small, Smalls, asking, asking_about, said, verdict_by_trying }
 import ./questions { Conclusion, Question }
 import ./statements { Verdict }
+import ./feedback { Feedback }
 
 with scenarios
 
@@ -537,6 +538,173 @@ fn tally_at(report: Reply, at: Int) -> (Text, Int, Int, Int) {
     report.int_at("{item}.times_inferred"),
   )
 }
+
+// ## The reports, against a count of the feedback that candidates were given
+
+type Place = first | second | third
+type Working = no_steps | sound | backward | sound_then_backward | too_few_lines | leap | unreadable
+data Choice { verdict: Verdict, working: Working }
+
+// Each `Place` picks one of three candidates, or one of three questions.
+data Sitting { candidate: Place, question: Place, choices: [Choice; 2], is_sent_twice: Bool }
+type Sittings = List<Sitting> where 8 <= it.size <= 20
+
+fn Choice.answer(self) -> Answer {
+  joined = Step { from: [1, 2], statement: said("all a c") }
+  steps: List<Step> = match @working {
+    :no_steps => []
+    :sound => [joined]
+    :backward => [Step { from: [1], statement: said("all b a") }]
+    :sound_then_backward => [joined, Step { from: [3], statement: said("all c a") }]
+    :too_few_lines => [Step { from: [Int(@verdict) % 2 + 1], statement: said("all a c") }]
+    :leap => [
+      Step {
+        from: [1, 2],
+        statement: said(if @verdict == :certain { "no a c" } else { "no c a" }),
+      },
+    ]
+    :unreadable => [Step { from: [9], statement: said("all a c") }]
+  }
+
+  Answer { verdict: @verdict, steps }
+}
+
+// One mistake, as a candidate was told of it.
+data Told {
+  candidate: Place,
+  question_id: Int,
+  kind: Text,
+  from: List<Text>,
+  to: Text,
+  is_inferred: Bool,
+}
+
+// A line of either report.
+data Counted is Json {
+  question_id: Int = 0,
+  kind: Text,
+  from: List<Text> = [],
+  to: Text = "",
+  candidates: Int,
+  times: Int,
+  times_inferred: Int,
+}
+
+data Report is Json { items: List<Counted>, next: Text? = none }
+
+fn mistakes_told(marked: Reply, candidate: Place) -> List<Told> {
+  var told = List<Told>()
+  for given in json.decode<List<Feedback>>(marked.json_at("feedback")) {
+    mistake = given.mistake else continue
+    told.push(Told {
+      candidate,
+      question_id: marked.int_at("question_id"),
+      kind: mistake.kind.name,
+      from: mistake.from,
+      to: mistake.to,
+      is_inferred: mistake.is_inferred,
+    })
+  }
+
+  told
+}
+
+fn count_by_step(told: [Told]) -> List<Counted> {
+  told
+    .group_by(one => (one.question_id, copy one.kind, copy one.from, copy one.to))
+    .map((_, same) => Counted {
+      question_id: same[0].question_id,
+      kind: same[0].kind,
+      from: same[0].from,
+      to: same[0].to,
+      candidates: Place.all.count(candidate => same.any(one => one.candidate == candidate)),
+      times: same.size,
+      times_inferred: same.count(one => one.is_inferred),
+    })
+}
+
+fn count_by_kind(told: [Told]) -> List<Counted> {
+  count_by_step(told.map(one => Told { ..one, question_id: 0, from: [], to: "" }))
+}
+
+fn read_report(tutor: TestClient, path: Str) -> List<Counted> {
+  var page = json.decode<Report>(tutor.get(path).body), lines = List<Counted>()
+  loop {
+    lines.extend(page.items)
+    next = page.next else return lines
+    page = json.decode<Report>(tutor.get("{path}&after={next}").body)
+  }
+}
+
+fn check_reports(tutor: TestClient, filter: Str, told: [Told]) {
+  for (path, expected) in [
+    ("/mistakes?{filter}", count_by_kind(told)),
+    ("/mistakes/steps?limit=4&{filter}", count_by_step(told)),
+  ] {
+    lines = read_report(tutor, path)
+    expect lines.map(line => json.encode(line)).sorted()
+      == expected.map(line => json.encode(line)).sorted()
+    expect lines.map(line => (-line.candidates, -line.times)).is_sorted()
+  }
+}
+
+test "the reports count just the mistakes that candidates were told of" (sittings: Sittings) {
+  set_time_limit(2m)
+  with_server(() => {
+    (tara, tariq) = (join("tara", :tutor), join("tariq", :tutor))
+    candidates = Place.all.map(place => join(place.name, :candidate))
+    var question = asking("all a b, all b c", "all a c", :certain)
+    question.conclusions.push(Conclusion { statement: said("all b a"), key: :undecided })
+    ids = [tara, tara, tariq].map(tutor => published(tutor, question))
+
+    var told = List<Told>()
+    for at, sitting in sittings {
+      candidate = candidates[Int(sitting.candidate)].with_header("idempotency-key", "{at}")
+      (id, sent) = (ids[Int(sitting.question)], sitting.choices.map(choice => choice.answer()))
+      marked = attempt(candidate, id, sent)
+      if sitting.is_sent_twice {
+        expect attempt(candidate, id, sent).status() == marked.status()
+      }
+
+      if sitting.choices.any(choice => choice.working == :unreadable) {
+        expect marked.status() == 400
+        continue
+      }
+
+      expect marked.int_at("score")
+        == [0, 1].count(n => sent[n].verdict == question.conclusions[n].key)
+      told.append(mistakes_told(marked, sitting.candidate))
+    }
+
+    expect tara.post("/questions/{ids[0]}/withdraw", "").status() == 204
+    taras = told.filter(one => one.question_id != ids[2])
+    check_reports(tara, "", taras)
+    check_reports(tariq, "", told.filter(one => one.question_id == ids[2]))
+    check_reports(tara, "kind=reversed_all", taras.filter(one => one.kind == "reversed_all"))
+    for id in ids {
+      check_reports(tara, "question_id={id}", taras.filter(one => one.question_id == id))
+    }
+  })
+}
+
+test "the database itself refuses a second mistake for one answer" {
+  with_server(() => {
+    id = published(join("tara", :tutor), asking("all a b", "all b a"))
+    _ = attempt(join("chitra", :candidate), id, [certain])
+    with db.Pool = db.new_pool(), Db = test_db.of_scene() {
+      for conclusion in 1..=2 {
+        expect (conclusion == 2) == is_accepted("""
+          insert into mistake
+            (candidate_id, question_id, attempt_id, conclusion, kind, is_inferred, from_lines, to_line)
+          select candidate_id, question_id, attempt_id, {conclusion}, 'opposite', false, from_lines, to_line
+          from mistake
+          """)
+      }
+    }
+  })
+}
+
+// ## Retries, races, access and quotas
 
 test "a retry isn't counted twice, even if a reply is lost" {
   with_server(() => {
