@@ -5,6 +5,7 @@ import sql
 import tasks
 import server/access_test { Customer }
 import server/db { Schema }
+import server/request_search
 import server/scenarios {
   Reply, TestClient, anonymous, as_user, becomes_true, day, kill, start, wait,
 }
@@ -770,6 +771,19 @@ fn with_distinct_ids(scene: fn()) {
 test "each route keeps tutors and candidates apart" {
   set_time_limit(5m)
   access_test.run(with_distinct_ids, set_up_class, [:shared("/practice/*")])
+}
+
+test "no request makes the server panic or answer 500" (seed: request_search.Seed) {
+  set_time_limit(5m)
+  request_search.run(with_distinct_ids, seed, set_up_class)
+}
+
+test "text that the database can't hold is refused" {
+  with_server(() => {
+    expect join("tara", :tutor).post("/questions", poets.replace("Poets", `Po\u0000ets`)).status()
+      == 400
+    expect admin().post("/accounts", `{"name": "a\u0000b", "role": "tutor"}`).status() == 400
+  })
 }
 
 test "a tutor who has 10,000 questions has to delete one to add another" {
