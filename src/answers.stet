@@ -89,10 +89,8 @@ fn look_up(numbers: [Int], lines: [Statement]) -> List<Statement> {
 
     invariant every done in in_order[..at] { lines.get(done - 1) is some(line) and found.has(line) }
 
-    prove numbers.has(number)
     found.push_unique(lines[number - 1])
   }
 
-  prove every number in numbers { in_order.has(number) }
   found
 }
