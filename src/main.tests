@@ -260,7 +260,13 @@ test "the database itself refuses to publish a question that isn't fit" {
     cases: List<(Str, Str, Bool, Verdict?)> = [
       (chain, "all a e", false, :certain),
       (chain, "all e a", false, :undecided),
+      (chain, "no f a", false, :certain),
+      (chain, "no a e", false, :undecided),
+      (chain, "no a e", true, :impossible),
+      (chain, "some e a", true, :certain),
+      (chain, "some e a", false, :undecided),
       (chain, "some f a", false, :impossible),
+      (chain, "some_not a e", false, :impossible),
       (chain, "some_not a f", false, :undecided),
       (chain, "some_not a f", true, :certain),
       (chain, "some z z", true, :certain),
