@@ -16,6 +16,7 @@ import ./database { Saved }
 import ./feedback { Feedback }
 import ./reports
 import ./statements { Statement }
+import ./wording
 
 pub fn add_routes(edit router: http.Router<Text>) {
   // A verdict would give a key away, so one is only worked out for an attempt.
@@ -45,6 +46,12 @@ data Posed is Json {
   conclusions: List<Line>,
 }
 
+spec fn are_numbered(lines: [Line], list: [Statement]) -> Bool {
+  lines.size == list.size and every at, line in lines {
+    line.number == at + 1 and line.statement == list[at] and line.text == wording.words(list[at])
+  }
+}
+
 fn numbered(list: [Statement]) -> List<Line> {
   List.filled_by(list.size, at => Line {
     number: at + 1,
@@ -54,6 +61,13 @@ fn numbered(list: [Statement]) -> List<Line> {
 }
 
 fn pose(open: OpenQuestion) -> Posed {
+  // Candidates see the question that they're graded on, with the numbers that steps and proofs
+  // cite.
+  spec asked = open.content.value
+  claim result.groups_have_members == asked.groups_have_members
+  claim are_numbered(result.statements, asked.statements)
+  claim are_numbered(result.conclusions, asked.conclusions.map(each => each.statement))
+
   question = open.content.value
   Posed {
     id: open.id,
