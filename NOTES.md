@@ -21,7 +21,8 @@
 5. A candidate is never blamed for a sound step, and is shown the first step that isn't sound.
 6. Nobody sees another tutor's drafts or another candidate's attempts, and a candidate sees no key
    before answering.
-7. A tutor's report counts each mistake once.
+7. A tutor's report counts each mistake once, as the candidate was told of it.
+8. Only an admin adds an account or issues a token.
 
 ## Other rules
 - A question has a title of up to 200 characters, 1 to 20 statements and 1 to 10 conclusions. A group's
@@ -30,8 +31,9 @@
 - `groups_have_members` has no default. It covers a group that only a conclusion names.
 - Without that assumption, "all poets are teachers" and "no poets are teachers" don't contradict each
   other, since there may be no poets. A counterexample may then be an empty list, with nobody in it.
-- Names that differ only in case or spacing are one group, spelled as it first appears. "Poet" and
-  "poets" are two. A name can't begin or end with a space, and a step can only name the question's groups.
+- Names that differ only in case or spacing are one group, spelled as it first appears. Any run of
+  spaces counts as one, even a no-break space. "Poet" and "poets" are two, and so are "a head" and "ahead".
+- A name can't begin or end with a space, and a step can only name the question's groups.
 - A draft may be contradictory or have a wrong key, so that its tutor can read the review and mend it.
 - A step is sound if it follows from the lines that it cites, however long the leap. Steps needn't
   reach the conclusion.

@@ -71,26 +71,54 @@ of "all poets are teachers", and gets this `counterexample`:
   an `Idempotency-Key` header.
 
 ## What's proved
-These hold for every question, whenever the code returns an answer. src/meaning.stet defines their
-words.
+These hold for every question, whenever the code returns an answer. That it does return one, and
+doesn't panic, is only tested. src/meaning.stet and src/wording.stet define their words. The proofs
+stop at the routes: the SQL and JSON that carry values to and from the proved code are only tested.
 - Each verdict is right, over every possible collection of individuals, with or without the
   assumption that groups have members. Statements are called contradictory just when they are.
 - Every conclusion that isn't certain gets a counterexample. It satisfies all the statements, gives
   each group a member if that's assumed, and breaks the conclusion.
-- The chain behind every proof is valid, and uses each all statement only from its subject to its
-  predicate. Putting the chain into sentences is only tested.
-- The function that publishes is only ever given a question whose statements agree and whose keys are
-  all right, and the check before it passes every such question.
-- An answer is graded correct just when its verdict is right. The step that's blamed is the first that
-  doesn't follow from the lines it cites, and a right answer with sound steps is blamed for nothing.
-  Looking up those lines by number is only tested.
+- Every proof, from what it supposes to its last line, tells word for word of a valid chain. That
+  uses each all statement only from its subject to its predicate. A quoted statement has its true
+  number, and a group is only said to have members if the question assumes so.
+- Respelling a question keeps its forms, keys and order, and leaves one spelling for each group. It
+  merges two names only if they match. Which names match is only tested.
+- The routes that publish do so only for a question whose statements agree and whose keys are all
+  right, and their check passes every such question. For any other way, see the database's rules below.
+- An attempt can be graded just when it has one answer for each conclusion, and its steps cite only
+  earlier lines and name only the question's groups. A step is judged on just the lines that it cites,
+  by the numbers that the candidate was shown.
+- An answer is graded correct just when its verdict is right, and the score counts those. The step
+  that's blamed is the first that doesn't follow from the lines it cites, and a right answer with sound
+  steps is blamed for nothing. Each answer's feedback has its own grade and its own conclusion's evidence.
+- A mistake's `to` is what the blamed step or the wrong verdict asserts, its `from` has only lines that
+  were cited (for a verdict, the question's statements), and `to` doesn't follow from them. For a wrong
+  `undecided` it's the other way round: they're a sound inference that settles the conclusion.
+- A mistake's kind suits what it quotes, so a `reversed_all` quotes one all statement. That it's the
+  likeliest kind, and quotes the very lines that were misread, is only tested.
+- A question is posed in the same way whatever its keys are, and they don't decide whether an attempt
+  can be graded. The routes for practice work out a verdict only to save or show an attempt. That the
+  words of a refusal don't depend on a key is only tested.
+- Each route in src/accounts.stet is for staff. That staff means admins alone is only tested.
 
-## What's only tested, or checked at run time
-- The database refuses any change to the content of a question that has been published, and a second
-  mistake for one answer.
-- Tests cover the name that a mistake is given, how short proofs and counterexamples are, matching the
-  spellings of a group, scores and reports, who may see what, races and retries, and the SQL and JSON
-  around the proved code. Verdicts are also compared with trying every world of three groups, and with
-  the textbook counts of valid syllogisms.
+## What's checked at run time
+The database keeps these rules, whichever route or program writes to it. Tests try to break each with
+plain SQL.
+- It won't publish a question with contradictory statements or a wrong key. It marks the question for
+  itself, in SQL that's tested and not proved.
+- It refuses any change to the content of a question that has been published.
+- It refuses a second mistake for one answer.
+
+## What's only tested
+- No reply to a candidate depends on a stored key, and outsiders' replies don't depend on what a draft
+  says or on how a candidate answered. Each scene is played twice, with only that secret changed. Gaps
+  in ids do show that other drafts and attempts exist.
+- Both reports, with their filters, order and pages, equal a count of the feedback that candidates were
+  given, on drawn runs of attempts.
+- Verdicts, and what the server and the database will publish, are compared with trying every world of
+  three groups. Verdicts are also compared with the textbook counts of valid syllogisms, and drawn
+  proofs are read back and checked a sentence at a time.
+- Other tests cover how short proofs and counterexamples are, who may call each route, races and
+  retries, and a search for a request that gets a 500.
 - test/largest.py runs the largest questions and attempts through the built server. The slowest takes
   under a second.
