@@ -781,7 +781,7 @@ test "each route keeps tutors and candidates apart" {
 
 test "no request makes the server panic or answer 500" (seed: request_search.Seed) {
   set_time_limit(5m)
-  request_search.run(with_distinct_ids, seed, set_up_class)
+  request_search.run(with_distinct_ids, seed, set_up_class, requests: 200)
 }
 
 test "text that the database can't hold is refused" {
