@@ -472,6 +472,36 @@ test "a candidate is shown where their inference failed" {
   })
 }
 
+// Stores a draft in which x and y are two spellings of one group, as an earlier build could.
+fn split_draft(tutor: TestClient, question: Question) -> Int {
+  id = draft(tutor, question)
+  content =
+    json.encode(question).replace(`"x"`, `"civil servants"`).replace(`"y"`, `"civil\u00a0servants"`)
+  with db.Pool = db.new_pool(), Db = test_db.of_scene() {
+    expect is_accepted("update question set content = {content}::text::jsonb where id = {id}")
+  }
+
+  id
+}
+
+fn split_published(tutor: TestClient, question: Question) -> Int {
+  id = split_draft(tutor, question)
+  with db.Pool = db.new_pool(), Db = test_db.of_scene() {
+    expect is_accepted("update question set status = 'published' where id = {id}")
+  }
+
+  id
+}
+
+test "a step that repeats its line is sound, even if the question spells that group in two ways" {
+  with_server(() => {
+    id = split_published(join("tara", :tutor), asking("all a x, all y b", "all a b"))
+    repeated = Step { from: [2], statement: said("all civil\u{a0}servants b") }
+    marked = attempt(join("chitra", :candidate), id, [Answer { ..undecided, steps: [repeated] }])
+    expect marked.status() == 201 and not marked.contains("mistake")
+  })
+}
+
 test "an attempt is its candidate's alone, and outlasts a restart and a withdrawal" {
   with_server(() => {
     (tara, chitra, chand) =
