@@ -36,6 +36,12 @@ spec fn stands_for(inference: Inference, step: Step, lines: [Statement]) -> Bool
   }
 }
 
+// A group that's typed just as the question names it is never taken for another.
+spec fn keeps_exact_names(read: Statement, typed: Statement, question: Question) -> Bool {
+  (not question.names(typed.subject) or read.subject == typed.subject)
+    and (not question.names(typed.predicate) or read.predicate == typed.predicate)
+}
+
 // Looks up the lines that each step cites, and gives them in the order of their numbers.
 pub fn Answer.inferences(self, question: Question) -> List<Inference> {
   claim succeeds == @is_readable(question)
@@ -44,6 +50,12 @@ pub fn Answer.inferences(self, question: Question) -> List<Inference> {
       stands_for(inference, @steps[at], question.statements + result[..at].map(each => each.to))
         and question.names(inference.to.subject)
         and question.names(inference.to.predicate)
+    }
+  }
+
+  claim if succeeds {
+    every at, inference in result {
+      keeps_exact_names(inference.to, @steps[at].statement, question)
     }
   }
 
