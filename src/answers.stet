@@ -1,7 +1,7 @@
 // A candidate's answer as it's sent, and the inferences that its steps stand for.
 import json { Json }
-import ./questions { Question }
-import ./statements { Statement, Verdict }
+import ./questions { Question, Spellings }
+import ./statements { Group, Statement, Verdict }
 
 const max_steps = 20
 const max_lines = questions.max_statements + max_steps
@@ -59,7 +59,7 @@ pub fn Answer.inferences(self, question: Question) -> List<Inference> {
     }
   }
 
-  spellings = question.spellings()
+  (groups, spellings) = (question.groups(), question.spellings())
   var lines: List<Statement> = question.statements, inferences = List<Inference>()
   for at, step in @steps {
     invariant inferences.size == at
@@ -79,12 +79,23 @@ pub fn Answer.inferences(self, question: Question) -> List<Inference> {
       fail Unreadable.unknown_line(at + 1)
     }
 
-    to = spellings.respell(step.statement) else fail Unreadable.unknown_group(at + 1)
+    to = match_names(step.statement, groups, spellings) else fail Unreadable.unknown_group(at + 1)
     inferences.push(Inference { from: look_up(step.from, lines), to })
     lines.push(to)
   }
 
   inferences
+}
+
+// An exact match comes first, because a question that an earlier build saved may spell one group in
+// two ways, and is marked as if they were two groups.
+fn match_names(typed: Statement, groups: [Group], spellings: Spellings) -> Statement? {
+  spelled = try spellings.respell(typed)
+  Statement {
+    form: typed.form,
+    subject: if groups.has(typed.subject) { typed.subject } else { spelled.subject },
+    predicate: if groups.has(typed.predicate) { typed.predicate } else { spelled.predicate },
+  }
 }
 
 fn look_up(numbers: [Int], lines: [Statement]) -> List<Statement> {
