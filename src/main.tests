@@ -502,6 +502,22 @@ test "a step that repeats its line is sound, even if the question spells that gr
   })
 }
 
+test "a second spelling doesn't get a contradiction or a wrong key published" {
+  with_server(() => {
+    tara = join("tara", :tutor)
+    for question in [
+      asking("all a x, some_not a y", "all a b"),
+      asking("all a x, all y b", "all a b"),
+    ] {
+      withdrawn = split_published(tara, question)
+      expect tara.post("/questions/{withdrawn}/withdraw", "").status() == 204
+      for id in [split_draft(tara, question), withdrawn] {
+        expect tara.post("/questions/{id}/publish", "").status() == 409
+      }
+    }
+  })
+}
+
 test "an attempt is its candidate's alone, and outlasts a restart and a withdrawal" {
   with_server(() => {
     (tara, chitra, chand) =
