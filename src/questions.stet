@@ -110,6 +110,15 @@ pub spec fn Question.names_in_any_spelling(self, group: Group) -> Bool {
   any named: Group { @names(named) and is_same_group(named, group) }
 }
 
+// Everything else compares names exactly, so it would take two spellings for two groups.
+pub spec fn Question.has_one_spelling_each(self) -> Bool {
+  every one: Group {
+    every other: Group {
+      if @names(one) and @names(other) and is_same_group(one, other) { one == other }
+    }
+  }
+}
+
 // How a question spells each of its groups.
 pub type Spellings { by_key: Map<Text, Group> }
   claim every key, group in @by_key { name_key(group) == key }
@@ -156,12 +165,7 @@ pub fn Question.respelled(self) -> Question {
       and result.conclusions[at].key == conclusion.key
   }
 
-  // No group is left with two spellings.
-  claim every one: Group {
-    every other: Group {
-      if result.names(one) and result.names(other) and is_same_group(one, other) { one == other }
-    }
-  }
+  claim result.has_one_spelling_each()
 
   spellings = @spellings()
   statements = @statements.map(statement => {

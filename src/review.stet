@@ -47,9 +47,11 @@ pub fn review(question: Question) -> Review {
 }
 
 pub spec fn is_fit_to_publish(question: Question) -> Bool {
-  not are_contradictory(question.premises()) and every each in question.conclusions {
-    is_right(each.key, question.premises(), each.statement)
-  }
+  question.has_one_spelling_each()
+    and not are_contradictory(question.premises())
+    and every each in question.conclusions {
+      is_right(each.key, question.premises(), each.statement)
+    }
 }
 
 // Conclusions are numbered from 1.
