@@ -33,6 +33,9 @@
   other, since there may be no poets. A counterexample may then be an empty list, with nobody in it.
 - Names that differ only in case or spacing are one group, spelled as it first appears. Any run of
   spaces counts as one, even a no-break space. "Poet" and "poets" are two, and so are "a head" and "ahead".
+- A question that an earlier build saved may spell one group in two ways. It's marked as if they were
+  two groups, and a step gets the one that it spells exactly. It can't be published (`two_spellings`)
+  until it's saved again, as a new question if it isn't a draft.
 - A name can't begin or end with a space, and a step can only name the question's groups.
 - A draft may be contradictory or have a wrong key, so that its tutor can read the review and mend it.
 - A step is sound if it follows from the lines that it cites, however long the leap. Steps needn't

@@ -54,7 +54,7 @@ of "all poets are teachers", and gets this `counterexample`:
 | Tutor | `POST /questions` | Saves a draft. Its `review` has any contradiction, or each conclusion's verdict and whether the key agrees |
 | | `GET /questions`, `GET /questions/:id` | Their own questions, or one with its review |
 | | `PUT /questions/:id`, `DELETE /questions/:id` | Replaces or deletes a draft |
-| | `POST /questions/:id/publish` | Publishes it, or is 409 with the code `contradictory` or `wrong_key` |
+| | `POST /questions/:id/publish` | Publishes it, or is 409 with the code `contradictory`, `wrong_key` or `two_spellings` |
 | | `POST /questions/:id/withdraw` | Hides it from candidates until it's published again |
 | | `GET /mistakes`, `GET /mistakes/steps` | Mistakes on their questions, by kind or by exact step. Both take `?question_id=` and `?kind=` |
 | Anyone signed in | `GET /practice`, `GET /practice/:id` | Published questions, without their keys |

@@ -89,6 +89,10 @@ fn publish(tutor: Tutor, edit tx: Tx, id: Int) {
   stored = find_own(tutor, edit tx, id)
   match review.find_flaw(stored.question.value) {
     none => set_status(tutor, edit tx, stored, :published)
+    some(:two_spellings) => fail error.conflict(
+      "A group is spelled in two ways. Save the question again, as a new one if it isn't a draft.",
+      code: "two_spellings",
+    )
     some(:contradictory) =>
       fail error.conflict("The statements contradict each other.", code: "contradictory")
     some(:wrong_key(number)) =>

@@ -512,9 +512,19 @@ test "a second spelling doesn't get a contradiction or a wrong key published" {
       withdrawn = split_published(tara, question)
       expect tara.post("/questions/{withdrawn}/withdraw", "").status() == 204
       for id in [split_draft(tara, question), withdrawn] {
-        expect tara.post("/questions/{id}/publish", "").status() == 409
+        refused = tara.post("/questions/{id}/publish", "")
+        expect refused.status() == 409 and refused.text_at("code") == "two_spellings"
       }
     }
+  })
+}
+
+test "a draft with two spellings can be published once it's saved again" {
+  with_server(() => {
+    tara = join("tara", :tutor)
+    path = "/questions/{split_draft(tara, asking("all a x, all y b", "all a b", :certain))}"
+    expect tara.put(path, tara.get(path).json_at("question")).status() == 200
+    expect tara.post("{path}/publish", "").status() == 204
   })
 }
 

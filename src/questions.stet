@@ -153,6 +153,13 @@ pub fn Spellings.respell(self, statement: Statement) -> Statement? {
   }
 }
 
+pub fn Question.spells_a_group_twice(self) -> Bool {
+  claim result == not @has_one_spelling_each()
+
+  spellings = @spellings()
+  @groups().any(group => spellings.by_key.get(name_key(group)) != group)
+}
+
 // Spells each group throughout as it was first spelled, so that names can be compared exactly.
 pub fn Question.respelled(self) -> Question {
   // It's still the tutor's question, so groups that were different still are.

@@ -55,11 +55,13 @@ pub spec fn is_fit_to_publish(question: Question) -> Bool {
 }
 
 // Conclusions are numbered from 1.
-pub type Flaw = contradictory | wrong_key(conclusion: Int)
+pub type Flaw = two_spellings | contradictory | wrong_key(conclusion: Int)
 
 pub fn find_flaw(question: Question) -> Flaw? {
   claim (result is none) == is_fit_to_publish(question)
 
+  // Saving a question respells it, but an earlier build may have matched fewer names.
+  if question.spells_a_group_twice() { return :two_spellings }
   premises = question.premises()
   for at, conclusion in question.conclusions {
     verdict = marking.verdict(premises, conclusion.statement) else return :contradictory
