@@ -33,6 +33,12 @@ test are_one_group {
   "civil servants", "civil\u{a0}servants"    => true
   "civil servants", "civil \u{3000}servants" => true
   "caf\u{e9}s", "CAFE\u{301}S"               => true
+  "teachers", "teachers\u{200b}"             => true
+  "teachers", "teach\u{ad}ers"               => true
+  "शिक्षक", "शिक्\u{200d}षक"                   => true
+  "non-poets", "non\u{2011}poets"            => true
+  "women's teams", "women\u{2019}s teams"    => true
+  "re-signers", "resigners"                  => false
   "caf\u{e9}s", "cafes"                      => false
   "poet", "poets"                            => false
   "poets", "non-poets"                       => false
