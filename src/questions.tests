@@ -82,3 +82,18 @@ test "two names are one group just when they have the same words" (
   retyped: TypedName = first.map(typed => Typed { ..second[0], word: typed.word })
   expect are_one_group(type_out(first), type_out(retyped))
 }
+
+test "no invisible character makes a second group, wherever it's put" {
+  set_time_limit(2m)
+  name: Group = "Cafe\u{301} कवि"
+  bounds = unicode.property_ranges("Default_Ignorable_Code_Point") else panic("Unicode has it")
+  for range in bounds.chunks(2) {
+    for code in range[0]..=range[1] {
+      invisible = Char.of(u32(code)) else panic("it's a character")
+      if invisible.is_unsafe_to_print() { continue }  // A name with one of these is refused.
+      for at in unicode.char_indices(name).map(((at, _)) => at) + [name.size] {
+        expect are_one_group(name, "{name[..at]}{invisible}{name[at..]}")
+      }
+    }
+  }
+}
