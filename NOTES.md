@@ -32,7 +32,8 @@
 - Without that assumption, "all poets are teachers" and "no poets are teachers" don't contradict each
   other, since there may be no poets. A counterexample may then be an empty list, with nobody in it.
 - Names that differ only in case or spacing are one group, spelled as it first appears. Any run of
-  spaces counts as one, even a no-break space. "Poet" and "poets" are two, and so are "a head" and "ahead".
+  spaces counts as one, even a no-break space. Invisible characters are ignored, and a curly apostrophe
+  or a no-break hyphen matches a plain one. "Poet" and "poets" are two, and so are "a head" and "ahead".
 - A question that an earlier build saved may spell one group in two ways. It's marked as if they were
   two groups, and a step gets the one that it spells exactly. It can't be published (`two_spellings`)
   until it's saved again, as a new question if it isn't a draft.

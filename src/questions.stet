@@ -93,10 +93,22 @@ pub fn Question.premises(self) -> List<Statement> {
   @statements + @assumptions()
 }
 
-// Any kind of space separates words, since a name that's pasted in often has a no-break space.
-fn name_key(group: Group) -> Text { unicode.words(unicode.name_key(group)).join(" ") }
+// A name that's pasted in often has marks that its reader can't see, or that a word processor put
+// in place of a space, a hyphen or an apostrophe.
+fn name_key(group: Group) -> Text {
+  var plain = ""
+  for char in group.chars {
+    match char {
+      '\u{2010}' | '\u{2011}' => plain.push('-')
+      '\u{2018}' | '\u{2019}' => plain.push('\'')
+      else => if not unicode.is_default_ignorable(char) { plain.push_char(char) }
+    }
+  }
 
-// Names that differ only in case or spacing are one group.
+  unicode.words(unicode.name_key(plain)).join(" ")
+}
+
+// Names that differ only in case, spacing or such marks are one group.
 pub spec fn is_same_group(one: Group, other: Group) -> Bool { name_key(one) == name_key(other) }
 
 // Whether two statements differ at most in how they spell their groups.
