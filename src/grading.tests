@@ -24,6 +24,12 @@ test "a mistake is inferred from a wrong verdict" {
     == inferred(:missed_chain, "all a b, all b c", "all a c")
 }
 
+test "assuming members is blamed on the statement that the conclusion was drawn from" {
+  other = each("no judges poets", "all poets singers", "all singers poets")
+  expect slip_in("{other}, all poets teachers", "some poets teachers", :certain)
+    == inferred(:assumed_members, "all poets teachers", "some poets teachers")
+}
+
 test "overlooking that groups have members is told from missing a chain" {
   question = asking("all a b, all x y", "some b a", groups_have_members: true)
   expect grade(question, said("some b a"), :undecided, []).slip
