@@ -34,6 +34,7 @@ spec fn is_fault_in(
       :unsupported | :unproved_as_false => shown.from == made.from
       :wrong_lines => shown.from == made.from and not can_be_false(question.premises(), shown.to)
       :opposite => not can_be_true(shown.from + question.assumptions(), shown.to)
+      :assumed_members => mistakes.lacks_only_members(shown.from + question.assumptions(), shown.to)
       else => mistakes.is_misreading_of(mistake, shown.from)
     }
 }

@@ -3,7 +3,7 @@
 import json { Json }
 import sql { Row }
 import ./marking
-import ./meaning { are_among }
+import ./meaning { are_among, is_right }
 import ./statements { Form, Group, Statement }
 
 pub table Mistake      | advice: Str {
@@ -41,6 +41,17 @@ pub spec fn is_misreading_of(mistake: Mistake, from: [Statement]) -> Bool {
     :joined_two_negatives => from.size == 2
       and every line in from { line.form is :none_are | :some_are_not }
     else => false
+  }
+}
+
+// Whether the lines would make `claimed` certain, if one group were known to have members.
+pub spec fn lacks_only_members(lines: [Statement], claimed: Statement) -> Bool {
+  any group: Group {
+    is_right(
+      :certain,
+      lines + [Statement { form: :some_are, subject: group, predicate: group }],
+      claimed,
+    )
   }
 }
 

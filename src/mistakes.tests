@@ -1,4 +1,4 @@
-import ./helpers { all_said, said }
+import ./helpers { Small, Smalls, all_said, said }
 
 fn mistake_in(lines: Str, claimed: Str) -> Mistake? {
   find_misreading(all_said(lines), [], said(claimed))?.mistake
@@ -37,4 +37,20 @@ test "members can't be wrongly assumed if the question assumes them" {
   members = all_said("some a a, some b b, some c c")
   expect find_misreading(all_said("all a b, all c b"), members, said("some a c"))?.mistake
     == :reversed_all
+}
+
+// Only this statement names z, and it doesn't say that anybody exists, so it can't matter.
+test "a statement that has no bearing is never quoted as misread" (smalls: Smalls, small: Small) {
+  (lines, claimed) = (smalls.map(each => each.statement()), small.statement())
+  if marking.follows(lines, claimed) { return }
+  mistake = find_misreading(lines, [], claimed)?.mistake
+  for at, line in lines {
+    for group in [line.subject, line.predicate] {
+      for idle in all_said("all z {group}, all {group} z, no z {group}, no {group} z") {
+        found = find_misreading(lines[..at] + [idle] + lines[at..], [], claimed)
+        expect found?.mistake == mistake
+        if found is some(misreading) { expect not misreading.from.has(idle) }
+      }
+    }
+  }
 }
