@@ -1,6 +1,5 @@
 // Grades an answer, and finds where its reasoning first went wrong.
 import ./answers { Inference }
-import ./chains
 import ./marking
 import ./meaning { are_among, can_be_false, can_be_true, is_right }
 import ./mistakes { Mistake }
@@ -134,7 +133,7 @@ fn diagnose(question: Question, unsound: Inference) -> (Mistake, Inference) {
 
   if marking.follows(question.premises(), to) { return (:wrong_lines, unsound) }
   if marking.follows(from + assumed, to.denial()) {
-    return (:opposite, Inference { from: grounds(from, assumed, to.denial()), to })
+    return (:opposite, Inference { from: marking.grounds(from, assumed, to.denial()), to })
   }
 
   (:unsupported, unsound)
@@ -160,21 +159,13 @@ fn diagnose_verdict(
     :undecided => {
       to = if right == :certain { conclusion } else { conclusion.denial() }
       if marking.follows(from, to) {
-        return (:missed_chain, Inference { from: grounds(from, [], to), to })
+        return (:missed_chain, Inference { from: marking.grounds(from, [], to), to })
       }
 
-      (:overlooked_members, Inference { from: grounds(from, question.assumptions(), to), to })
+      (
+        :overlooked_members,
+        Inference { from: marking.grounds(from, question.assumptions(), to), to },
+      )
     }
   }
-}
-
-// Returns the lines that the proof of `proved` uses.
-fn grounds(lines: [Statement], assumed: [Statement], proved: Statement) -> List<Statement> {
-  claim are_among(result, lines) and not can_be_false(result + assumed, proved)
-
-  :contradictory(found) =
-    chains.search(lines + assumed + [proved.denial()]) else panic("it follows")
-  used = lines.filter(line => line == found.start or found.links.has(line) or line == found.end)
-  proof chains.valid_means_contradictory(found, used + assumed + [proved.denial()])
-  used
 }

@@ -30,6 +30,11 @@ test "assuming members is blamed on the statement that the conclusion was drawn 
     == inferred(:assumed_members, "all poets teachers", "some poets teachers")
 }
 
+test "assuming members quotes the whole chain that needs them" {
+  expect slip_in("all x a, all a b, all x y, no b c", "some_not a c", :certain)
+    == inferred(:assumed_members, "all a b, no b c", "some_not a c")
+}
+
 test "overlooking that groups have members is told from missing a chain" {
   question = asking("all a b, all x y", "some b a", groups_have_members: true)
   expect grade(question, said("some b a"), :undecided, []).slip

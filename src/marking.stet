@@ -1,8 +1,8 @@
 // Marks a conclusion, by looking for one world where it's true and another where it's false.
 import ./chains { Contradiction, Outcome }
 import ./meaning {
-  World, are_contradictory, are_true, can_be_false, can_be_true, is_counterexample, is_example,
-  is_right, is_true,
+  World, are_among, are_contradictory, are_true, can_be_false, can_be_true, is_counterexample,
+  is_example, is_right, is_true,
 }
 import ./statements { Statement, Verdict }
 import ./worlds
@@ -88,4 +88,15 @@ pub fn mark(premises: [Statement], conclusion: Statement) -> Marking? {
       :undecided(shrink(premises, conclusion, example), shrink(premises, denial, against))
     (:contradictory(_), :contradictory(_)) => none
   }
+}
+
+// Returns the lines that the proof of `proved` uses.
+pub fn grounds(lines: [Statement], assumed: [Statement], proved: Statement) -> List<Statement> {
+  claim are_among(result, lines) and not can_be_false(result + assumed, proved)
+
+  :contradictory(found) =
+    chains.search(lines + assumed + [proved.denial()]) else panic("it follows")
+  used = lines.filter(line => line == found.start or found.links.has(line) or line == found.end)
+  proof chains.valid_means_contradictory(found, used + assumed + [proved.denial()])
+  used
 }

@@ -25,13 +25,12 @@ pub table Mistake      | advice: Str {
 pub Mistake is Json
 pub Mistake is Row
 
-// `from` has the statements that were misread, and `belief` what they were taken to say.
+// `from` has the statements that were misread, and `belief` what they were taken to say or assume.
 pub data Misreading { mistake: Mistake, from: List<Statement>, belief: Statement }
 
-// Whether it's a kind of misreading, and quotes the sort of statements that its advice is about.
+// Whether it's a misreading of one or two statements, and quotes the sort that its advice is about.
 pub spec fn is_misreading_of(mistake: Mistake, from: [Statement]) -> Bool {
   match mistake {
-    :assumed_members => from.size == 1
     :reversed_all => from.size == 1 and from[0].form == :all_are
     :reversed_some_not => from.size == 1 and from[0].form == :some_are_not
     :some_as_only_some | :some_as_all =>
@@ -59,6 +58,17 @@ spec fn Misreading.fits(self, lines: [Statement]) -> Bool {
   is_misreading_of(@mistake, @from) and are_among(@from, lines)
 }
 
+spec fn Misreading.assumes_members(
+  self,
+  lines: [Statement],
+  assumed: [Statement],
+  claimed: Statement,
+) -> Bool {
+  @mistake == :assumed_members
+    and are_among(@from, lines)
+    and lacks_only_members(@from + assumed, claimed)
+}
+
 // Returns the likeliest misreading of `lines` that makes `claimed` certain. `assumed` is what the
 // question takes for granted beside them.
 pub fn find_misreading(
@@ -66,12 +76,42 @@ pub fn find_misreading(
   assumed: [Statement],
   claimed: Statement,
 ) -> Misreading? {
-  claim if result is some(found) { found.fits(lines) }
+  claim if result is some(found) {
+    found.fits(lines) or found.assumes_members(lines, assumed, claimed)
+  }
 
-  misreadings(lines, claimed).first_where(misreading => {
-    believed = lines + assumed + [misreading.belief]
-    marking.follows(believed, claimed) and not marking.follows(believed, claimed.denial())
-  })
+  if find_assumed_members(lines, assumed, claimed) is some(found) { return found }
+  misreadings(lines, claimed)
+    .first_where(misreading => is_certain(lines + assumed + [misreading.belief], claimed))
+}
+
+fn is_certain(believed: [Statement], claimed: Statement) -> Bool {
+  claim result == is_right(:certain, believed, claimed)
+
+  marking.follows(believed, claimed) and not marking.follows(believed, claimed.denial())
+}
+
+// This belief is about a group, and not about any one line that names it. So what's quoted is the
+// shortest chain that would lead from a member of some group to `claimed`.
+fn find_assumed_members(
+  lines: [Statement],
+  assumed: [Statement],
+  claimed: Statement,
+) -> Misreading? {
+  claim if result is some(found) { found.assumes_members(lines, assumed, claimed) }
+
+  var found = List<Misreading>()
+  for group in lines.flat_map(line => [line.subject, line.predicate]) {
+    invariant every each in found { each.assumes_members(lines, assumed, claimed) }
+
+    belief = Statement { form: :some_are, subject: group, predicate: group }
+    if is_certain(lines + assumed + [belief], claimed) {
+      from = marking.grounds(lines, assumed + [belief], claimed)
+      found.push(Misreading { mistake: :assumed_members, from, belief })
+    }
+  }
+
+  found.min_by(misreading => misreading.from.size)
 }
 
 // The likelier ones come first.
@@ -79,16 +119,6 @@ fn misreadings(lines: [Statement], claimed: Statement) -> List<Misreading> {
   claim every misreading in result { misreading.fits(lines) }
 
   var found = List<Misreading>()
-  for line in lines {
-    for group in [line.subject, line.predicate] {
-      found.push(misread(:assumed_members, line, Statement {
-        form: :some_are,
-        subject: group,
-        predicate: group,
-      }))
-    }
-  }
-
   for line in lines.filter(line => line.form == :all_are) {
     found.push(misread(:reversed_all, line, reversed(line)))
   }
