@@ -286,6 +286,30 @@ test "the database itself refuses to publish a question that isn't fit" {
   })
 }
 
+// Whether the database publishes a fit question after `damage` has changed its content.
+fn is_published_after(tutor: TestClient, damage: sql.Fragment<Question>) -> Bool {
+  var question = asking("all a b, some c d", "all b a")
+  question.conclusions.push(Conclusion { statement: said("all a b"), key: :certain })
+  id = draft(tutor, question)
+  with db.Pool = db.new_pool(), Db = test_db.of_scene() {
+    expect is_accepted("update question set content = {damage} where id = {id}")
+    is_accepted("update question set status = 'published' where id = {id}")
+  }
+}
+
+test "the database itself refuses to publish a key that isn't a verdict" {
+  with_server(() => {
+    tara = join("tara", :tutor)
+    expect is_published_after(tara, "content")
+    for key in [`"Certain"`, "null"] {
+      expect not is_published_after(
+        tara,
+        "jsonb_set(content, array['conclusions', '0', 'key'], {key}::text::jsonb)",
+      )
+    }
+  })
+}
+
 data Drawn { given: Smalls, first: Small, second: Small, groups_have_members: Bool }
 type Batch = List<Drawn> where 4 <= it.size <= 8
 
