@@ -310,6 +310,36 @@ test "the database itself refuses to publish a key that isn't a verdict" {
   })
 }
 
+test "the database itself refuses to publish a question with any part missing or of the wrong sort" {
+  set_time_limit(2m)
+  var parts: List<Text> = [
+    "title", "groups_have_members", "statements", "conclusions", "conclusions.0",
+    "conclusions.0.key",
+  ]
+  for statement in ["statements.1", "conclusions.0.statement"] {
+    parts.append(["", ".form", ".subject", ".predicate"].map(field => "{statement}{field}"))
+  }
+
+  with_server(() => {
+    tara = join("tara", :tutor)
+    for part in parts {
+      path = "\{{part.replace(".", ",")}}"
+      for value in ["null", "7", `""`, "[]", "\{}"] {
+        expect not is_published_after(
+          tara,
+          "jsonb_set(content, {path}::text::text[], {value}::text::jsonb)",
+        )
+      }
+
+      // A list can spare one of its items.
+      is_item = part.ends_with(".0") or part.ends_with(".1")
+      expect is_published_after(tara, "content #- {path}::text::text[]") == is_item
+    }
+
+    expect join("chitra", :candidate).get("/practice").int_at("items.size") == 2
+  })
+}
+
 data Drawn { given: Smalls, first: Small, second: Small, groups_have_members: Bool }
 type Batch = List<Drawn> where 4 <= it.size <= 8
 
