@@ -148,5 +148,31 @@ pub Migrations is db.Schema {
           check (status <> 'published' or is_fit_to_publish(content) is true) not valid
         """,
     ),
+    // `is_fit_to_publish` skips what it doesn't understand, and the server couldn't read it.
+    db.step(
+      "create_is_well_formed",
+      """
+        create function is_text(value jsonb) returns boolean immutable
+          return (jsonb_typeof(value) = 'string' and value <> '""') is true;
+        create function is_statement(value jsonb) returns boolean immutable
+          return (value ->> 'form' in ('all', 'no', 'some', 'some_not')
+            and is_text(value -> 'subject') and is_text(value -> 'predicate')) is true;
+        create function is_well_formed(content jsonb) returns boolean immutable
+          return is_text(content -> 'title')
+            and jsonb_typeof(content -> 'groups_have_members') = 'boolean'
+            and (select bool_and(is_statement(value)) from jsonb_array_elements(content -> 'statements'))
+            and (
+              select bool_and(is_statement(value -> 'statement')
+                and (value ->> 'key' in ('certain', 'impossible', 'undecided')) is true)
+              from jsonb_array_elements(content -> 'conclusions'))
+        """,
+    ),
+    db.step(
+      "only_well_formed_questions_are_published",
+      """
+        alter table question add constraint only_well_formed_questions_are_published
+          check (status <> 'published' or is_well_formed(content) is true) not valid
+        """,
+    ),
   ]
 }
