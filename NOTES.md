@@ -10,6 +10,16 @@
   conclusion by itself, so neither is here. A possibility is a conclusion that isn't impossible.
 - **Who makes accounts, and who sees what?** The spec doesn't say. An admin makes them, every
   candidate sees every published question, and a tutor sees the mistakes on their own questions.
+- **Should a group's name be able to begin with "not"?** It can, and "not teachers" then has nothing to
+  do with "teachers". So `some` poets are "not teachers" reads just as `some_not` does, yet neither
+  follows from the other. Refusing such names would also refuse "not for profit firms".
+- **Should a tutor be warned of names that are nearly the same?** There's no warning. "Poet" and "poets"
+  are two groups, and so are names with look-alike letters. The only sign is an unexpected verdict.
+- **Should a mistake that takes two misreadings be named?** One is looked for. So going from "all a are
+  b" and "all b are c" to "all c are a" is `unsupported`, and isn't counted as a `reversed_all`.
+- **Should an attempt's feedback be stored?** It's worked out again at each reading. So a new build may
+  quote other lines than the report counted. And a candidate who keeps reading a slow attempt, on a
+  question of 20 statements, can hold others up by about a second a request. No rate is limited.
 
 ## Rules that must always hold
 1. A verdict is never wrong. A certain conclusion is true whenever the statements are, an impossible

@@ -66,7 +66,7 @@ of "all poets are teachers", and gets this `counterexample`:
 - `steps` are optional. A step's `from` cites lines by number: the question's statements come first,
   and that answer's own steps follow them.
 - Without a faulty step to point at, the mistake behind a wrong verdict is a best guess, and has
-  `is_inferred`. src/mistakes.stet lists the kinds.
+  `is_inferred`. A mistake's kind is always a guess at why it was made. src/mistakes.stet lists them.
 - A long list has a `next`, to pass as `?after=`, and takes a `?limit=`. To retry a write safely, send
   an `Idempotency-Key` header.
 
@@ -83,19 +83,22 @@ stop at the routes: the SQL and JSON that carry values to and from the proved co
   number, and a group is only said to have members if the question assumes so.
 - Respelling a question keeps its forms, keys and order, and leaves one spelling for each group. It
   merges two names only if they match. Which names match is only tested.
-- The routes that publish do so only for a question whose statements agree and whose keys are all
-  right, and their check passes every such question. For any other way, see the database's rules below.
+- The routes that publish do so only for a question that spells each group in one way, whose statements
+  agree and whose keys are all right. Their check passes every such question. For any other way, see
+  the database's rules below.
 - An attempt can be graded just when it has one answer for each conclusion, and its steps cite only
   earlier lines and name only the question's groups. A step is judged on just the lines that it cites,
-  by the numbers that the candidate was shown.
+  by the numbers that the candidate was shown. A name that it copies from the question is never taken
+  for another group.
 - An answer is graded correct just when its verdict is right, and the score counts those. The step
   that's blamed is the first that doesn't follow from the lines it cites, and a right answer with sound
   steps is blamed for nothing. Each answer's feedback has its own grade and its own conclusion's evidence.
 - A mistake's `to` is what the blamed step or the wrong verdict asserts, its `from` has only lines that
   were cited (for a verdict, the question's statements), and `to` doesn't follow from them. For a wrong
   `undecided` it's the other way round: they're a sound inference that settles the conclusion.
-- A mistake's kind suits what it quotes, so a `reversed_all` quotes one all statement. That it's the
-  likeliest kind, and quotes the very lines that were misread, is only tested.
+- A `reversed_all` quotes one all statement, and the other misreadings likewise quote the sort that
+  they're about. The lines that `assumed_members` quotes would prove its `to` if a group had members.
+  That the kind is the likeliest, and that no idle line is quoted as misread, is only tested.
 - A question is posed in the same way whatever its keys are, and they don't decide whether an attempt
   can be graded. The routes for practice work out a verdict only to save or show an attempt. That the
   words of a refusal don't depend on a key is only tested.
@@ -105,7 +108,10 @@ stop at the routes: the SQL and JSON that carry values to and from the proved co
 The database keeps these rules, whichever route or program writes to it. Tests try to break each with
 plain SQL.
 - It won't publish a question with contradictory statements or a wrong key. It marks the question for
-  itself, in SQL that's tested and not proved.
+  itself, in SQL that's tested and not proved. It takes two spellings for two groups.
+- It won't publish a question with a part that's missing or of the wrong sort, such as a key that isn't
+  a verdict. It doesn't check the limits on sizes and names. A program that writes questions has to
+  keep to those, since the server can't read a list that has a question which breaks them.
 - It refuses any change to the content of a question that has been published.
 - It refuses a second mistake for one answer.
 
@@ -120,5 +126,5 @@ plain SQL.
   proofs are read back and checked a sentence at a time.
 - Other tests cover how short proofs and counterexamples are, who may call each route, races and
   retries, and a search for a request that gets a 500.
-- test/largest.py runs the largest questions and attempts through the built server. The slowest takes
-  under a second.
+- test/largest.py runs the largest questions and attempts through the built server, each in under a
+  second. An attempt that's made to be slow has taken 3 s to save, and half that to read again.

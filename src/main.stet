@@ -18,7 +18,7 @@ import ./reports
 fn add_routes(edit router: http.Router<Text>) {
   accounts.add_routes(edit router)
 
-  // An exam's question is quick to mark, but the largest attempt allowed takes most of a second.
+  // An exam's question is quick to mark, but the largest attempt allowed can take a few seconds.
   router.with(http.Options { cpu: 10s }, group => {
     authoring.add_routes(edit group)
     practice.add_routes(edit group)
