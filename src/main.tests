@@ -582,6 +582,32 @@ test "a draft with two spellings can be published once it's saved again" {
   })
 }
 
+// Says that all poets are teachers, and that some poets are in the other group.
+fn some_poets_are(group: Str) -> Text {
+  given = "all poets teachers, some poets x"
+  json.encode(asking(given, "some teachers poets", :certain, groups_have_members: true))
+    .replace(`"x"`, json.quote(group))
+}
+
+test "a draft with a name that begins with not is saved, but can't be published" {
+  with_server(() => {
+    tara = join("tara", :tutor)
+    saved = tara.post("/questions", some_poets_are("Not teachers"))
+    refused = tara.post("/questions/1/publish", "")
+    expect (saved.status(), refused.status()) == (201, 409)
+    expect saved.json_at("review.name_problems")
+      == `[{"code":"negated_name","names":["Not teachers"]}]`
+    expect refused.text_at("code") == "negated_name"
+    expect refused.text_at("error")
+      == `A group's name can't begin with the word "not": "Not teachers". `
+        + `Rename the group, or drop the "not" and use the form no or some_not.`
+
+    mended = tara.put("/questions/1", some_poets_are("not-for-profit firms"))
+    expect mended.json_at("review.name_problems") == "[]"
+    expect tara.post("/questions/1/publish", "").status() == 204
+  })
+}
+
 test "an attempt is its candidate's alone, and outlasts a restart and a withdrawal" {
   with_server(() => {
     (tara, chitra, chand) =
