@@ -95,7 +95,7 @@ pub fn Question.premises(self) -> List<Statement> {
 
 // A name that's pasted in often has marks that its reader can't see, or that a word processor put
 // in place of a space, a hyphen or an apostrophe.
-fn name_key(group: Group) -> Text {
+pub fn name_key(group: Group) -> Text {
   var plain = ""
   for char in group.chars {
     match char {

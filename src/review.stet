@@ -3,6 +3,7 @@ import json { Json }
 import ./explanations { Explanation }
 import ./marking
 import ./meaning { are_contradictory, is_right }
+import ./misleading
 import ./questions { Question }
 import ./statements { Verdict }
 
@@ -48,6 +49,7 @@ pub fn review(question: Question) -> Review {
 
 pub spec fn is_fit_to_publish(question: Question) -> Bool {
   question.has_one_spelling_each()
+    and not misleading.has_negated_name(question)
     and not are_contradictory(question.premises())
     and every each in question.conclusions {
       is_right(each.key, question.premises(), each.statement)
