@@ -10,9 +10,6 @@
   conclusion by itself, so neither is here. A possibility is a conclusion that isn't impossible.
 - **Who makes accounts, and who sees what?** The spec doesn't say. An admin makes them, every
   candidate sees every published question, and a tutor sees the mistakes on their own questions.
-- **Should a group's name be able to begin with "not"?** It can, and "not teachers" then has nothing to
-  do with "teachers". So `some` poets are "not teachers" reads just as `some_not` does, yet neither
-  follows from the other. Refusing such names would also refuse "not for profit firms".
 - **Should a tutor be warned of names that are nearly the same?** There's no warning. "Poet" and "poets"
   are two groups, and so are names with look-alike letters. The only sign is an unexpected verdict.
 - **Should a mistake that takes two misreadings be named?** One is looked for. So going from "all a are
@@ -33,6 +30,7 @@
    before answering.
 7. A tutor's report counts each mistake once, as the candidate was told of it.
 8. Only an admin adds an account or issues a token.
+9. No route publishes a question with a group whose first word is "not".
 
 ## Other rules
 - A question has a title of up to 200 characters, 1 to 20 statements and 1 to 10 conclusions. A group's

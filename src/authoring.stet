@@ -22,7 +22,7 @@ pub fn add_routes(edit router: http.Router<Text>) {
   router.query("GET /questions/:id", show_question)
   router.change_then("PUT /questions/:id", replace_question, find_reviewed)
   router.change("DELETE /questions/:id", delete_question)
-  router.change("POST /questions/:id/publish", publish)
+  router.with_errors(quoting_names, group => group.change("POST /questions/:id/publish", publish))
   router.change("POST /questions/:id/withdraw", withdraw)
 }
 
@@ -93,11 +93,28 @@ fn publish(tutor: Tutor, edit tx: Tx, id: Int) {
       "A group is spelled in two ways. Save the question again, as a new one if it isn't a draft.",
       code: "two_spellings",
     )
+    some(:negated_names(names)) => fail error.with_sentence(
+      error.conflict(code: "negated_name"),
+      `A group's name can't begin with the word "not": {names}. Rename the group, or drop the "not" and use the form no or some_not.`,
+      [("names", names.map(name => "\"{name}\"").join(", "))],
+    )
     some(:contradictory) =>
       fail error.conflict("The statements contradict each other.", code: "contradictory")
     some(:wrong_key(number)) =>
       fail error.conflict("The key to conclusion {number} is wrong.", code: "wrong_key")
   }
+}
+
+// An error's message is logged, so a refusal has the tutor's names beside it, and they're only put
+// into the reply.
+fn quoting_names(request: http.Request, refusal: error.Error) -> http.Response {
+  some((sentence, [("names", names)])) =
+    refusal.sentence() else return http.json_errors(request, refusal)
+  message = sentence.replace(`{names}`, names)
+  http.json(
+    refusal.status,
+    json.object().text("error", message).text("code", refusal.client_code()).finish(),
+  )
 }
 
 // Candidates no longer find the question, but keep their attempts at it.

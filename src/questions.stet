@@ -165,6 +165,18 @@ pub fn Spellings.respell(self, statement: Statement) -> Statement? {
   }
 }
 
+// Like `groups`, but a group that's spelled in two ways is there once, as it was first spelled.
+pub fn Question.distinct_groups(self) -> List<Group> {
+  claim every group in result { @names(group) }
+  claim every group: Group {
+    if @names(group) {
+      any first in result { is_same_group(first, group) }
+    }
+  }
+
+  @spellings().by_key.values()
+}
+
 pub fn Question.spells_a_group_twice(self) -> Bool {
   claim result == not @has_one_spelling_each()
 

@@ -1,16 +1,21 @@
-// Checks a tutor's question: that its statements agree, and that its answer key is right.
+// Checks a tutor's question: that its names don't mislead, that its statements agree, and that its
+// answer key is right.
 import json { Json }
 import ./explanations { Explanation }
 import ./marking
 import ./meaning { are_contradictory, is_right }
-import ./misleading
+import ./misleading { NameProblem }
 import ./questions { Question }
-import ./statements { Verdict }
+import ./statements { Group, Verdict }
 
 pub data CheckedKey is Json { key: Verdict, is_key_right: Bool, explanation: Explanation }
 
 // If there's a contradiction then no conclusion has a verdict, and `conclusions` is empty.
-pub data Review is Json { contradiction: List<Text>?, conclusions: List<CheckedKey> }
+pub data Review is Json {
+  name_problems: List<NameProblem>,
+  contradiction: List<Text>?,
+  conclusions: List<CheckedKey>,
+}
 
 pub fn review(question: Question) -> Review {
   claim (result.contradiction is not none) == are_contradictory(question.premises())
@@ -30,8 +35,9 @@ pub fn review(question: Question) -> Review {
       and explanations.explain(question, each.statement) == checked.explanation
   }
 
+  name_problems = misleading.name_problems(question)
   if explanations.contradiction(question) is some(proof) {
-    return Review { contradiction: proof, conclusions: [] }
+    return Review { name_problems, contradiction: proof, conclusions: [] }
   }
 
   conclusions = question.conclusions.map(conclusion => {
@@ -44,7 +50,7 @@ pub fn review(question: Question) -> Review {
     }
   })
 
-  Review { contradiction: none, conclusions }
+  Review { name_problems, contradiction: none, conclusions }
 }
 
 pub spec fn is_fit_to_publish(question: Question) -> Bool {
@@ -57,13 +63,20 @@ pub spec fn is_fit_to_publish(question: Question) -> Bool {
 }
 
 // Conclusions are numbered from 1.
-pub type Flaw = two_spellings | contradictory | wrong_key(conclusion: Int)
+pub type Flaw =
+  | two_spellings
+  | negated_names(List<Group>)
+  | contradictory
+  | wrong_key(conclusion: Int)
 
 pub fn find_flaw(question: Question) -> Flaw? {
   claim (result is none) == is_fit_to_publish(question)
 
   // Saving a question respells it, but an earlier build may have matched fewer names.
   if question.spells_a_group_twice() { return :two_spellings }
+  negated = misleading.negated_names(question)
+  if not negated.is_empty() { return :negated_names(negated) }
+
   premises = question.premises()
   for at, conclusion in question.conclusions {
     verdict = marking.verdict(premises, conclusion.statement) else return :contradictory
