@@ -608,6 +608,83 @@ test "a draft with a name that begins with not is saved, but can't be published"
   })
 }
 
+test "a draft with a singular beside its plural is saved, but can't be published" {
+  with_server(() => {
+    tara = join("tara", :tutor)
+    given = "all poets teachers, no teacher judges"
+    typed = json.encode(asking(given, "no poets judges", :certain, groups_have_members: true))
+    saved = tara.post("/questions", typed)
+    refused = tara.post("/questions/1/publish", "")
+    expect (saved.status(), refused.status()) == (201, 409)
+    expect refused.text_at("code") == "similar_names"
+    expect refused.text_at("error")
+      == `These would be marked as different groups: "teacher" and "teachers". `
+        + `If two mean the same, use one name throughout. If not, rename one of them.`
+    expect saved.json_at("review.name_problems")
+      == `[{"code":"similar_names","names":["teacher","teachers"]}]`
+
+    expect tara.put("/questions/1", typed.replace(`"teacher"`, `"teachers"`)).status() == 200
+    expect tara.post("/questions/1/publish", "").status() == 204
+  })
+}
+
+test "a review lists similar names in the order that they appear, with the shorter first" {
+  with_server(() => {
+    tara = join("tara", :tutor)
+    for (given, conclusion, problems) in [
+      (
+        "all cities boxes",
+        "some Box city",
+        `[{"code":"similar_names","names":["city","cities"]},{"code":"similar_names","names":["Box","boxes"]}]`,
+      ),
+      ("all man men", "some men man", "[]"),
+    ] {
+      typed = json.encode(asking(given, conclusion, groups_have_members: true))
+      expect tara.post("/questions", typed).json_at("review.name_problems") == problems
+    }
+  })
+}
+
+test "a question that was published with misleading names stays open until it's withdrawn" {
+  with_server(() => {
+    (tara, chitra) = (join("tara", :tutor), join("chitra", :candidate))
+    for (name, code) in [("teacher", "similar_names"), ("not", "negated_name")] {
+      given = "all poets teachers, no {name} judges"
+      id = draft(tara, asking(given, "no poets judges", groups_have_members: true))
+      with db.Pool = db.new_pool(), Db = test_db.of_scene() {
+        expect is_accepted("update question set status = 'published' where id = {id}")
+      }
+
+      expect chitra.get("/practice").int_at("items.0.id") == id
+      marked = attempt(chitra, id, [certain])
+      expect marked.status() == 201
+      expect tara.post("/questions/{id}/withdraw", "").status() == 204
+      refused = tara.post("/questions/{id}/publish", "")
+      expect refused.status() == 409 and refused.text_at("code") == code
+      expect chitra.get("/practice").int_at("items.size") == 0
+      expect chitra.get("/attempts/{marked.int_at("id")}").body == marked.body
+    }
+  })
+}
+
+test "a question with several flaws is refused for the first in rank" {
+  with_server(() => {
+    tara = join("tara", :tutor)
+    flaws: List<(Str, Str)> = [
+      ("wrong_key", "all a b"),
+      ("contradictory", "some_not a b"),
+      ("similar_names", "all c cs"),
+      ("negated_name", "all d not"),
+      ("two_spellings", "all x y"),
+    ]
+    for at, (code, _) in flaws {
+      given = flaws[..at + 1].map(flaw => flaw.1).join(", ")
+      id = split_draft(tara, asking(given, "all b a", :certain))
+      expect tara.post("/questions/{id}/publish", "").text_at("code") == code
+    }
+  })
+}
+
 test "an attempt is its candidate's alone, and outlasts a restart and a withdrawal" {
   with_server(() => {
     (tara, chitra, chand) =
