@@ -19,6 +19,20 @@ pub fn negated_names(question: Question) -> List<Group> {
   question.distinct_groups().filter(group => is_negated(name_key(group)))
 }
 
+// This knows only the regular plurals, so not "man" and "men".
+fn is_plural_of(key: Str, singular: Str) -> Bool {
+  key.strip_prefix(singular) is some("s" | "es")
+    or (singular.strip_suffix("y") is some(stem) and key.strip_prefix(stem) is some("ies"))
+}
+
+pub spec fn has_similar_names(question: Question) -> Bool {
+  any one: Group {
+    any other: Group {
+      question.names(one) and question.names(other) and is_plural_of(name_key(other), name_key(one))
+    }
+  }
+}
+
 pub fn name_problems(question: Question) -> List<NameProblem> {
   negated_names(question).map(name => NameProblem { code: :negated_name, names: [name] })
 }

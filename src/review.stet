@@ -56,6 +56,7 @@ pub fn review(question: Question) -> Review {
 pub spec fn is_fit_to_publish(question: Question) -> Bool {
   question.has_one_spelling_each()
     and not misleading.has_negated_name(question)
+    and not misleading.has_similar_names(question)
     and not are_contradictory(question.premises())
     and every each in question.conclusions {
       is_right(each.key, question.premises(), each.statement)
