@@ -10,8 +10,6 @@
   conclusion by itself, so neither is here. A possibility is a conclusion that isn't impossible.
 - **Who makes accounts, and who sees what?** The spec doesn't say. An admin makes them, every
   candidate sees every published question, and a tutor sees the mistakes on their own questions.
-- **Should a tutor be warned of names that are nearly the same?** There's no warning. "Poet" and "poets"
-  are two groups, and so are names with look-alike letters. The only sign is an unexpected verdict.
 - **Should a mistake that takes two misreadings be named?** One is looked for. So going from "all a are
   b" and "all b are c" to "all c are a" is `unsupported`, and isn't counted as a `reversed_all`.
 - **Should an attempt's feedback be stored?** It's worked out again at each reading. So a new build may
@@ -30,7 +28,8 @@
    before answering.
 7. A tutor's report counts each mistake once, as the candidate was told of it.
 8. Only an admin adds an account or issues a token.
-9. No route publishes a question with a group whose first word is "not".
+9. No route publishes a question with a group whose first word is "not", or with one whose name is
+   another's with "s" or "es" added, or with a final "y" turned into "ies".
 
 ## Other rules
 - A question has a title of up to 200 characters, 1 to 20 statements and 1 to 10 conclusions. A group's
@@ -45,8 +44,13 @@
 - A question that an earlier build saved may spell one group in two ways. It's marked as if they were
   two groups, and a step gets the one that it spells exactly. It can't be published (`two_spellings`)
   until it's saved again, as a new question if it isn't a draft.
+- A name that's just "not" is negated too. `name_problems` gives each name as it was first spelled, and
+  puts similar pairs in the order of their earlier names. A refusal quotes all the names for its code.
+- A question that's already published stays open whatever its names are. Asking to publish it again is
+  refused if they mislead, which doesn't withdraw it.
 - A name can't begin or end with a space, and a step can only name the question's groups.
-- A draft may be contradictory or have a wrong key, so that its tutor can read the review and mend it.
+- A draft may have misleading names, be contradictory or have a wrong key, so that its tutor can read
+  the review and mend it.
 - A step is sound if it follows from the lines that it cites, however long the leap. Steps needn't
   reach the conclusion.
 - The score counts right verdicts. A right verdict with an unsound step scores, but the mistake is

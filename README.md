@@ -51,10 +51,10 @@ of "all poets are teachers", and gets this `counterexample`:
 |-|-|-|
 | Admin | `POST /accounts` | Adds a `candidate`, a `tutor` or an `admin`. An admin can also act as a tutor |
 | | `POST /accounts/:id/token` | Issues a token, which ends the account's last one |
-| Tutor | `POST /questions` | Saves a draft. Its `review` has any contradiction, or each conclusion's verdict and whether the key agrees |
+| Tutor | `POST /questions` | Saves a draft. Its `review` has any `name_problems`, and any contradiction or else each conclusion's verdict and whether the key agrees |
 | | `GET /questions`, `GET /questions/:id` | Their own questions, or one with its review |
 | | `PUT /questions/:id`, `DELETE /questions/:id` | Replaces or deletes a draft |
-| | `POST /questions/:id/publish` | Publishes it, or is 409 with the code `contradictory`, `wrong_key` or `two_spellings` |
+| | `POST /questions/:id/publish` | Publishes it, or is 409 with the first code that applies: `two_spellings`, `negated_name`, `similar_names`, `contradictory` or `wrong_key` |
 | | `POST /questions/:id/withdraw` | Hides it from candidates until it's published again |
 | | `GET /mistakes`, `GET /mistakes/steps` | Mistakes on their questions, by kind or by exact step. Both take `?question_id=` and `?kind=` |
 | Anyone signed in | `GET /practice`, `GET /practice/:id` | Published questions, without their keys |
@@ -63,6 +63,10 @@ of "all poets are teachers", and gets this `counterexample`:
 | Anyone | `GET /healthz` | Says whether the server is ready |
 
 - A statement's `form` is `all`, `no`, `some` or `some_not`.
+- `name_problems` is a list of `{"code", "names"}`, and any of them stops a question from being published.
+  A `negated_name` has "not" as its first word. `similar_names` are a name and the same with "s" or "es"
+  added, or with a final "y" turned into "ies". They aren't merged. Nothing else is looked for, so "man"
+  and "men", misspellings and look-alike letters go unnoticed, and are marked as different groups.
 - `steps` are optional. A step's `from` cites lines by number: the question's statements come first,
   and that answer's own steps follow them.
 - Without a faulty step to point at, the mistake behind a wrong verdict is a best guess, and has
@@ -83,9 +87,11 @@ stop at the routes: the SQL and JSON that carry values to and from the proved co
   number, and a group is only said to have members if the question assumes so.
 - Respelling a question keeps its forms, keys and order, and leaves one spelling for each group. It
   merges two names only if they match. Which names match is only tested.
-- The routes that publish do so only for a question that spells each group in one way, whose statements
-  agree and whose keys are all right. Their check passes every such question. For any other way, see
-  the database's rules below.
+- The routes that publish do so only for a question that spells each group in one way, has no negated
+  name or similar pair, and whose statements agree and whose keys are all right. Their check passes every
+  such question. For any other way, see the database's rules below.
+- `name_problems` is empty just when a question has no negated name or similar pair. Which names count
+  as those, what the list then holds and how the refusals rank are only tested.
 - An attempt can be graded just when it has one answer for each conclusion, and its steps cite only
   earlier lines and name only the question's groups. A step is judged on just the lines that it cites,
   by the numbers that the candidate was shown. A name that it copies from the question is never taken
@@ -108,7 +114,8 @@ stop at the routes: the SQL and JSON that carry values to and from the proved co
 The database keeps these rules, whichever route or program writes to it. Tests try to break each with
 plain SQL.
 - It won't publish a question with contradictory statements or a wrong key. It marks the question for
-  itself, in SQL that's tested and not proved. It takes two spellings for two groups.
+  itself, in SQL that's tested and not proved. It takes two spellings for two groups, and doesn't look
+  for negated or similar names.
 - It won't publish a question with a part that's missing or of the wrong sort, such as a key that isn't
   a verdict. It doesn't check the limits on sizes and names. A program that writes questions has to
   keep to those, since the server can't read a list that has a question which breaks them.

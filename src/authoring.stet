@@ -98,6 +98,11 @@ fn publish(tutor: Tutor, edit tx: Tx, id: Int) {
       `A group's name can't begin with the word "not": {names}. Rename the group, or drop the "not" and use the form no or some_not.`,
       [("names", names.map(name => "\"{name}\"").join(", "))],
     )
+    some(:similar_names(pairs)) => fail error.with_sentence(
+      error.conflict(code: "similar_names"),
+      `These would be marked as different groups: {names}. If two mean the same, use one name throughout. If not, rename one of them.`,
+      [("names", pairs.map(pair => "\"{pair.0}\" and \"{pair.1}\"").join("; "))],
+    )
     some(:contradictory) =>
       fail error.conflict("The statements contradict each other.", code: "contradictory")
     some(:wrong_key(number)) =>

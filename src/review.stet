@@ -27,6 +27,9 @@ pub fn review(question: Question) -> Review {
       }
   }
 
+  claim result.name_problems.is_empty()
+    == not (misleading.has_negated_name(question) or misleading.has_similar_names(question))
+
   // The tutor is shown the evidence for each conclusion, beside its own key.
   claim result.contradiction == explanations.contradiction(question)
   claim every at, checked in result.conclusions {
@@ -67,6 +70,7 @@ pub spec fn is_fit_to_publish(question: Question) -> Bool {
 pub type Flaw =
   | two_spellings
   | negated_names(List<Group>)
+  | similar_names(List<(Group, Group)>)
   | contradictory
   | wrong_key(conclusion: Int)
 
@@ -77,6 +81,8 @@ pub fn find_flaw(question: Question) -> Flaw? {
   if question.spells_a_group_twice() { return :two_spellings }
   negated = misleading.negated_names(question)
   if not negated.is_empty() { return :negated_names(negated) }
+  similar = misleading.similar_names(question)
+  if not similar.is_empty() { return :similar_names(similar) }
 
   premises = question.premises()
   for at, conclusion in question.conclusions {
