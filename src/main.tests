@@ -907,6 +907,40 @@ test "the reports count just the mistakes that candidates were told of" (sitting
   })
 }
 
+// ## Attempts that an earlier build saved
+
+// Stores a wrong answer by the candidate named "first" to question 1, which has one conclusion. The
+// rows are written out, so that they stay as that build left them whatever this one would save.
+fn save_old_attempt(answer: Str, told: Told) {
+  with db.Pool = db.new_pool(), Db = test_db.of_scene() {
+    expect is_accepted("""
+      insert into attempt (candidate_id, question_id, answers, score, out_of)
+      select id, 1, jsonb_build_array({answer}::text::jsonb), 0, 1 from account where name = 'first'
+      """)
+    expect is_accepted("""
+      insert into mistake
+        (candidate_id, question_id, attempt_id, conclusion, kind, is_inferred, from_lines, to_line)
+      select candidate_id, 1, id, 1, {told.kind}, {told.is_inferred}, {told.from}::text[], {told.to}
+      from attempt order by id desc limit 1
+      """)
+  }
+}
+
+fn was_told(kind: Str, from: List<Text>, to: Str, is_inferred: Bool = true) -> Told {
+  Told { candidate: :first, question_id: 1, kind, from, to, is_inferred }
+}
+
+test "an old attempt quotes the lines that were counted for it" {
+  with_server(() => {
+    (tara, first) = (join("tara", :tutor), join("first", :candidate))
+    _ = published(tara, asking("no judges poets, all poets teachers", "some poets teachers"))
+    told = was_told("assumed_members", ["no judges are poets"], "some poets are teachers")
+    save_old_attempt(`{"verdict":"certain","steps":[]}`, told)
+    expect mistakes_told(first.get("/attempts/1"), :first) == [told]
+    check_reports(tara, "", [told])
+  })
+}
+
 test "the database itself refuses a second mistake for one answer" {
   with_server(() => {
     id = published(join("tara", :tutor), asking("all a b", "all b a"))
