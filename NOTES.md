@@ -12,9 +12,10 @@
   candidate sees every published question, and a tutor sees the mistakes on their own questions.
 - **Should a mistake that takes two misreadings be named?** One is looked for. So going from "all a are
   b" and "all b are c" to "all c are a" is `unsupported`, and isn't counted as a `reversed_all`.
-- **Should an attempt's feedback be stored?** It's worked out again at each reading. So a new build may
-  quote other lines than the report counted. And a candidate who keeps reading a slow attempt, on a
-  question of 20 statements, can hold others up by about a second a request. No rate is limited.
+- **Should the reports drop a mistake that an earlier build wrongly blamed on a sound step?** On a
+  question that spells a group in two ways, such a build could misread a step. Rules 5 and 7 then clash,
+  and rule 5 wins: the attempt shows that answer's true mistake or none, and the reports keep what the
+  candidate was first told. No other attempt differs from the reports, and no new one can.
 
 ## Rules that must always hold
 1. A verdict is never wrong. A certain conclusion is true whenever the statements are, an impossible
@@ -26,7 +27,8 @@
 5. A candidate is never blamed for a sound step, and is shown the first step that isn't sound.
 6. Nobody sees another tutor's drafts or another candidate's attempts, and a candidate sees no key
    before answering.
-7. A tutor's report counts each mistake once, as the candidate was told of it.
+7. A tutor's report counts each mistake once, as the candidate was told of it. An attempt shows the same
+   mistakes whenever it's read, whichever build saved it, and the report counts just those.
 8. Only an admin adds an account or issues a token.
 9. No route publishes a question with a group whose first word is "not", or with one whose name is
    another's with "s" or "es" added, or with a final "y" turned into "ies".
@@ -57,5 +59,6 @@
   still shown and counted.
 - Each answer adds at most one mistake to the reports, and every attempt counts. Reports lead with what
   the most candidates got wrong, and don't name them.
+- A mistake keeps the `kind`, `from` and `to` that it was saved with. Its advice is today's for that kind.
 - Withdrawing a question keeps its attempts and its mistakes.
 - The account with id 1 is the admin whom `ADMIN_TOKEN` signs in.

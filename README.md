@@ -98,7 +98,11 @@ stop at the routes: the SQL and JSON that carry values to and from the proved co
   for another group.
 - An answer is graded correct just when its verdict is right, and the score counts those. The step
   that's blamed is the first that doesn't follow from the lines it cites, and a right answer with sound
-  steps is blamed for nothing. Each answer's feedback has its own grade and its own conclusion's evidence.
+  steps is blamed for nothing. Each answer's feedback has its own conclusion's evidence, and its own
+  grade if this build saved it.
+- Whichever build saved an attempt, each answer shows just the mistake that's stored for it, with that
+  kind's advice, and only ever points at its first unsound step. Storing and fetching the mistakes is
+  only tested, as is showing them on an old question that spells a group in two ways (see NOTES.md).
 - A mistake's `to` is what the blamed step or the wrong verdict asserts, its `from` has only lines that
   were cited (for a verdict, the question's statements), and `to` doesn't follow from them. For a wrong
   `undecided` it's the other way round: they're a sound inference that settles the conclusion.
@@ -127,7 +131,8 @@ plain SQL.
   says or on how a candidate answered. Each scene is played twice, with only that secret changed. Gaps
   in ids do show that other drafts and attempts exist.
 - Both reports, with their filters, order and pages, equal a count of the feedback that candidates were
-  given, on drawn runs of attempts.
+  given, on drawn runs of attempts. They still do once the stored mistakes are renamed, as if another
+  build had saved them.
 - Verdicts, and what the server and the database will publish, are compared with trying every world of
   three groups. Verdicts are also compared with the textbook counts of valid syllogisms, and drawn
   proofs are read back and checked a sentence at a time.

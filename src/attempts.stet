@@ -2,10 +2,11 @@
 import error
 import ./answers { Answer, Inference }
 import ./chains
-import ./feedback { Feedback }
+import ./feedback { Counted, Feedback }
 import ./grading { Grade }
 import ./meaning { is_right }
 import ./questions { Question }
+import ./statements { Statement, Verdict }
 
 pub data Graded { grades: List<Grade>, score: Int }
 
@@ -77,21 +78,62 @@ pub fn grade(question: Question, sent: [Answer]) -> Graded {
   Graded { grades, score: grades.count(each => each.is_correct) }
 }
 
-pub fn give_feedback(question: Question, sent: [Answer]) -> List<Feedback> {
+// `counted` has the mistakes that were stored with the attempt, by their conclusions' numbers.
+pub fn give_feedback(
+  question: Question,
+  sent: [Answer],
+  counted: Map<Int, Counted>,
+) -> List<Feedback> {
   claim succeeds == fits(sent, question)
   claim if succeeds {
     result.size == sent.size and every at, given in result {
       given.answer == sent[at]
-        and given.conveys(
-          grade(question, sent).grades[at],
+        and given.is_fair(
           question,
           question.conclusions[at].statement,
+          sent[at].inferences(question),
         )
     }
   }
 
-  grades = grade(question, sent).grades
+  claim if succeeds and question.has_one_spelling_each() {
+    every at, given in result { given.repeats(counted.get(at + 1)) }
+  }
+
+  // What this build counts for an attempt gives back the whole of each answer's grade.
+  claim if succeeds and grade(question, sent) returns graded {
+    every at, given in result {
+      if feedback.as_counted(graded.grades[at]) returns fresh and counted.get(at + 1) == fresh {
+        given.conveys(graded.grades[at], question, question.conclusions[at].statement)
+      }
+    }
+  }
+
+  working = read(question, sent)
   List.filled_by(sent.size, at => {
-    feedback.give(question, question.conclusions[at].statement, sent[at], grades[at])
+    conclusion = question.conclusions[at].statement
+    mistake =
+      unless_misread(counted.get(at + 1), question, conclusion, sent[at].verdict, working[at])
+    feedback.give(question, conclusion, sent[at], working[at], mistake)
   })
+}
+
+// On a question that spells a group in two ways, an earlier build could misread a step, and so
+// blame a sound one or pass an unsound one. Such an answer gets its true mistake, or none.
+fn unless_misread(
+  counted: Counted?,
+  question: Question,
+  conclusion: Statement,
+  given: Verdict,
+  steps: [Inference],
+) -> Counted? {
+  if not question.spells_a_group_twice() { return counted }
+  fresh = feedback.as_counted(grading.grade(question, conclusion, given, steps))
+  if blamed_step(counted) == blamed_step(fresh) { counted } else { fresh }
+}
+
+// What the step that's blamed says, in any spelling.
+fn blamed_step(mistake: Counted?) -> Text? {
+  counted = try mistake
+  if counted.is_inferred { none } else { questions.name_key(counted.to_line) }
 }

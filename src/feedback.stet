@@ -1,11 +1,26 @@
 // What a candidate is told about one answer.
 import json { Json }
-import ./answers { Answer }
+import sql { Row }
+import ./answers { Answer, Inference }
 import ./explanations { Explanation }
 import ./grading { Grade, Slip }
+import ./meaning { is_right }
 import ./mistakes { Mistake }
 import ./questions { Question }
 import ./statements { Statement }
+
+// A mistake as it's stored, which is what the reports count and what its candidate is shown.
+pub data Counted is Row { kind: Mistake, is_inferred: Bool, from_lines: List<Text>, to_line: Text }
+
+pub fn as_counted(grade: Grade) -> Counted? {
+  slip = try grade.slip
+  Counted {
+    kind: slip.mistake,
+    is_inferred: slip.step is none,
+    from_lines: slip.inference.from.map(line => line.in_words()),
+    to_line: slip.inference.to.in_words(),
+  }
+}
 
 // If the mistake is in one of the candidate's own steps, `step` says which, and `explanation` is
 // about what that step says. Otherwise the mistake is inferred from the verdict.
@@ -56,27 +71,69 @@ pub spec fn Feedback.conveys(
     }
 }
 
-// The question's statements must agree, as those of a published one do.
-pub fn give(question: Question, conclusion: Statement, answer: Answer, grade: Grade) -> Feedback {
-  claim result.answer == answer and result.conveys(grade, question, conclusion)
-
-  Feedback {
-    answer,
-    is_correct: grade.is_correct,
-    mistake: grade.slip.map(slip => show(slip, question)),
-    explanation: explain(question, conclusion),
+// Whether it shows just the mistake that was counted, if there is one.
+pub spec fn Feedback.repeats(self, counted: Counted?) -> Bool {
+  match counted {
+    some(stored) => @mistake is some(shown)
+      and shown.kind == stored.kind
+      and shown.advice == stored.kind.advice
+      and shown.is_inferred == stored.is_inferred
+      and shown.from == stored.from_lines
+      and shown.to == stored.to_line
+    none => @mistake is none
   }
 }
 
-fn show(slip: Slip, question: Question) -> ShownMistake {
+// Whether all that's worked out afresh is right, whatever was counted.
+pub spec fn Feedback.is_fair(
+  self,
+  question: Question,
+  conclusion: Statement,
+  steps: [Inference],
+) -> Bool {
+  @is_correct == is_right(@answer.verdict, question.premises(), conclusion)
+    and explanations.explain(question, conclusion) == @explanation
+    and if @mistake is some(shown) and shown.step is some(number) {
+      grading.find_unsound_step(question, steps) == number - 1
+    }
+}
+
+// The question's statements must agree, as those of a published one do.
+pub fn give(
+  question: Question,
+  conclusion: Statement,
+  answer: Answer,
+  steps: [Inference],
+  counted: Counted?,
+) -> Feedback {
+  claim result.answer == answer and result.is_fair(question, conclusion, steps)
+  claim result.repeats(counted)
+
+  // What this build counts for an answer gives back the whole of its grade.
+  claim if grading.grade(question, conclusion, answer.verdict, steps) returns grade {
+    if counted == as_counted(grade) { result.conveys(grade, question, conclusion) }
+  }
+
+  explanation = explain(question, conclusion)
+  Feedback {
+    answer,
+    is_correct: answer.verdict == explanation.verdict,
+    mistake: counted.map(stored => show(stored, question, steps)),
+    explanation,
+  }
+}
+
+// Which step is at fault isn't stored, since that's a matter of logic and not of naming.
+fn show(counted: Counted, question: Question, steps: [Inference]) -> ShownMistake {
+  blamed = if counted.is_inferred { none } else { grading.find_unsound_step(question, steps) }
   ShownMistake {
-    kind: slip.mistake,
-    is_inferred: slip.step is none,
-    step: slip.step,
-    from: slip.inference.from.map(line => line.in_words()),
-    to: slip.inference.to.in_words(),
-    advice: slip.mistake.advice,
-    explanation: slip.step.map(_ => explain(question, slip.inference.to)),
+    kind: counted.kind,
+    is_inferred: counted.is_inferred,
+    step: blamed.map(at => at + 1),
+    from: counted.from_lines,
+    to: counted.to_line,
+    advice: counted.kind.advice,
+    explanation: blamed.map(at => explain(question, steps[at].to)),
   }
 }
 

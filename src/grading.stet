@@ -71,6 +71,20 @@ spec fn accounts_for(
   }
 }
 
+// Returns its index.
+pub fn find_unsound_step(question: Question, steps: [Inference]) -> Int? {
+  claim if result is some(at) {
+    0 <= at < steps.size
+      and not is_sound(steps[at], question.assumptions())
+      and every step in steps[..at] { is_sound(step, question.assumptions()) }
+  } else {
+    every step in steps { is_sound(step, question.assumptions()) }
+  }
+
+  assumed = question.assumptions()
+  steps.find_where(step => not marking.follows(step.from + copy assumed, step.to))
+}
+
 // The question's statements must agree, as those of a published one do.
 pub fn grade(
   question: Question,
@@ -109,8 +123,7 @@ pub fn grade(
 
   right = marking.verdict(question.premises(), conclusion) else panic("the statements agree")
   is_correct = given == right
-  assumed = question.assumptions()
-  if steps.find_where(step => not marking.follows(step.from + copy assumed, step.to)) is some(at) {
+  if find_unsound_step(question, steps) is some(at) {
     (mistake, inference) = diagnose(question, steps[at])
     return Grade { is_correct, slip: Slip { mistake, inference, step: at + 1 } }
   }

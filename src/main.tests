@@ -942,6 +942,27 @@ test "an old attempt quotes the lines that were counted for it" {
   })
 }
 
+test "an old attempt isn't blamed for a step that its build misread" {
+  with_server(() => {
+    (tara, first) = (join("tara", :tutor), join("first", :candidate))
+    _ = split_published(tara, asking("all a x, all y b", "all a b"))
+    repeated = Step { from: [2], statement: said("all civil\u{a0}servants b") }
+    backward = Step { from: [2], statement: said("all b civil\u{a0}servants") }
+
+    // That build read each of these steps as if it had the first spelling.
+    line: Text = "all civil\u{a0}servants are b"
+    unfair = was_told("unsupported", [line], "all civil servants are b", is_inferred: false)
+    fair = was_told("unsupported", [line], "all b are civil servants", is_inferred: false)
+    save_old_attempt(json.encode(Answer { ..certain, steps: [repeated] }), unfair)
+    save_old_attempt(json.encode(Answer { ..certain, steps: [repeated, backward] }), unfair)
+    save_old_attempt(json.encode(Answer { ..certain, steps: [backward] }), fair)
+    expect first.get("/attempts/1").json_at("feedback.0.mistake.is_inferred") == "true"
+    expect first.get("/attempts/2").int_at("feedback.0.mistake.step") == 2
+    expect first.get("/attempts/2").text_at("feedback.0.mistake.kind") == "reversed_all"
+    expect mistakes_told(first.get("/attempts/3"), :first) == [fair]
+  })
+}
+
 // Every kind that a build has ever stored. Add to these, and never remove or rename one.
 const stored_kinds: List<Text> = [
   "assumed_members", "reversed_all", "joined_two_somes", "joined_two_negatives",

@@ -122,13 +122,18 @@ fn add_attempt(candidate: Candidate, edit tx: Tx, id: Int, new: NewAttempt) -> S
   database.saved(attempt_id)
 }
 
-// A published question never changes, so the feedback can be worked out again from the answers.
+// A published question never changes, so the evidence can be worked out again from the answers. But
+// builds differ in how they name mistakes, so those are read from what the reports count.
 fn find_marked(candidate: Candidate, edit tx: Tx, id: Int) -> Marked? {
   Stored { attempt, answers: sent } = try tx.find<Stored>(access.own_attempts(candidate), id)
   question = row.required(
     tx.find<OpenQuestion>(access.attempted_questions(candidate), attempt.question_id)
   ).content.value
-  Marked { attempt: format.Flat(attempt), feedback: attempts.give_feedback(question, sent.value) }
+  counted = reports.recorded(candidate, edit tx, id)
+  Marked {
+    attempt: format.Flat(attempt),
+    feedback: attempts.give_feedback(question, sent.value, counted),
+  }
 }
 
 fn list_attempts(candidate: Candidate, paging: owned.Wanted<100>) -> Page<Attempt> {

@@ -95,9 +95,9 @@ pub fn Question.premises(self) -> List<Statement> {
 
 // A name that's pasted in often has marks that its reader can't see, or that a word processor put
 // in place of a space, a hyphen or an apostrophe.
-pub fn name_key(group: Group) -> Text {
+pub fn name_key(name: Str) -> Text {
   var plain = ""
-  for char in group.chars {
+  for char in name.chars {
     match char {
       '\u{2010}' | '\u{2011}' => plain.push('-')
       '\u{2018}' | '\u{2019}' => plain.push('\'')

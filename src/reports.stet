@@ -9,6 +9,7 @@ import server/http
 import server/owned
 import server/verbs { Verbs }
 import ./access { Candidate, SeenMistake, Tutor }
+import ./feedback { Counted }
 import ./grading { Grade }
 import ./mistakes { Mistake }
 
@@ -25,15 +26,24 @@ pub fn record(
   grades: [Grade],
 ) {
   for at, grade in grades {
-    slip = grade.slip else continue
-    from_lines = slip.inference.from.map(line => line.in_words())
+    Counted { kind, is_inferred, from_lines, to_line } = feedback.as_counted(grade) else continue
     tx.execute("""
       insert into {access.own_mistakes(candidate)}
         (question_id, attempt_id, conclusion, kind, is_inferred, from_lines, to_line)
-      values ({question_id}, {attempt_id}, {at + 1}, {slip.mistake}, {slip.step is none},
-        {from_lines}::text[], {slip.inference.to.in_words()})
+      values ({question_id}, {attempt_id}, {at + 1}, {kind}, {is_inferred},
+        {from_lines}::text[], {to_line})
       """)
   }
+}
+
+data Recorded is Row { conclusion: Int, counted: Counted }
+
+// Returns an attempt's mistakes, by their conclusions' numbers.
+pub fn recorded(candidate: Candidate, edit tx: Tx, attempt_id: Int) -> Map<Int, Counted> {
+  rows = tx.all<Recorded>(
+    "select * from {access.own_mistakes(candidate)} where attempt_id = {attempt_id}"
+  )
+  Map.of(rows, row => (row.conclusion, row.counted))
 }
 
 data Filter is http.Query { question_id: Int? = none, kind: Mistake? = none }
