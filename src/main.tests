@@ -12,7 +12,7 @@ import server/scenarios {
 import server/test_db
 import server/two_worlds
 import ./answers { Answer, Step }
-import ./helpers { Small, Smalls, asking, asking_about, said, verdict_by_trying }
+import ./helpers { Small, Smalls, all_said, asking, asking_about, said, verdict_by_trying }
 import ./questions { Conclusion, Question }
 import ./statements { Verdict }
 import ./feedback { Feedback }
@@ -527,6 +527,62 @@ test "a candidate is shown where their inference failed" {
   })
 }
 
+// Each conclusion is keyed undecided, and groups have members.
+fn undecided_on(given: Str, conclusions: Str) -> Question {
+  Question {
+    ..asking(given, "all a b", groups_have_members: true),
+    conclusions: all_said(conclusions).map(statement => Conclusion { statement, key: :undecided }),
+  }
+}
+
+fn named_in(marked: Reply) -> List<Text> {
+  mistakes_told(marked, :first).map(told => "{told.kind}: {told.from.join(", ")} / {told.to}")
+}
+
+test "reading a chain backward is reversed_all, and quotes the chain in order" {
+  with_server(() => {
+    (tara, chitra) = (join("tara", :tutor), join("chitra", :candidate))
+    id = published(
+      tara,
+      undecided_on("all teachers readers, all poets teachers", "all readers poets"),
+    )
+    both = Answer {
+      ..certain,
+      steps: [Step { from: [1, 2], statement: said("all readers poets") }],
+    }
+
+    for answer in [certain, both] {
+      expect named_in(attempt(chitra, id, [answer])) == [
+        "reversed_all: all poets are teachers, all teachers are readers / all readers are poets",
+      ]
+    }
+
+    one = Answer { ..certain, steps: [Step { from: [1], statement: said("all readers poets") }] }
+    expect named_in(attempt(chitra, id, [one]))
+      == ["unsupported: all teachers are readers / all readers are poets"]
+  })
+}
+
+test "a reversed chain ranks after one reversed statement, and ahead of the other misreadings" {
+  with_server(() => {
+    (tara, chitra) = (join("tara", :tutor), join("chitra", :candidate))
+    chain = "all poets teachers, all teachers readers"
+    quoted = "all poets are teachers, all teachers are readers"
+    some_judges = published(tara, undecided_on("{chain}, some readers judges", "some poets judges"))
+    expect named_in(attempt(chitra, some_judges, [certain]))
+      == ["reversed_all: {quoted} / some poets are judges"]
+
+    all_judges = published(
+      tara,
+      undecided_on("{chain}, all readers judges", "all readers poets, all teachers poets"),
+    )
+    expect named_in(attempt(chitra, all_judges, [certain, certain])) == [
+      "reversed_all: {quoted} / all readers are poets",
+      "reversed_all: all poets are teachers / all teachers are poets",
+    ]
+  })
+}
+
 // Stores a draft in which x and y are two spellings of one group, as an earlier build could.
 fn split_draft(tutor: TestClient, question: Question) -> Int {
   id = draft(tutor, question)
@@ -939,6 +995,26 @@ test "an old attempt quotes the lines that were counted for it" {
     save_old_attempt(`{"verdict":"certain","steps":[]}`, told)
     expect mistakes_told(first.get("/attempts/1"), :first) == [told]
     check_reports(tara, "", [told])
+  })
+}
+
+test "a reversed chain that was counted as unsupported stays so" {
+  with_server(() => {
+    (tara, first) = (join("tara", :tutor), join("first", :candidate))
+    id = published(
+      tara,
+      undecided_on("all teachers readers, all poets teachers", "all readers poets"),
+    )
+    lines: List<Text> = ["all teachers are readers", "all poets are teachers"]
+    earlier = was_told("unsupported", lines, "all readers are poets")
+    save_old_attempt(`{"verdict":"certain","steps":[]}`, earlier)
+    later = was_told("reversed_all", lines.reversed(), "all readers are poets")
+    expect mistakes_told(attempt(first, id, [certain]), :first) == [later]
+
+    again = first.get("/attempts/1")
+    expect mistakes_told(again, :first) == [earlier]
+    expect again.text_at("feedback.0.mistake.advice") == Mistake.unsupported.advice
+    check_reports(tara, "", [earlier, later])
   })
 }
 
