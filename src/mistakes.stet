@@ -28,10 +28,17 @@ pub Mistake is Row
 // `from` has the statements that were misread, and `belief` what they were taken to say or assume.
 pub data Misreading { mistake: Mistake, from: List<Statement>, belief: Statement }
 
-// Whether it's a misreading of one or two statements, and quotes the sort that its advice is about.
+// Whether it's one all statement or several, each one's predicate being the next one's subject.
+spec fn is_all_chain(lines: [Statement]) -> Bool {
+  lines.size >= 1
+    and (every line in lines { line.form == :all_are })
+    and every at in 1..lines.size { lines[at - 1].predicate == lines[at].subject }
+}
+
+// Whether it's a misreading of statements, and quotes the sort that its advice is about.
 pub spec fn is_misreading_of(mistake: Mistake, from: [Statement]) -> Bool {
   match mistake {
-    :reversed_all => from.size == 1 and from[0].form == :all_are
+    :reversed_all => is_all_chain(from)
     :reversed_some_not => from.size == 1 and from[0].form == :some_are_not
     :some_as_only_some | :some_as_all =>
       from.size == 1 and from[0].form is :some_are | :some_are_not

@@ -54,3 +54,66 @@ test "a statement that has no bearing is never quoted as misread" (smalls: Small
     }
   }
 }
+
+// ## Reversals, against trying every chain
+
+// Most of these lines are all statements, so that they make chains with forks, loops and shortcuts.
+type Name = a | b | c | d | e
+data Link { subject: Name, predicate: Name }
+data Other { form: Form, link: Link }
+type Links = List<Link> where 3 <= it.size <= 6
+type Others = List<Other> where it.size <= 2
+
+fn Link.statement(self, form: Form) -> Statement {
+  Statement { form, subject: @subject.name, predicate: @predicate.name }
+}
+
+// Every way to go on from `start` that uses no line twice, with `start` itself.
+fn chains_from(start: List<Statement>, lines: [Statement]) -> List<List<Statement>> {
+  next = lines.filter(line => {
+    line.form == :all_are
+      and line.subject == start[start.size - 1].predicate
+      and not start.has(line)
+  })
+
+  var found: List<List<Statement>> = [start]
+  for line in next { found.append(chains_from(start + [line], lines)) }
+  found
+}
+
+test "reversed_all quotes a shortest chain whose reversal explains the claim, whenever one does" (
+  links: Links,
+  others: Others,
+  form: Form,
+  has_members: Bool,
+) {
+  set_time_limit(2m)
+  lines = others.map(other => other.link.statement(other.form))
+    + links.map(link => link.statement(:all_are))
+  assumed = if has_members {
+    all_said("some a a, some b b, some c c, some d d, some e e")
+  } else {
+    []
+  }
+
+  every_chain =
+    lines.filter(line => line.form == :all_are).flat_map(line => chains_from([line], lines))
+  for subject in Name.all {
+    for predicate in Name.all {
+      claimed = Link { subject, predicate }.statement(form)
+      if marking.follows(lines + assumed, claimed) { continue }
+      found = find_misreading(lines, assumed, claimed)
+      if found?.mistake == :assumed_members { continue }  // It ranks first.
+
+      explaining = every_chain.filter(chain => {
+        belief = said("all {chain[chain.size - 1].predicate} {chain[0].subject}")
+        marking.verdict(lines + assumed + [belief], claimed) == :certain
+      })
+
+      expect (found?.mistake == :reversed_all) == not explaining.is_empty()
+      if found is some(Misreading { mistake: :reversed_all, from, .. }) {
+        expect explaining.has(from) and explaining.all(chain => from.size <= chain.size)
+      }
+    }
+  }
+}
