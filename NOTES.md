@@ -10,8 +10,6 @@
   conclusion by itself, so neither is here. A possibility is a conclusion that isn't impossible.
 - **Who makes accounts, and who sees what?** The spec doesn't say. An admin makes them, every
   candidate sees every published question, and a tutor sees the mistakes on their own questions.
-- **Should a mistake that takes two misreadings be named?** One is looked for. So going from "all a are
-  b" and "all b are c" to "all c are a" is `unsupported`, and isn't counted as a `reversed_all`.
 - **Should the reports drop a mistake that an earlier build wrongly blamed on a sound step?** On a
   question that spells a group in two ways, such a build could misread a step. Rules 5 and 7 then clash,
   and rule 5 wins: the attempt shows that answer's true mistake or none, and the reports keep what the
@@ -32,6 +30,7 @@
 8. Only an admin adds an account or issues a token.
 9. No route publishes a question with a group whose first word is "not", or with one whose name is
    another's with "s" or "es" added, or with a final "y" turned into "ies".
+10. What `reversed_all` quotes is one all statement or one chain, from the lines that were cited.
 
 ## Other rules
 - A question has a title of up to 200 characters, 1 to 20 statements and 1 to 10 conclusions. A group's
@@ -59,6 +58,8 @@
   still shown and counted.
 - Each answer adds at most one mistake to the reports, and every attempt counts. Reports lead with what
   the most candidates got wrong, and don't name them.
+- One misreading is looked for behind a mistake. Assuming members ranks first, then reversing one all
+  statement, then reversing the shortest chain that explains it, and then the others.
 - A mistake keeps the `kind`, `from` and `to` that it was saved with. Its advice is today's for that kind.
 - Withdrawing a question keeps its attempts and its mistakes.
 - The account with id 1 is the admin whom `ADMIN_TOKEN` signs in.

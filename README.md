@@ -71,6 +71,8 @@ of "all poets are teachers", and gets this `counterexample`:
   and that answer's own steps follow them.
 - Without a faulty step to point at, the mistake behind a wrong verdict is a best guess, and has
   `is_inferred`. A mistake's kind is always a guess at why it was made. src/mistakes.stet lists them.
+- `reversed_all` is also reading a chain backward, as in going from "all a are b" and "all b are c" to
+  "all c are a". Its `from` then has the shortest chain that explains the mistake, in the chain's order.
 - A long list has a `next`, to pass as `?after=`, and takes a `?limit=`. To retry a write safely, send
   an `Idempotency-Key` header.
 
@@ -106,9 +108,10 @@ stop at the routes: the SQL and JSON that carry values to and from the proved co
 - A mistake's `to` is what the blamed step or the wrong verdict asserts, its `from` has only lines that
   were cited (for a verdict, the question's statements), and `to` doesn't follow from them. For a wrong
   `undecided` it's the other way round: they're a sound inference that settles the conclusion.
-- A `reversed_all` quotes one all statement, and the other misreadings likewise quote the sort that
-  they're about. The lines that `assumed_members` quotes would prove its `to` if a group had members.
-  That the kind is the likeliest, and that no idle line is quoted as misread, is only tested.
+- A `reversed_all` quotes one all statement or one chain of them, in order, and the other misreadings
+  likewise quote the sort that they're about. The lines that `assumed_members` quotes would prove its `to`
+  if a group had members. That the kind is the likeliest, that a chain is the shortest to explain the
+  mistake, and that no idle line is quoted as misread, is only tested.
 - A question is posed in the same way whatever its keys are, and they don't decide whether an attempt
   can be graded. The routes for practice work out a verdict only to save or show an attempt. That the
   words of a refusal don't depend on a key is only tested.
@@ -139,4 +142,4 @@ plain SQL.
 - Other tests cover how short proofs and counterexamples are, who may call each route, races and
   retries, and a search for a request that gets a 500.
 - test/largest.py runs the largest questions and attempts through the built server, each in under a
-  second. An attempt that's made to be slow has taken 3 s to save, and half that to read again.
+  second. An attempt that's made to be slow has taken 1.2 s to save, and 0.5 s to read again.

@@ -3,7 +3,7 @@
 import json { Json }
 import sql { Row }
 import ./marking
-import ./meaning { are_among, is_right }
+import ./meaning { World, are_among, are_true, is_right }
 import ./statements { Form, Group, Statement }
 
 pub table Mistake      | advice: Str {
@@ -88,8 +88,25 @@ pub fn find_misreading(
   }
 
   if find_assumed_members(lines, assumed, claimed) is some(found) { return found }
+  known = without_implied(lines + assumed)
   misreadings(lines, claimed)
-    .first_where(misreading => is_certain(lines + assumed + [misreading.belief], claimed))
+    .first_where(misreading => is_certain(copy known + [misreading.belief], claimed))
+}
+
+// Drops each premise that follows from the rest. A long chain has hundreds of reversals to try, and
+// each try would otherwise follow that chain again for every step and every group's members.
+fn without_implied(premises: [Statement]) -> List<Statement> {
+  claim every world: World { are_true(result, world) == are_true(premises, world) }
+
+  var kept = copy premises
+  for at in reverse 0..premises.size {
+    invariant at <= kept.size
+    invariant every world: World { are_true(kept, world) == are_true(premises, world) }
+
+    if marking.follows(kept[..at] + kept[at + 1..], kept[at]) { kept.remove(at) }
+  }
+
+  kept
 }
 
 fn is_certain(believed: [Statement], claimed: Statement) -> Bool {
@@ -125,11 +142,7 @@ fn find_assumed_members(
 fn misreadings(lines: [Statement], claimed: Statement) -> List<Misreading> {
   claim every misreading in result { misreading.fits(lines) }
 
-  var found = List<Misreading>()
-  for line in lines.filter(line => line.form == :all_are) {
-    found.push(misread(:reversed_all, line, reversed(line)))
-  }
-
+  var found = reversals(lines)
   for at, second in lines {
     found.append(lines[..at].filter_map(first => misjoin(first, second, claimed)))
   }
@@ -145,6 +158,32 @@ fn misreadings(lines: [Statement], claimed: Statement) -> List<Misreading> {
       found.push(misread(:some_as_only_some, line, Statement { ..way, form: :some_are_not }))
       found.push(misread(:some_as_all, line, Statement { ..way, form: :all_are }))
     }
+  }
+
+  found
+}
+
+// Each all statement read backward, and then each chain of them, the shortest first. Chains with
+// the same ends give the same belief, so this goes breadth first and keeps just the first of those.
+fn reversals(lines: [Statement]) -> List<Misreading> {
+  claim every misreading in result { misreading.fits(lines) }
+
+  links = lines.filter(line => line.form == :all_are)
+  var found = links.map(link => misread(:reversed_all, link, reversed(link))), done = 0
+  while done < found.size {
+    invariant every each in found {
+      is_all_chain(each.from) and each.mistake == :reversed_all and are_among(each.from, lines)
+    }
+
+    chain = copy found[done].from
+    for link in links.filter(link => link.subject == chain[chain.size - 1].predicate) {
+      belief = Statement { form: :all_are, subject: link.predicate, predicate: chain[0].subject }
+      if not found.any(each => each.belief == belief) {
+        found.push(Misreading { mistake: :reversed_all, from: chain + [link], belief })
+      }
+    }
+
+    done += 1
   }
 
   found

@@ -49,6 +49,7 @@ def holds(statement, individuals):
 # Each has 20 statements, in a shape that makes one part of the work as large as it can be.
 SHAPES = {
     "one chain": [said("all", n, n + 1) for n in range(20)],
+    "a ring of alls": [said("all", n, (n + 1) % 20) for n in range(20)],
     "separate pairs": [said("no", 2 * n, 2 * n + 1) for n in range(20)],
     "a star of somes": [said("some", 0, n + 1) for n in range(20)],
     "a star of exceptions": [said("some_not", n + 1, 0) for n in range(20)],
@@ -79,6 +80,22 @@ def try_shape(tutor, candidate, statements):
         individuals = feedback["explanation"]["counterexample"]
         assert all(holds(each, individuals) for each in statements)
         assert not holds(conclusion, individuals) and len(individuals) <= 20
+
+
+def try_reversals(tutor, candidate):
+    """Only the longest of 210 chains explains the last step, and each step promises somebody."""
+    backward = said("all", 20, 0)
+    question = {"title": "Chain", "groups_have_members": True, "statements": SHAPES["one chain"],
+                "conclusions": [{"statement": backward, "key": "undecided"}] * 10}
+    number = call(tutor, "POST", "/questions", question, 201)["id"]
+    call(tutor, "POST", f"/questions/{number}/publish", None, 204)
+    steps = [{"from": list(range(1, 21 + n)), "statement": statement}
+             for n, statement in enumerate(SHAPES["a star of somes"][:19] + [backward])]
+    answers = [{"verdict": "certain", "steps": steps}] * 10
+    marked = timed(candidate, "POST", f"/practice/{number}/attempts", {"answers": answers}, 201)
+    chain = [f"all {each['subject']} are {each['predicate']}" for each in SHAPES["one chain"]]
+    for feedback in marked["feedback"]:
+        assert (feedback["mistake"]["kind"], feedback["mistake"]["from"]) == ("reversed_all", chain)
 
 
 def try_quota(tutor):
@@ -117,6 +134,7 @@ try:
         try_shape(tutor, candidate, statements)
     for path in ["/questions", "/practice", "/mistakes", "/mistakes/steps"]:
         assert timed(tutor, "GET", path)["items"]
+    try_reversals(tutor, candidate)
     try_quota(tutor)
 finally:
     server.terminate()
