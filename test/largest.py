@@ -98,6 +98,20 @@ def try_reversals(tutor, candidate):
         assert (feedback["mistake"]["kind"], feedback["mistake"]["from"]) == ("reversed_all", chain)
 
 
+def try_names(tutor):
+    """Each of 60 long names is in a problem, and the refusal has to quote them all."""
+    for code, start in [("negated_name", "not "), ("similar_names", "")]:
+        stems = [start + "\U00011013" * (58 - len(start)) + chr(0x20000 + n) for n in range(30)]
+        pairs = [{"form": "all", "subject": stem, "predicate": stem + "s"} for stem in stems]
+        question = {"title": "Names", "groups_have_members": True, "statements": pairs[:20],
+                    "conclusions": [{"statement": each, "key": "undecided"} for each in pairs[20:]]}
+        saved = timed(tutor, "POST", "/questions", question, 201)
+        assert len(saved["review"]["name_problems"]) == (90 if start else 30)
+        refused = timed(tutor, "POST", f"/questions/{saved['id']}/publish", None, 409)
+        assert refused["code"] == code
+        assert all(f'"{stem}{end}"' in refused["error"] for stem in stems for end in ["", "s"])
+
+
 def try_quota(tutor):
     question = {"title": "Small", "groups_have_members": False, "statements": [said("all", 0, 1)],
                 "conclusions": [{"statement": said("all", 1, 0), "key": "undecided"}]}
@@ -135,6 +149,7 @@ try:
     for path in ["/questions", "/practice", "/mistakes", "/mistakes/steps"]:
         assert timed(tutor, "GET", path)["items"]
     try_reversals(tutor, candidate)
+    try_names(tutor)
     try_quota(tutor)
 finally:
     server.terminate()
