@@ -1,15 +1,6 @@
 # Notes
 
 ## Open questions about the spec
-- **What does a candidate's answer hold?** The spec promises to show "exactly where their inference
-  failed", but doesn't say that candidates show their working. Here an answer is a verdict, with
-  steps if the candidate wants. A faulty step is pointed out exactly. From a bare verdict the mistake
-  can only be inferred, and both the feedback and the tutor's report say when it was.
-- **Does "some" leave room for "all"?** Here it does, as in the exams: it means "at least one".
-- **Are "either I or II follows" and "is a possibility" wanted?** The spec has three verdicts for each
-  conclusion by itself, so neither is here. A possibility is a conclusion that isn't impossible.
-- **Who makes accounts, and who sees what?** The spec doesn't say. An admin makes them, every
-  candidate sees every published question, and a tutor sees the mistakes on their own questions.
 - **Should the reports drop a mistake that an earlier build wrongly blamed on a sound step?** On a
   question that spells a group in two ways, such a build could misread a step. Rules 5 and 7 then clash,
   and rule 5 wins: the attempt shows that answer's true mistake or none, and the reports keep what the
@@ -36,6 +27,9 @@
 - A question has a title of up to 200 characters, 1 to 20 statements and 1 to 10 conclusions. A group's
   name has up to 60 characters, and an answer up to 20 steps.
 - A tutor may keep 10,000 questions, and a candidate may try each question 100 times.
+- "Some" means at least one, and perhaps all.
+- Each conclusion is marked by itself. "Is a possibility" and "either I or II follows" are wanted, and
+  aren't built yet.
 - `groups_have_members` has no default. It covers a group that only a conclusion names.
 - Without that assumption, "all poets are teachers" and "no poets are teachers" don't contradict each
   other, since there may be no poets. A counterexample may then be an empty list, with nobody in it.
@@ -62,4 +56,4 @@
   statement, then reversing the shortest chain that explains it, and then the others.
 - A mistake keeps the `kind`, `from` and `to` that it was saved with. Its advice is today's for that kind.
 - Withdrawing a question keeps its attempts and its mistakes.
-- The account with id 1 is the admin whom `ADMIN_TOKEN` signs in.
+- Every candidate sees every published question. No rate of requests is limited.

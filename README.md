@@ -12,7 +12,8 @@ Postgres 14 or later has to be installed.
     stet run        # serves http://127.0.0.1:8080, on a development database
 
 For production, `stet release` writes the program to out/. It needs `ADMIN_TOKEN` and `DATABASE_URL`,
-and also reads `HOST`, `PORT` and `HOSTS` (the names that it answers to).
+and also reads `HOST`, `PORT` and `HOSTS` (the names that it answers to). `ADMIN_TOKEN` always signs in
+account 1, the first admin, even after a token is issued for that account.
 
 In another shell with the same `ADMIN_TOKEN`, on a new database:
 

@@ -77,6 +77,14 @@ test "only an admin hands out tokens, and a new token ends the last one" {
   })
 }
 
+test "ADMIN_TOKEN signs in account 1, even after that account is given a token" {
+  with_server(() => {
+    issued = with_token("issued", admin().post("/accounts/1/token", "").text_at("token"))
+    expect admin().post("/questions", poets).status() == 201
+    expect issued.get("/questions/1").status() == 200
+  })
+}
+
 test "a tutor can enter a question, and a candidate can't" {
   with_server(() => {
     added = join("tara", :tutor).post("/questions", poets)
