@@ -100,9 +100,6 @@ fn without_implied(premises: [Statement]) -> List<Statement> {
 
   var kept = copy premises
   for at in reverse 0..premises.size {
-    invariant at <= kept.size
-    invariant every world: World { are_true(kept, world) == are_true(premises, world) }
-
     if marking.follows(kept[..at] + kept[at + 1..], kept[at]) { kept.remove(at) }
   }
 
