@@ -1,14 +1,12 @@
 # Notes
 
 ## Open questions about the spec
-- **Should the reports drop a mistake that an earlier build wrongly blamed on a sound step?** On a
-  question that spells a group in two ways, such a build could misread a step. Rules 5 and 7 then clash,
-  and rule 5 wins: the attempt shows that answer's true mistake or none, and the reports keep what the
-  candidate was first told. No other attempt differs from the reports, and no new one can.
+None.
 
 ## Rules that must always hold
 1. A verdict is never wrong. A certain conclusion is true whenever the statements are, an impossible
-   one is then always false, and an undecided one can go either way.
+   one is then always false, and an undecided one can go either way. A possibility is certain if its
+   statement can be true, and otherwise impossible.
 2. Every counterexample satisfies all the statements and breaks the conclusion.
 3. A proof never reverses an all statement.
 4. A question with contradictory statements or a wrong answer key is never published, and a question
@@ -17,19 +15,34 @@
 6. Nobody sees another tutor's drafts or another candidate's attempts, and a candidate sees no key
    before answering.
 7. A tutor's report counts each mistake once, as the candidate was told of it. An attempt shows the same
-   mistakes whenever it's read, whichever build saved it, and the report counts just those.
+   mistakes whenever it's read, whichever build saved it, and the report counts just those. The one
+   exception is where an earlier build misread a step, on a question that spells a group in two ways.
+   The attempt then shows that answer's true mistake or none, and the reports keep every row.
 8. Only an admin adds an account or issues a token.
 9. No route publishes a question with a group whose first word is "not", or with one whose name is
    another's with "s" or "es" added, or with a final "y" turned into "ies".
 10. What `reversed_all` quotes is one all statement or one chain, from the lines that were cited.
+11. A published question with options has exactly one right option, and that's its key.
+12. Two conclusions that can both be false are never called a pair, and a possibility's example
+    satisfies all the statements and its own.
+13. A candidate is shown neither the right option nor the pairs before answering.
 
 ## Other rules
 - A question has a title of up to 200 characters, 1 to 20 statements and 1 to 10 conclusions. A group's
   name has up to 60 characters, and an answer up to 20 steps.
 - A tutor may keep 10,000 questions, and a candidate may try each question 100 times.
 - "Some" means at least one, and perhaps all.
-- Each conclusion is marked by itself. "Is a possibility" and "either I or II follows" are wanted, and
-  aren't built yet.
+- A conclusion may be in several pairs. A possibility is never in one, since it's never undecided.
+  "Some poets are poets" and "no poets are poets" count as naming the same two groups.
+- An option is "none of these" or has lists, and saving one that's both is 400. So is `[2, 2]` as a pair,
+  or `[2, 3]` beside `[3, 2]`. A false `none_of_these` or `is_possibility` is the same as leaving it out,
+  as is an empty list, and a tutor's question is shown without them.
+- A conclusion without a `key` has no `key` or `is_key_right` in the review.
+- An option's text has its conclusions in ascending order, and then its pairs. Of three or more
+  conclusions it may say "all follow" or "none follows", and of a single one "I follows" or "I does not
+  follow".
+- Sending `answers` to a question with options gets no `right_option` or `pairs`.
+- A certain possibility can't be false, so a `false_either` that names one has no counterexample.
 - `groups_have_members` has no default. It covers a group that only a conclusion names.
 - Without that assumption, "all poets are teachers" and "no poets are teachers" don't contradict each
   other, since there may be no poets. A counterexample may then be an empty list, with nobody in it.
@@ -48,10 +61,10 @@
   the review and mend it.
 - A step is sound if it follows from the lines that it cites, however long the leap. Steps needn't
   reach the conclusion.
-- The score counts right verdicts. A right verdict with an unsound step scores, but the mistake is
+- The score for `answers` counts right verdicts. A right verdict with an unsound step scores, but the mistake is
   still shown and counted.
-- Each answer adds at most one mistake to the reports, and every attempt counts. Reports lead with what
-  the most candidates got wrong, and don't name them.
+- An attempt adds at most one mistake for each conclusion to the reports, and every attempt counts.
+  Reports lead with what the most candidates got wrong, and don't name them.
 - One misreading is looked for behind a mistake. Assuming members ranks first, then reversing one all
   statement, then reversing the shortest chain that explains it, and then the others.
 - A mistake keeps the `kind`, `from` and `to` that it was saved with. Its advice is today's for that kind.
