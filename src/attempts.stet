@@ -4,9 +4,9 @@ import ./answers { Answer, Inference }
 import ./chains
 import ./feedback { Counted, Feedback }
 import ./grading { Grade }
-import ./meaning { is_right }
-import ./questions { Question }
-import ./statements { Statement, Verdict }
+import ./meaning { is_right_for }
+import ./questions { Conclusion, Question }
+import ./statements { Verdict }
 
 pub data Graded { grades: List<Grade>, score: Int }
 
@@ -57,7 +57,7 @@ pub fn grade(question: Question, sent: [Answer]) -> Graded {
     result.grades.size == sent.size and every at, answer in sent {
       result.grades[at] == grading.grade(
         question,
-        question.conclusions[at].statement,
+        question.conclusions[at],
         answer.verdict,
         answer.inferences(question),
       )
@@ -66,13 +66,13 @@ pub fn grade(question: Question, sent: [Answer]) -> Graded {
 
   claim if succeeds {
     result.score == range_list(0, sent.size).count(at => {
-      is_right(sent[at].verdict, question.premises(), question.conclusions[at].statement)
+      is_right_for(sent[at].verdict, question.premises(), question.conclusions[at])
     })
   }
 
   working = read(question, sent)
   grades = List.filled_by(sent.size, at => {
-    grading.grade(question, question.conclusions[at].statement, sent[at].verdict, working[at])
+    grading.grade(question, question.conclusions[at], sent[at].verdict, working[at])
   })
 
   Graded { grades, score: grades.count(each => each.is_correct) }
@@ -88,11 +88,7 @@ pub fn give_feedback(
   claim if succeeds {
     result.size == sent.size and every at, given in result {
       given.answer == sent[at]
-        and given.is_fair(
-          question,
-          question.conclusions[at].statement,
-          sent[at].inferences(question),
-        )
+        and given.is_fair(question, question.conclusions[at], sent[at].inferences(question))
     }
   }
 
@@ -104,14 +100,14 @@ pub fn give_feedback(
   claim if succeeds and grade(question, sent) returns graded {
     every at, given in result {
       if feedback.as_counted(graded.grades[at]) returns fresh and counted.get(at + 1) == fresh {
-        given.conveys(graded.grades[at], question, question.conclusions[at].statement)
+        given.conveys(graded.grades[at], question, question.conclusions[at])
       }
     }
   }
 
   working = read(question, sent)
   List.filled_by(sent.size, at => {
-    conclusion = question.conclusions[at].statement
+    conclusion = question.conclusions[at]
     mistake =
       unless_misread(counted.get(at + 1), question, conclusion, sent[at].verdict, working[at])
     feedback.give(question, conclusion, sent[at], working[at], mistake)
@@ -123,7 +119,7 @@ pub fn give_feedback(
 fn unless_misread(
   counted: Counted?,
   question: Question,
-  conclusion: Statement,
+  conclusion: Conclusion,
   given: Verdict,
   steps: [Inference],
 ) -> Counted? {

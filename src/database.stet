@@ -174,5 +174,42 @@ pub Migrations is db.Schema {
           check (status <> 'published' or is_well_formed(content) is true) not valid
         """,
     ),
+    // An older build would mark a possibility as its plain statement, so it mustn't start.
+    db.step(
+      "mark_possibilities",
+      """
+        create function premises_of(content jsonb) returns jsonb immutable return (
+          with named as (
+            select jsonb_path_query(content, '$.**.subject') as name
+            union select jsonb_path_query(content, '$.**.predicate'))
+          select (content -> 'statements')
+            || coalesce(jsonb_agg(jsonb_build_object('form', 'some', 'subject', name, 'predicate', name)), '[]')
+          from named where (content -> 'groups_have_members')::boolean);
+        create function denial_of(statement jsonb) returns jsonb immutable
+          return jsonb_set(statement, '\{form}', to_jsonb(case statement ->> 'form'
+            when 'all' then 'some_not' when 'some_not' then 'all'
+            when 'no' then 'some' when 'some' then 'no' end));
+        create function verdict_for(premises jsonb, conclusion jsonb) returns text immutable return case
+          when are_contradictory(premises || (conclusion -> 'statement')) then 'impossible'
+          when conclusion -> 'is_possibility' = 'true' then 'certain'
+          when are_contradictory(premises || denial_of(conclusion -> 'statement')) then 'certain'
+          else 'undecided' end;
+        create or replace function is_fit_to_publish(content jsonb) returns boolean immutable set jit = off return (
+          select not are_contradictory(premises) and (
+            select bool_and(verdict_for(premises, value) = value ->> 'key')
+            from jsonb_array_elements(content -> 'conclusions'))
+          from premises_of(content) as premises);
+        create function is_flag(value jsonb) returns boolean immutable
+          return value is null or jsonb_typeof(value) = 'boolean';
+        create or replace function is_well_formed(content jsonb) returns boolean immutable
+          return is_text(content -> 'title')
+            and jsonb_typeof(content -> 'groups_have_members') = 'boolean'
+            and (select bool_and(is_statement(value)) from jsonb_array_elements(content -> 'statements'))
+            and (
+              select bool_and(is_statement(value -> 'statement') and is_flag(value -> 'is_possibility')
+                and (value ->> 'key' in ('certain', 'impossible', 'undecided')) is true)
+              from jsonb_array_elements(content -> 'conclusions'))
+        """,
+    ).block_rollback(),
   ]
 }

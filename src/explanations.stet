@@ -3,15 +3,16 @@
 import json { Json }
 import ./chains { Contradiction }
 import ./marking
-import ./meaning { World, are_contradictory, is_right, is_true }
-import ./questions { Question }
+import ./meaning { World, are_contradictory, is_right, is_right_for, is_true }
+import ./questions { Conclusion, Question }
 import ./statements { Group, Statement, Verdict }
 import ./wording
 
 pub data Imaginary is Json { member_of: List<Group>, not_member_of: List<Group> }
 
 // A certain conclusion has a proof, and an impossible one a proof and a counterexample. An
-// undecided one has a counterexample, and an example in which it's true.
+// undecided one has a counterexample, and an example in which it's true. A certain possibility has
+// just an example.
 pub data Explanation is Json {
   statement: Text,
   verdict: Verdict,
@@ -86,6 +87,37 @@ pub fn explain(question: Question, conclusion: Statement) -> Explanation? {
       example: describe(example, question),
     }
   }
+}
+
+// Like `explain`, for a conclusion that may be a possibility.
+pub fn explain_conclusion(question: Question, conclusion: Conclusion) -> Explanation? {
+  claim if result is some(given) {
+    is_right_for(given.verdict, question.premises(), conclusion)
+      and given.statement == wording.conclusion_words(conclusion)
+  } else {
+    are_contradictory(question.premises())
+  }
+
+  claim if result is some(given) {
+    if conclusion.is_possibility and given.verdict == :certain {
+      given.proof is none
+        and given.counterexample is none
+        and given.example is some(individuals)
+        and shows(individuals, question, conclusion.statement, true)
+    } else {
+      explain(question, conclusion.statement) is some(plain)
+        and given == Explanation { ..plain, statement: given.statement }
+    }
+  }
+
+  statement = conclusion.in_words()
+  if conclusion.is_possibility
+      and marking.find_world(question.premises() + [conclusion.statement]) is some(world) {
+    return Explanation { statement, verdict: :certain, example: describe(world, question) }
+  }
+
+  plain = try explain(question, conclusion.statement)
+  Explanation { ..plain, statement }
 }
 
 // Returns a proof that the question's statements contradict each other, if they do.

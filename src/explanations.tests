@@ -1,4 +1,7 @@
-import ./helpers { Small, Smalls, asking, asking_about, holds, said, worlds_of }
+import ./helpers {
+  Small, Smalls, asking, asking_about, concluded, holds, said, verdict_by_trying, worlds_allowed,
+  worlds_of,
+}
 
 fn explained(given: Str, conclusion: Str, groups_have_members: Bool = false) -> Explanation {
   explain(asking(given, conclusion, groups_have_members: groups_have_members), said(conclusion))
@@ -47,6 +50,37 @@ test "an undecided conclusion gets a counterexample and an example" {
   expect given.example == some([both])
   expect given.counterexample
     == some([both, Imaginary { member_of: ["teachers"], not_member_of: ["poets"] }])
+}
+
+fn words_of(conclusion: Str) -> Text { concluded(conclusion).in_words() }
+
+test words_of {
+  "maybe all poets judges"      => "all poets being judges is a possibility"
+  "maybe no poets judges"       => "no poets being judges is a possibility"
+  "maybe some poets judges"     => "some poets being judges is a possibility"
+  "maybe some_not poets judges" => "some poets not being judges is a possibility"
+}
+
+test "a possibility has just an example if some world allows it, and else its statement's evidence" (
+  smalls: Smalls,
+  small: Small,
+  groups_have_members: Bool,
+) {
+  question = asking_about(smalls, [small], groups_have_members)
+  possibility = Conclusion { ..question.conclusions[0], is_possibility: true }
+  found = explain_conclusion(question, possibility)
+  expect found?.verdict == verdict_by_trying(question, possibility)
+  given = found else return
+  expect given.statement == possibility.in_words()
+  if given.verdict == :impossible {
+    expect explain(question, small.statement())
+      == Explanation { ..given, statement: small.statement().in_words() }
+    return
+  }
+
+  world = (given.example else panic("it has no example")).map(one => one.member_of)
+  expect given.proof is none and given.counterexample is none
+  expect (question.premises() + [small.statement()]).all(each => holds(each, world))
 }
 
 test "statements can contradict each other only because groups have members" {

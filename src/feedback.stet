@@ -4,10 +4,9 @@ import sql { Row }
 import ./answers { Answer, Inference }
 import ./explanations { Explanation }
 import ./grading { Grade, Slip }
-import ./meaning { is_right }
+import ./meaning { is_right_for }
 import ./mistakes { Mistake }
-import ./questions { Question }
-import ./statements { Statement }
+import ./questions { Conclusion, Question }
 
 // A mistake as it's stored, which is what the reports count and what its candidate is shown.
 pub data Counted is Row { kind: Mistake, is_inferred: Bool, from_lines: List<Text>, to_line: Text }
@@ -18,7 +17,7 @@ pub fn as_counted(grade: Grade) -> Counted? {
     kind: slip.mistake,
     is_inferred: slip.step is none,
     from_lines: slip.inference.from.map(line => line.in_words()),
-    to_line: slip.inference.to.in_words(),
+    to_line: slip.to_line(),
   }
 }
 
@@ -48,7 +47,7 @@ spec fn ShownMistake.shows(self, slip: Slip, question: Question) -> Bool {
     and @is_inferred == (slip.step is none)
     and @from.size == slip.inference.from.size
     and (every at, line in slip.inference.from { @from[at] == line.in_words() })
-    and @to == slip.inference.to.in_words()
+    and @to == slip.to_line()
     and if @is_inferred {
       @explanation is none
     } else {
@@ -61,10 +60,10 @@ pub spec fn Feedback.conveys(
   self,
   grade: Grade,
   question: Question,
-  conclusion: Statement,
+  conclusion: Conclusion,
 ) -> Bool {
   @is_correct == grade.is_correct
-    and explanations.explain(question, conclusion) == @explanation
+    and explanations.explain_conclusion(question, conclusion) == @explanation
     and match grade.slip {
       some(slip) => @mistake is some(shown) and shown.shows(slip, question)
       none => @mistake is none
@@ -88,11 +87,11 @@ pub spec fn Feedback.repeats(self, counted: Counted?) -> Bool {
 pub spec fn Feedback.is_fair(
   self,
   question: Question,
-  conclusion: Statement,
+  conclusion: Conclusion,
   steps: [Inference],
 ) -> Bool {
-  @is_correct == is_right(@answer.verdict, question.premises(), conclusion)
-    and explanations.explain(question, conclusion) == @explanation
+  @is_correct == is_right_for(@answer.verdict, question.premises(), conclusion)
+    and explanations.explain_conclusion(question, conclusion) == @explanation
     and if @mistake is some(shown) and shown.step is some(number) {
       grading.find_unsound_step(question, steps) == number - 1
     }
@@ -101,7 +100,7 @@ pub spec fn Feedback.is_fair(
 // The question's statements must agree, as those of a published one do.
 pub fn give(
   question: Question,
-  conclusion: Statement,
+  conclusion: Conclusion,
   answer: Answer,
   steps: [Inference],
   counted: Counted?,
@@ -114,7 +113,8 @@ pub fn give(
     if counted == as_counted(grade) { result.conveys(grade, question, conclusion) }
   }
 
-  explanation = explain(question, conclusion)
+  explanation =
+    explanations.explain_conclusion(question, conclusion) else panic("the statements agree")
   Feedback {
     answer,
     is_correct: answer.verdict == explanation.verdict,
@@ -133,10 +133,8 @@ fn show(counted: Counted, question: Question, steps: [Inference]) -> ShownMistak
     from: counted.from_lines,
     to: counted.to_line,
     advice: counted.kind.advice,
-    explanation: blamed.map(at => explain(question, steps[at].to)),
+    explanation: blamed.map(at => {
+      explanations.explain(question, steps[at].to) else panic("the statements agree")
+    }),
   }
-}
-
-fn explain(question: Question, statement: Statement) -> Explanation {
-  explanations.explain(question, statement) else panic("the statements agree")
 }

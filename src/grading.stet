@@ -1,14 +1,20 @@
 // Grades an answer, and finds where its reasoning first went wrong.
 import ./answers { Inference }
 import ./marking
-import ./meaning { are_among, can_be_false, can_be_true, is_right }
+import ./meaning { are_among, can_be_false, can_be_true, is_right, is_right_for }
 import ./mistakes { Mistake }
-import ./questions { Question }
+import ./questions { Conclusion, Question }
 import ./statements { Statement, Verdict }
 
 // `inference` is the one that was wrongly made, or for a missed chain, the one that wasn't made.
-// `step` counts from 1. It's none if the slip was inferred from the verdict.
+// For a missed possibility, it leads from no lines to the statement that can be true. `step` counts
+// from 1. It's none if the slip was inferred from the verdict.
 pub data Slip { mistake: Mistake, inference: Inference, step: Int? }
+
+pub fn Slip.to_line(self) -> Text {
+  to = @inference.to
+  if @mistake == :missed_possibility { to.as_possibility() } else { to.in_words() }
+}
 
 pub data Grade { is_correct: Bool, slip: Slip? }
 
@@ -88,11 +94,11 @@ pub fn find_unsound_step(question: Question, steps: [Inference]) -> Int? {
 // The question's statements must agree, as those of a published one do.
 pub fn grade(
   question: Question,
-  conclusion: Statement,
+  conclusion: Conclusion,
   given: Verdict,
   steps: [Inference],
 ) -> Grade {
-  claim result.is_correct == is_right(given, question.premises(), conclusion)
+  claim result.is_correct == is_right_for(given, question.premises(), conclusion)
   claim (result.slip is none)
     == (result.is_correct and every step in steps { is_sound(step, question.assumptions()) })
   claim if result.slip is some(slip) {
@@ -110,18 +116,22 @@ pub fn grade(
     if slip.step is some(number) {
       steps.get(number - 1) is some(step)
         and is_fault_in(step, slip.mistake, slip.inference, question)
+    } else if conclusion.is_possibility and can_be_true(question.premises(), conclusion.statement) {
+      slip.mistake == :missed_possibility
+        and slip.inference.from.is_empty()
+        and slip.inference.to == conclusion.statement
     } else {
-      accounts_for(given, conclusion, slip.mistake, slip.inference, question)
+      accounts_for(given, conclusion.statement, slip.mistake, slip.inference, question)
     }
   }
 
   // A sound inference is only ever shown as one that the candidate missed.
-  claim if result.slip is some(slip) {
+  claim if result.slip is some(slip) and slip.mistake != :missed_possibility {
     is_sound(slip.inference, question.assumptions())
       == (slip.mistake is :missed_chain | :overlooked_members)
   }
 
-  right = marking.verdict(question.premises(), conclusion) else panic("the statements agree")
+  right = marking.verdict_for(question.premises(), conclusion) else panic("the statements agree")
   is_correct = given == right
   if find_unsound_step(question, steps) is some(at) {
     (mistake, inference) = diagnose(question, steps[at])
@@ -129,7 +139,12 @@ pub fn grade(
   }
 
   if is_correct { return Grade { is_correct, slip: none } }
-  (mistake, inference) = diagnose_verdict(question, conclusion, given, right)
+  (mistake, inference) = if conclusion.is_possibility and right == :certain {
+    (Mistake.missed_possibility, Inference { from: [], to: conclusion.statement })
+  } else {
+    diagnose_verdict(question, conclusion.statement, given, right)
+  }
+
   Grade { is_correct, slip: Slip { mistake, inference, step: none } }
 }
 

@@ -1,9 +1,9 @@
-import ./helpers { Small, Smalls, all_said, asking, holds, said, worlds_of }
+import ./helpers { Small, Smalls, all_said, asking, concluded, holds, said, worlds_of }
 
 fn inferring(from: Str, to: Str) -> Inference { Inference { from: all_said(from), to: said(to) } }
 
 fn slip_in(given: Str, conclusion: Str, verdict: Verdict, steps: [Inference] = []) -> Slip? {
-  grade(asking(given, conclusion), said(conclusion), verdict, steps).slip
+  grade(asking(given, conclusion), concluded(conclusion), verdict, steps).slip
 }
 
 fn inferred(mistake: Mistake, from: Str, to: Str) -> Slip {
@@ -37,7 +37,7 @@ test "assuming members quotes the whole chain that needs them" {
 
 test "overlooking that groups have members is told from missing a chain" {
   question = asking("all a b, all x y", "some b a", groups_have_members: true)
-  expect grade(question, said("some b a"), :undecided, []).slip
+  expect grade(question, concluded("some b a"), :undecided, []).slip
     == inferred(:overlooked_members, "all a b", "some b a")
 }
 
@@ -47,16 +47,36 @@ test "the first unsound step is blamed, even if the verdict is right" {
     inferring("all a c", "all c a"),
     inferring("all a b", "no a b"),
   ]
-  expect grade(asking("all a b, all b c", "all a c"), said("all a c"), :certain, steps) == Grade {
-    is_correct: true,
-    slip: Slip { mistake: :reversed_all, inference: inferring("all a c", "all c a"), step: 2 },
-  }
+  expect grade(asking("all a b, all b c", "all a c"), concluded("all a c"), :certain, steps)
+    == Grade {
+      is_correct: true,
+      slip: Slip { mistake: :reversed_all, inference: inferring("all a c", "all c a"), step: 2 },
+    }
 }
 
 test "a true step that cites too little is told from a false one" {
   steps = [inferring("all a b", "all a c")]
   expect slip_in("all a b, all b c", "all a c", :certain, steps)?.mistake == :wrong_lines
   expect slip_in("all a b, all c b", "all a c", :certain, steps)?.mistake == :unsupported
+}
+
+test "any wrong verdict on a certain possibility is a missed one, unless a step is at fault" {
+  (statement, given) = (each("all a b", "all b a"), each(Verdict.undecided, :impossible))
+  expect slip_in("all a b", "maybe {statement}", :certain) is none
+  expect slip_in("all a b", "maybe {statement}", given) == Slip {
+    mistake: :missed_possibility,
+    inference: Inference { from: [], to: said(statement) },
+    step: none,
+  }
+
+  expect slip_in("all a b", "maybe {statement}", given, [inferring("all a b", "all b a")])?.mistake
+    == :reversed_all
+}
+
+test "an impossible possibility is graded as its plain statement is" {
+  given = each(Verdict.all)
+  expect slip_in("all a b, no b c", "maybe some a c", given)
+    == slip_in("all a b, no b c", "some a c", given)
 }
 
 test "grading agrees with trying every world" (
@@ -83,11 +103,12 @@ test "grading agrees with trying every world" (
     :undecided
   }
 
-  bare = grade(question, conclusion, given, [])
+  asked = Conclusion { statement: conclusion, key: right }
+  bare = grade(question, asked, given, [])
   expect bare.is_correct == (given == right) and (bare.slip is none) == bare.is_correct
   if bare.slip is some(slip) { expect slip.inference.from.all(line => statements.has(line)) }
 
   step = Inference { from: [statements[0]], to: conclusion }
   is_valid = worlds_of(step.from + question.assumptions()).all(world => holds(conclusion, world))
-  expect (grade(question, conclusion, right, [step]).slip is none) == is_valid
+  expect (grade(question, asked, right, [step]).slip is none) == is_valid
 }

@@ -19,6 +19,16 @@ pub fn said(text: Str) -> Statement {
 // Reads statements with commas between them.
 pub fn all_said(text: Str) -> List<Statement> { text.split(',').map(part => said(part)) }
 
+// Reads a conclusion such as "all a b", or a possibility such as "maybe all a b".
+pub fn concluded(text: Str, key: Verdict = :undecided) -> Conclusion {
+  words = text.trim()
+  Conclusion {
+    statement: said(words.trim_prefix("maybe ")),
+    is_possibility: words.starts_with("maybe "),
+    key,
+  }
+}
+
 pub fn asking(
   given: Str,
   conclusion: Str,
@@ -29,7 +39,7 @@ pub fn asking(
     title: "Practice",
     groups_have_members,
     statements: all_said(given),
-    conclusions: [Conclusion { statement: said(conclusion), key }],
+    conclusions: [concluded(conclusion, key)],
   }
 }
 
@@ -78,16 +88,24 @@ pub fn worlds_of(premises: [Statement]) -> List<List<List<Group>>> {
   small_worlds.filter(world => premises.all(premise => holds(premise, world)))
 }
 
-// Returns none if no world is as the question describes. Its groups have to be a, b and c.
-pub fn verdict_by_trying(question: Question, conclusion: Statement) -> Verdict? {
+// The question's groups have to be a, b and c.
+pub fn worlds_allowed(question: Question) -> List<List<List<Group>>> {
   named = (question.statements + question.conclusions.map(each => each.statement)).flat_map(
     statement => [statement.subject, statement.predicate]
   )
-  possible = worlds_of(question.statements).filter(world => {
+  worlds_of(question.statements).filter(world => {
     not question.groups_have_members or named.all(group => world.any(one => one.has(group)))
   })
+}
 
+// Returns none if no world is as the question describes.
+pub fn verdict_by_trying(question: Question, conclusion: Conclusion) -> Verdict? {
+  possible = worlds_allowed(question)
   if possible.is_empty() { return none }
-  true_in = possible.count(world => holds(conclusion, world))
+  true_in = possible.count(world => holds(conclusion.statement, world))
+  if conclusion.is_possibility {
+    return if true_in > 0 { :certain } else { :impossible }
+  }
+
   if true_in == possible.size { :certain } else if true_in == 0 { :impossible } else { :undecided }
 }

@@ -12,7 +12,9 @@ import server/scenarios {
 import server/test_db
 import server/two_worlds
 import ./answers { Answer, Step }
-import ./helpers { Small, Smalls, all_said, asking, asking_about, said, verdict_by_trying }
+import ./helpers {
+  Small, Smalls, all_said, asking, asking_about, concluded, said, verdict_by_trying,
+}
 import ./questions { Conclusion, Question }
 import ./statements { Verdict }
 import ./feedback { Feedback }
@@ -284,6 +286,11 @@ test "the database itself refuses to publish a question that isn't fit" {
       ("all a b, no a b", "no a c", false, :certain),
       ("all a b, no a b", "no a c", true, none),
       ("all a b, all b a, some_not a b", "all x y", false, none),
+      (chain, "maybe all a e", false, :certain),
+      (chain, "maybe all e a", false, :certain),
+      (chain, "maybe no a e", false, :certain),
+      (chain, "maybe no a e", true, :impossible),
+      ("all a b, no a b", "maybe no a c", true, none),
     ]
     for (given, conclusion, groups_have_members, right) in cases {
       for key in Verdict.all {
@@ -349,15 +356,23 @@ test "the database itself refuses to publish a question with any part missing or
   })
 }
 
-data Drawn { given: Smalls, first: Small, second: Small, groups_have_members: Bool }
+data Drawn {
+  given: Smalls,
+  first: Small,
+  second: Small,
+  is_second_a_possibility: Bool,
+  groups_have_members: Bool,
+}
+
 type Batch = List<Drawn> where 4 <= it.size <= 8
 
 // The keys are right, unless the statements are contradictory.
 fn Drawn.question(self) -> Question {
   var question = asking_about(@given, [@first, @second], @groups_have_members)
+  question.conclusions[1].is_possibility = @is_second_a_possibility
   for at in 0..2 {
     question.conclusions[at].key =
-      verdict_by_trying(question, question.conclusions[at].statement) else :undecided
+      verdict_by_trying(question, question.conclusions[at]) else :undecided
   }
 
   question
@@ -371,7 +386,7 @@ test "the database and the server publish just the questions that trying every w
     tara = join("tara", :tutor)
     for at, drawn in batch {
       fit = drawn.question()
-      is_consistent = verdict_by_trying(fit, fit.statements[0]) is not none
+      is_consistent = verdict_by_trying(fit, fit.conclusions[0]) is not none
       for key in Verdict.all {
         var question = copy fit
         question.conclusions[at % 2].key = key
@@ -824,6 +839,52 @@ fn tally_at(report: Reply, at: Int) -> (Text, Int, Int, Int) {
   )
 }
 
+// ## Possibilities
+
+test "a possibility is published, posed and graded" {
+  with_server(() => {
+    (tara, chitra) = (join("tara", :tutor), join("chitra", :candidate))
+    var question = Question {
+      ..undecided_on("all poets teachers, no teachers judges, some teachers singers", "all a b"),
+      conclusions: [
+        concluded("maybe all poets singers", :undecided),
+        concluded("maybe some poets judges", :impossible),
+        concluded("maybe some poets teachers", :certain),
+      ],
+    }
+
+    refused = tara.post("/questions/{draft(tara, question)}/publish", "")
+    expect refused.status() == 409 and refused.text_at("code") == "wrong_key"
+    question.conclusions[0].key = :certain
+    id = published(tara, question)
+    expect chitra.get("/practice/{id}").json_at("conclusions.0")
+      == `{"number":1,"text":"all poets being singers is a possibility",`
+        + `"statement":{"form":"all","subject":"poets","predicate":"singers"},"is_possibility":true}`
+
+    marked = attempt(chitra, id, [undecided, certain, certain])
+    expect (marked.int_at("score"), marked.int_at("out_of")) == (1, 3)
+    expect named_in(marked) == [
+      "missed_possibility:  / all poets being singers is a possibility",
+      "opposite: all poets are teachers, no teachers are judges / some poets are judges",
+    ]
+    expect marked.json_at("feedback.0.explanation.example")
+      == `[{"member_of":["teachers","singers","poets"],"not_member_of":["judges"]},`
+        + `{"member_of":["judges"],"not_member_of":["poets","teachers","singers"]}]`
+  })
+}
+
+test "the database itself refuses to publish an is_possibility that isn't true or false" {
+  with_server(() => {
+    tara = join("tara", :tutor)
+    for value in ["true", "false", `"true"`, "1", "null"] {
+      expect (value is "true" | "false") == is_published_after(
+        tara,
+        "jsonb_set(content, array['conclusions', '1', 'is_possibility'], {value}::text::jsonb)",
+      )
+    }
+  })
+}
+
 // ## The reports, against a count of the feedback that candidates were given
 
 type Place = first | second | third
@@ -1051,7 +1112,7 @@ test "an old attempt isn't blamed for a step that its build misread" {
 const stored_kinds: List<Text> = [
   "assumed_members", "reversed_all", "joined_two_somes", "joined_two_negatives",
   "reversed_some_not", "some_as_only_some", "some_as_all", "unproved_as_false", "unsupported",
-  "opposite", "wrong_lines", "missed_chain", "overlooked_members",
+  "opposite", "wrong_lines", "missed_chain", "overlooked_members", "missed_possibility",
 ]
 
 // Changes the record of an answer to what a build that named its mistake in another way would have

@@ -2,8 +2,9 @@
 import ./chains { Contradiction, Outcome }
 import ./meaning {
   World, are_among, are_contradictory, are_true, can_be_false, can_be_true, is_counterexample,
-  is_example, is_right, is_true,
+  is_example, is_right, is_right_for, is_true,
 }
+import ./questions { Conclusion }
 import ./statements { Statement, Verdict }
 import ./worlds
 
@@ -53,6 +54,26 @@ pub fn verdict(premises: [Statement], conclusion: Statement) -> Verdict? {
     (false, false) => :undecided
     (true, true) => none
   }
+}
+
+// Like `verdict`, for a conclusion that may be a possibility.
+pub fn verdict_for(premises: [Statement], conclusion: Conclusion) -> Verdict? {
+  claim if result is some(found) {
+    is_right_for(found, premises, conclusion)
+  } else {
+    are_contradictory(premises)
+  }
+
+  plain = try verdict(premises, conclusion.statement)
+  if conclusion.is_possibility and plain == :undecided { :certain } else { plain }
+}
+
+// Returns a small world in which the premises are all true, if there is one.
+pub fn find_world(premises: [Statement]) -> World? {
+  claim if result is some(world) { are_true(premises, world) } else { are_contradictory(premises) }
+
+  :possible(world) = chains.search(premises) else return none
+  worlds.shrink(premises, world)
 }
 
 fn shrink(premises: [Statement], supposed: Statement, world: World) -> World {

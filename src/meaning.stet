@@ -1,5 +1,6 @@
 // What statements mean. The claims in other modules are stated in these words, and no code runs
 // them.
+import ./questions { Conclusion }
 import ./statements { Group, Statement, Verdict }
 
 // An imaginary individual is known by the groups that they belong to. They're in no others.
@@ -55,6 +56,16 @@ pub spec fn is_right(verdict: Verdict, premises: [Statement], conclusion: Statem
     :certain => can_be_true(premises, conclusion) and not can_be_false(premises, conclusion)
     :impossible => can_be_false(premises, conclusion) and not can_be_true(premises, conclusion)
     :undecided => can_be_true(premises, conclusion) and can_be_false(premises, conclusion)
+  }
+}
+
+// Like `is_right`, for a conclusion that may be a possibility.
+pub spec fn is_right_for(verdict: Verdict, premises: [Statement], conclusion: Conclusion) -> Bool {
+  if not conclusion.is_possibility { return is_right(verdict, premises, conclusion.statement) }
+  match verdict {
+    :certain => can_be_true(premises, conclusion.statement)
+    :impossible => is_right(:impossible, premises, conclusion.statement)
+    :undecided => false
   }
 }
 

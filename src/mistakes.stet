@@ -20,6 +20,7 @@ pub table Mistake      | advice: Str {
   wrong_lines          | "That's true, but it needs a line that the step doesn't cite."
   missed_chain         | "These statements settle it."
   overlooked_members   | "This question assumes that every group has members, and that settles it."
+  missed_possibility   | "A possibility follows if the statements leave any way for it to be true. It needn't be proved."
 }
 
 pub Mistake is Json

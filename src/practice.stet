@@ -14,6 +14,7 @@ import ./attempts
 import ./chains
 import ./database { Saved }
 import ./feedback { Feedback }
+import ./questions { Conclusion }
 import ./reports
 import ./statements { Statement }
 import ./wording
@@ -35,7 +36,8 @@ pub fn add_routes(edit router: http.Router<Text>) {
 
 // ## Questions
 
-data Line is Json { number: Int, text: Text, statement: Statement }
+data Line { number: Int, text: Text, statement: Statement, is_possibility: Bool = false }
+Line is Json { omits_defaults = true }
 
 // A question without its key.
 data Posed is Json {
@@ -52,11 +54,29 @@ spec fn are_numbered(lines: [Line], list: [Statement]) -> Bool {
   }
 }
 
+spec fn are_posed(lines: [Line], list: [Conclusion]) -> Bool {
+  lines.size == list.size and every at, line in lines {
+    line.number == at + 1
+      and line.statement == list[at].statement
+      and line.is_possibility == list[at].is_possibility
+      and line.text == wording.conclusion_words(list[at])
+  }
+}
+
 fn numbered(list: [Statement]) -> List<Line> {
   List.filled_by(list.size, at => Line {
     number: at + 1,
     text: list[at].in_words(),
     statement: list[at],
+  })
+}
+
+fn numbered_conclusions(list: [Conclusion]) -> List<Line> {
+  List.filled_by(list.size, at => Line {
+    number: at + 1,
+    text: list[at].in_words(),
+    statement: list[at].statement,
+    is_possibility: list[at].is_possibility,
   })
 }
 
@@ -66,7 +86,7 @@ fn pose(open: OpenQuestion) -> Posed {
   spec asked = open.content.value
   claim result.groups_have_members == asked.groups_have_members
   claim are_numbered(result.statements, asked.statements)
-  claim are_numbered(result.conclusions, asked.conclusions.map(each => each.statement))
+  claim are_posed(result.conclusions, asked.conclusions)
 
   question = open.content.value
   Posed {
@@ -74,7 +94,7 @@ fn pose(open: OpenQuestion) -> Posed {
     title: question.title,
     groups_have_members: question.groups_have_members,
     statements: numbered(question.statements),
-    conclusions: numbered(question.conclusions.map(conclusion => conclusion.statement)),
+    conclusions: numbered_conclusions(question.conclusions),
   }
 }
 

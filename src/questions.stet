@@ -3,6 +3,7 @@ import json { Json }
 import unicode
 import ./meaning { World, are_true }
 import ./statements { Group, Statement, Verdict }
+import ./wording
 
 pub const max_statements = 20
 pub const max_conclusions = 10
@@ -10,8 +11,16 @@ pub const max_conclusions = 10
 pub type Title = Text
   where it.char_count() <= 200 and not it.is_blank(), "must have 1 to 200 characters"
 
-// `key` is the verdict that the tutor expects.
-pub data Conclusion is Json { statement: Statement, key: Verdict }
+// A possibility says only that its statement can be true. `key` is the verdict that the tutor
+// expects.
+pub data Conclusion { statement: Statement, is_possibility: Bool = false, key: Verdict }
+pub Conclusion is Json { omits_defaults = true }
+
+pub fn Conclusion.in_words(self) -> Text {
+  claim result == wording.conclusion_words(self)
+
+  if @is_possibility { @statement.as_possibility() } else { @statement.in_words() }
+}
 
 pub type Statements = List<Statement> where 1 <= it.size <= max_statements
 pub type Conclusions = List<Conclusion> where 1 <= it.size <= max_conclusions
@@ -25,7 +34,10 @@ pub data Question is Json {
 
 pub spec fn Question.differs_only_in_keys(self, other: Question) -> Bool {
   Question { ..other, conclusions: @conclusions } == self
-    and other.conclusions.map(each => each.statement) == @conclusions.map(each => each.statement)
+    and other.conclusions.size == @conclusions.size
+    and every at, each in @conclusions {
+      Conclusion { ..other.conclusions[at], key: each.key } == each
+    }
 }
 
 // Every group that the question names, in the order that they first appear.
@@ -193,6 +205,7 @@ pub fn Question.respelled(self) -> Question {
 
   claim result.conclusions.size == @conclusions.size and every at, conclusion in @conclusions {
     say_the_same(result.conclusions[at].statement, conclusion.statement)
+      and result.conclusions[at].is_possibility == conclusion.is_possibility
       and result.conclusions[at].key == conclusion.key
   }
 

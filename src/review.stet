@@ -3,7 +3,7 @@
 import json { Json }
 import ./explanations { Explanation }
 import ./marking
-import ./meaning { are_contradictory, is_right }
+import ./meaning { are_contradictory, is_right_for }
 import ./misleading { NameProblem }
 import ./questions { Question }
 import ./statements { Group, Verdict }
@@ -22,8 +22,7 @@ pub fn review(question: Question) -> Review {
   claim if result.contradiction is none {
     result.conclusions.size == question.conclusions.size
       and every at, each in question.conclusions {
-        result.conclusions[at].is_key_right
-          == is_right(each.key, question.premises(), each.statement)
+        result.conclusions[at].is_key_right == is_right_for(each.key, question.premises(), each)
       }
   }
 
@@ -35,7 +34,7 @@ pub fn review(question: Question) -> Review {
   claim every at, checked in result.conclusions {
     question.conclusions.get(at) is some(each)
       and checked.key == each.key
-      and explanations.explain(question, each.statement) == checked.explanation
+      and explanations.explain_conclusion(question, each) == checked.explanation
   }
 
   name_problems = misleading.name_problems(question)
@@ -45,7 +44,7 @@ pub fn review(question: Question) -> Review {
 
   conclusions = question.conclusions.map(conclusion => {
     explanation =
-      explanations.explain(question, conclusion.statement) else panic("the statements agree")
+      explanations.explain_conclusion(question, conclusion) else panic("the statements agree")
     CheckedKey {
       key: conclusion.key,
       is_key_right: conclusion.key == explanation.verdict,
@@ -61,9 +60,7 @@ pub spec fn is_fit_to_publish(question: Question) -> Bool {
     and not misleading.has_negated_name(question)
     and not misleading.has_similar_names(question)
     and not are_contradictory(question.premises())
-    and every each in question.conclusions {
-      is_right(each.key, question.premises(), each.statement)
-    }
+    and every each in question.conclusions { is_right_for(each.key, question.premises(), each) }
 }
 
 // Conclusions are numbered from 1.
@@ -86,7 +83,7 @@ pub fn find_flaw(question: Question) -> Flaw? {
 
   premises = question.premises()
   for at, conclusion in question.conclusions {
-    verdict = marking.verdict(premises, conclusion.statement) else return :contradictory
+    verdict = marking.verdict_for(premises, conclusion) else return :contradictory
     if verdict != conclusion.key { return :wrong_key(at + 1) }
   }
 

@@ -42,6 +42,17 @@ pub fn Statement.in_words(self) -> Text {
   }
 }
 
+pub fn Statement.as_possibility(self) -> Text {
+  claim result == wording.possibility_words(self)
+
+  match @form {
+    :all_are => "all {@subject} being {@predicate} is a possibility"
+    :none_are => "no {@subject} being {@predicate} is a possibility"
+    :some_are => "some {@subject} being {@predicate} is a possibility"
+    :some_are_not => "some {@subject} not being {@predicate} is a possibility"
+  }
+}
+
 // The statement that's true just when this one is false.
 pub fn Statement.denial(self) -> Statement {
   claim every world: World { is_true(result, world) != is_true(self, world) }

@@ -1,7 +1,7 @@
 // What a proof has to say, sentence by sentence, to be a true telling of its chain. Only claims use
 // these. They repeat the words of src/explanations.stet on purpose, so change both together.
 import ./chains { Contradiction }
-import ./questions { Question }
+import ./questions { Conclusion, Question }
 import ./statements { Statement }
 
 pub spec fn words(statement: Statement) -> [u8] {
@@ -13,6 +13,25 @@ pub spec fn words(statement: Statement) -> [u8] {
   }
 
   "{quantity} {statement.subject} {verb} {statement.predicate}".bytes
+}
+
+pub spec fn possibility_words(statement: Statement) -> [u8] {
+  (quantity, verb) = match statement.form {
+    :all_are => ("all", "being")
+    :none_are => ("no", "being")
+    :some_are => ("some", "being")
+    :some_are_not => ("some", "not being")
+  }
+
+  "{quantity} {statement.subject} {verb} {statement.predicate} is a possibility".bytes
+}
+
+pub spec fn conclusion_words(conclusion: Conclusion) -> [u8] {
+  if conclusion.is_possibility {
+    possibility_words(conclusion.statement)
+  } else {
+    words(conclusion.statement)
+  }
 }
 
 spec fn can_be_cited(premise: Statement, question: Question, supposed: Statement?) -> Bool {
