@@ -3,7 +3,7 @@
 import json { Json }
 import ./chains { Contradiction }
 import ./marking
-import ./meaning { World, are_contradictory, is_right, is_right_for, is_true }
+import ./meaning { World, are_contradictory, can_both_be_false, is_right, is_right_for, is_true }
 import ./questions { Conclusion, Question }
 import ./statements { Group, Statement, Verdict }
 import ./wording
@@ -65,13 +65,13 @@ pub fn explain(question: Question, conclusion: Statement) -> Explanation? {
     :certain(found) => {
       denial = conclusion.denial()
       var proof: List<Text> = ["Suppose, to the contrary, that {denial.in_words()}."]
-      proof.append(narrate(found, question, denial))
+      proof.append(narrate(found, question, [denial]))
       proof.push("That can't be, so {statement}.")
       Explanation { statement, verdict: :certain, proof }
     }
     :impossible(found, against) => {
       var proof: List<Text> = ["Suppose that {statement}."]
-      proof.append(narrate(found, question, conclusion))
+      proof.append(narrate(found, question, [conclusion]))
       proof.push("That can't be, so it's false that {statement}.")
       Explanation {
         statement,
@@ -120,13 +120,28 @@ pub fn explain_conclusion(question: Question, conclusion: Conclusion) -> Explana
   Explanation { ..plain, statement }
 }
 
+// Returns a proof that two statements can't both be false, or none if they can.
+pub fn prove_either(question: Question, one: Statement, other: Statement) -> List<Text>? {
+  claim (result is none) == can_both_be_false(question.premises(), one, other)
+  claim if result is some(lines) { wording.proves_either(lines, question, one, other) }
+
+  denials = [one.denial(), other.denial()]
+  :contradictory(found) = chains.search(question.premises() + denials) else return none
+  var proof: List<Text> = [
+    "Suppose, to the contrary, that {denials[0].in_words()} and {denials[1].in_words()}.",
+  ]
+  proof.append(narrate(found, question, denials))
+  proof.push("That can't be, so either {one.in_words()} or {other.in_words()}.")
+  proof
+}
+
 // Returns a proof that the question's statements contradict each other, if they do.
 pub fn contradiction(question: Question) -> List<Text>? {
   claim (result is not none) == are_contradictory(question.premises())
   claim if result is some(lines) { wording.proves_contradictory(lines, question) }
 
   :contradictory(found) = chains.search(question.premises()) else return none
-  var proof = narrate(found, question, none)
+  var proof = narrate(found, question, [])
   proof.push("That can't be, so the statements contradict each other.")
   proof
 }
@@ -146,7 +161,7 @@ fn describe(world: World, question: Question) -> List<Imaginary> {
   })
 }
 
-fn narrate(found: Contradiction, question: Question, supposed: Statement?) -> List<Text> {
+fn narrate(found: Contradiction, question: Question, supposed: [Statement]) -> List<Text> {
   proved require wording.is_chain_from(found, question, supposed)
   claim wording.tells(result, found, question, supposed)
 
@@ -156,8 +171,8 @@ fn narrate(found: Contradiction, question: Question, supposed: Statement?) -> Li
   lines
 }
 
-fn introduce(start: Statement, question: Question, supposed: Statement?) -> Text {
-  proved require start.is_particular() and (question.premises().has(start) or supposed == start)
+fn introduce(start: Statement, question: Question, supposed: [Statement]) -> Text {
+  proved require start.is_particular() and (question.premises().has(start) or supposed.has(start))
   claim wording.introduces(result, start, question, supposed)
 
   match cite(start, question, supposed) {
@@ -167,14 +182,14 @@ fn introduce(start: Statement, question: Question, supposed: Statement?) -> Text
   }
 }
 
-fn go_along(link: Statement, question: Question, supposed: Statement?) -> Text {
+fn go_along(link: Statement, question: Question, supposed: [Statement]) -> Text {
   claim wording.goes_along(result, link, question, supposed)
 
   cited = cite(link, question, supposed) else panic("an all statement is stated or supposed")
   "Asha is among the {link.subject}, and {cited}, so Asha is among the {link.predicate}."
 }
 
-fn clash(end: Statement, question: Question, supposed: Statement?) -> Text {
+fn clash(end: Statement, question: Question, supposed: [Statement]) -> Text {
   proved require end.form is :none_are | :some_are_not
   claim wording.clashes(result, end, question, supposed)
 
@@ -187,10 +202,10 @@ fn clash(end: Statement, question: Question, supposed: Statement?) -> Text {
 }
 
 // Quotes a premise with its source. Returns none for the assumption that a group has members.
-fn cite(premise: Statement, question: Question, supposed: Statement?) -> Text? {
+fn cite(premise: Statement, question: Question, supposed: [Statement]) -> Text? {
   if question.statements.find(premise) is some(at) {
     return "{premise.in_words()} (statement {at + 1})"
   }
 
-  if supposed == premise { "{premise.in_words()} (as supposed)" } else { none }
+  if supposed.has(premise) { "{premise.in_words()} (as supposed)" } else { none }
 }

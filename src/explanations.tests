@@ -129,7 +129,7 @@ test "the words of a proof never reverse an all statement" (
 
 data Reader {
   question: Question,
-  supposed: Statement? = none,
+  supposed: List<Statement> = [],
   inside: List<Text> = [],
   outside: List<Text> = [],
 }
@@ -153,7 +153,7 @@ fn Reader.look_up(self, words: [Text]) -> Statement {
   quoted = read_statement(words[..words.size - 2])
   match words.last_items(2) {
     ["statement", number] => expect @question.statements[(number.to_int() else 0) - 1] == quoted
-    source => expect source == ["as", "supposed"] and @supposed == quoted
+    source => expect source == ["as", "supposed"] and @supposed.has(quoted)
   }
 
   quoted
@@ -226,7 +226,7 @@ test "a reader who checks every sentence of a proof is convinced" (
     if is_certain { "Suppose, to the contrary, that" } else { "Suppose that" },
     proof[0],
   )
-  reader.supposed = supposed
+  reader.supposed = [supposed]
   reader.reach_a_clash(proof[1..proof.size - 1])
 
   // What was supposed is now known to be false, and the last line may say no more than that.
@@ -234,4 +234,27 @@ test "a reader who checks every sentence of a proof is convinced" (
   expect statement_after(closing, proof[proof.size - 1]) == conclusion
   expect worlds_of([])
     .all(world => (holds(conclusion, world) != holds(supposed, world)) == is_certain)
+}
+
+test "a reader who checks every sentence is convinced that two statements can't both be false" (
+  smalls: Smalls,
+  first: Small,
+  second: Small,
+  groups_have_members: Bool,
+) {
+  question = asking_about(smalls, [first, second], groups_have_members)
+  (one, other) = (first.statement(), second.statement())
+  found = prove_either(question, one, other)
+  expect (found is none)
+    == worlds_allowed(question).any(world => not holds(one, world) and not holds(other, world))
+  proof = found else return
+  [opening, rest] = proof[0].split_text(" and ") else panic("two things are supposed")
+  supposed = [statement_after("Suppose, to the contrary, that", opening), statement_after("", rest)]
+  var reader = Reader { question, supposed }
+  reader.reach_a_clash(proof[1..proof.size - 1])
+  expect proof.last() == "That can't be, so either {one.in_words()} or {other.in_words()}."
+  expect worlds_of([]).all(world => {
+    holds(one, world) != holds(supposed[0], world)
+      and holds(other, world) != holds(supposed[1], world)
+  })
 }

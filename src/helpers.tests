@@ -43,6 +43,16 @@ pub fn asking(
   }
 }
 
+// Reads conclusions with commas between them.
+pub fn asking_each(given: Str, conclusions: Str, groups_have_members: Bool = true) -> Question {
+  Question {
+    title: "Practice",
+    groups_have_members,
+    statements: all_said(given),
+    conclusions: conclusions.split(',').map(part => concluded(part)),
+  }
+}
+
 // With three groups, generated statements often form chains, and there are only 256 worlds.
 pub type Letter = a | b | c
 pub data Small { form: Form, subject: Letter, predicate: Letter }
@@ -60,6 +70,27 @@ pub fn asking_about(given: Smalls, conclusions: [Small], groups_have_members: Bo
     statements: given.map(small => small.statement()),
     conclusions: conclusions.map(small => Conclusion {
       statement: small.statement(),
+      key: :undecided,
+    }),
+  }
+}
+
+// Most of these conclusions are about a and c, so that they often make pairs.
+pub type Framing = forward | backward | about_b | possibility
+pub data Close { form: Form, framing: Framing }
+
+pub fn asking_close(given: Smalls, conclusions: [Close], groups_have_members: Bool) -> Question {
+  Question {
+    title: "Practice",
+    groups_have_members,
+    statements: given.map(small => small.statement()),
+    conclusions: conclusions.map(close => Conclusion {
+      statement: match close.framing {
+        :forward | :possibility => Statement { form: close.form, subject: "a", predicate: "c" }
+        :backward => Statement { form: close.form, subject: "c", predicate: "a" }
+        :about_b => Statement { form: close.form, subject: "b", predicate: "c" }
+      },
+      is_possibility: close.framing == :possibility,
       key: :undecided,
     }),
   }
@@ -108,4 +139,24 @@ pub fn verdict_by_trying(question: Question, conclusion: Conclusion) -> Verdict?
   }
 
   if true_in == possible.size { :certain } else if true_in == 0 { :impossible } else { :undecided }
+}
+
+pub fn pairs_by_trying(question: Question) -> List<(Int, Int)> {
+  possible = worlds_allowed(question)
+  var open = List<(Int, Statement)>(), found = List<(Int, Int)>()
+  for at, each in question.conclusions {
+    if verdict_by_trying(question, each) == :undecided { open.push((at + 1, each.statement)) }
+  }
+
+  for (first, one) in open {
+    for (second, other) in open {
+      if first < second
+          and Set.of([one.subject, one.predicate]) == Set.of([other.subject, other.predicate])
+          and possible.all(world => holds(one, world) or holds(other, world)) {
+        found.push((first, second))
+      }
+    }
+  }
+
+  found
 }

@@ -13,7 +13,7 @@ import server/test_db
 import server/two_worlds
 import ./answers { Answer, Step }
 import ./helpers {
-  Small, Smalls, all_said, asking, asking_about, concluded, said, verdict_by_trying,
+  Small, Smalls, all_said, asking, asking_about, asking_each, concluded, said, verdict_by_trying,
 }
 import ./questions { Conclusion, Question }
 import ./statements { Verdict }
@@ -550,14 +550,6 @@ test "a candidate is shown where their inference failed" {
   })
 }
 
-// Each conclusion is keyed undecided, and groups have members.
-fn undecided_on(given: Str, conclusions: Str) -> Question {
-  Question {
-    ..asking(given, "all a b", groups_have_members: true),
-    conclusions: all_said(conclusions).map(statement => Conclusion { statement, key: :undecided }),
-  }
-}
-
 fn named_in(marked: Reply) -> List<Text> {
   mistakes_told(marked, :first).map(told => "{told.kind}: {told.from.join(", ")} / {told.to}")
 }
@@ -567,7 +559,7 @@ test "reading a chain backward is reversed_all, and quotes the chain in order" {
     (tara, chitra) = (join("tara", :tutor), join("chitra", :candidate))
     id = published(
       tara,
-      undecided_on("all teachers readers, all poets teachers", "all readers poets"),
+      asking_each("all teachers readers, all poets teachers", "all readers poets"),
     )
     both = Answer {
       ..certain,
@@ -591,13 +583,13 @@ test "a reversed chain ranks after one reversed statement, and ahead of the othe
     (tara, chitra) = (join("tara", :tutor), join("chitra", :candidate))
     chain = "all poets teachers, all teachers readers"
     quoted = "all poets are teachers, all teachers are readers"
-    some_judges = published(tara, undecided_on("{chain}, some readers judges", "some poets judges"))
+    some_judges = published(tara, asking_each("{chain}, some readers judges", "some poets judges"))
     expect named_in(attempt(chitra, some_judges, [certain]))
       == ["reversed_all: {quoted} / some poets are judges"]
 
     all_judges = published(
       tara,
-      undecided_on("{chain}, all readers judges", "all readers poets, all teachers poets"),
+      asking_each("{chain}, all readers judges", "all readers poets, all teachers poets"),
     )
     expect named_in(attempt(chitra, all_judges, [certain, certain])) == [
       "reversed_all: {quoted} / all readers are poets",
@@ -845,7 +837,7 @@ test "a possibility is published, posed and graded" {
   with_server(() => {
     (tara, chitra) = (join("tara", :tutor), join("chitra", :candidate))
     var question = Question {
-      ..undecided_on("all poets teachers, no teachers judges, some teachers singers", "all a b"),
+      ..asking_each("all poets teachers, no teachers judges, some teachers singers", "all a b"),
       conclusions: [
         concluded("maybe all poets singers", :undecided),
         concluded("maybe some poets judges", :impossible),
@@ -1072,7 +1064,7 @@ test "a reversed chain that was counted as unsupported stays so" {
     (tara, first) = (join("tara", :tutor), join("first", :candidate))
     id = published(
       tara,
-      undecided_on("all teachers readers, all poets teachers", "all readers poets"),
+      asking_each("all teachers readers, all poets teachers", "all readers poets"),
     )
     lines: List<Text> = ["all teachers are readers", "all poets are teachers"]
     earlier = was_told("unsupported", lines, "all readers are poets")

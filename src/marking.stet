@@ -1,8 +1,8 @@
 // Marks a conclusion, by looking for one world where it's true and another where it's false.
 import ./chains { Contradiction, Outcome }
 import ./meaning {
-  World, are_among, are_contradictory, are_true, can_be_false, can_be_true, is_counterexample,
-  is_example, is_right, is_right_for, is_true,
+  World, are_among, are_contradictory, are_true, can_be_false, can_be_true, can_both_be_false,
+  is_counterexample, is_example, is_right, is_right_for, is_true,
 }
 import ./questions { Conclusion }
 import ./statements { Statement, Verdict }
@@ -38,6 +38,13 @@ pub fn follows(premises: [Statement], conclusion: Statement) -> Bool {
   claim result == not can_be_false(premises, conclusion)
 
   suppose(premises, conclusion.denial()) is :contradictory(_)
+}
+
+// Whether one of the two is true in every world where the premises are.
+pub fn either_follows(premises: [Statement], one: Statement, other: Statement) -> Bool {
+  claim result == not can_both_be_false(premises, one, other)
+
+  chains.search(premises + [one.denial(), other.denial()]) is :contradictory(_)
 }
 
 // Returns none if the premises contradict each other.

@@ -50,6 +50,12 @@ pub spec fn can_be_false(premises: [Statement], conclusion: Statement) -> Bool {
   any world: World { is_counterexample(world, premises, conclusion) }
 }
 
+pub spec fn can_both_be_false(premises: [Statement], one: Statement, other: Statement) -> Bool {
+  any world: World {
+    is_counterexample(world, premises, one) and not is_true(other, world)
+  }
+}
+
 // If the premises are contradictory, no verdict is right.
 pub spec fn is_right(verdict: Verdict, premises: [Statement], conclusion: Statement) -> Bool {
   match verdict {

@@ -34,8 +34,8 @@ pub spec fn conclusion_words(conclusion: Conclusion) -> [u8] {
   }
 }
 
-spec fn can_be_cited(premise: Statement, question: Question, supposed: Statement?) -> Bool {
-  question.statements.has(premise) or supposed == premise
+spec fn can_be_cited(premise: Statement, question: Question, supposed: [Statement]) -> Bool {
+  question.statements.has(premise) or supposed.has(premise)
 }
 
 spec fn citation(premise: Statement, question: Question) -> [u8] {
@@ -50,7 +50,7 @@ pub spec fn introduces(
   line: [u8],
   start: Statement,
   question: Question,
-  supposed: Statement?,
+  supposed: [Statement],
 ) -> Bool {
   if not can_be_cited(start, question, supposed) {
     return question.assumes(start)
@@ -71,14 +71,14 @@ pub spec fn goes_along(
   line: [u8],
   link: Statement,
   question: Question,
-  supposed: Statement?,
+  supposed: [Statement],
 ) -> Bool {
   known = "Asha is among the {link.subject}, and ".bytes
   can_be_cited(link, question, supposed)
     and line == known + citation(link, question) + ", so Asha is among the {link.predicate}."
 }
 
-pub spec fn clashes(line: [u8], end: Statement, question: Question, supposed: Statement?) -> Bool {
+pub spec fn clashes(line: [u8], end: Statement, question: Question, supposed: [Statement]) -> Bool {
   match end.form {
     :none_are => {
       known = "So Asha is among both the {end.subject} and the {end.predicate}, yet ".bytes
@@ -93,7 +93,7 @@ pub spec fn tells(
   lines: [Text],
   found: Contradiction,
   question: Question,
-  supposed: Statement?,
+  supposed: [Statement],
 ) -> Bool {
   lines.size == found.links.size + 2
     and introduces(lines[0], found.start, question, supposed)
@@ -102,36 +102,51 @@ pub spec fn tells(
 }
 
 // Whether the lines tell of a valid chain from the question's premises and what's supposed.
-pub spec fn refutes(lines: [Text], question: Question, supposed: Statement?) -> Bool {
+pub spec fn refutes(lines: [Text], question: Question, supposed: [Statement]) -> Bool {
   any found: Contradiction {
     is_chain_from(found, question, supposed) and tells(lines, found, question, supposed)
   }
 }
 
-pub spec fn is_chain_from(found: Contradiction, question: Question, supposed: Statement?) -> Bool {
-  match supposed {
-    some(statement) => chains.is_valid(found, question.premises() + [statement])
-    none => chains.is_valid(found, question.premises())
-  }
+pub spec fn is_chain_from(found: Contradiction, question: Question, supposed: [Statement]) -> Bool {
+  chains.is_valid(found, question.premises() + supposed)
 }
 
 pub spec fn proves(proof: [Text], question: Question, conclusion: Statement) -> Bool {
   proof.size >= 2
     and proof[0] == "Suppose, to the contrary, that ".bytes + words(conclusion.denial()) + "."
-    and refutes(proof[1..proof.size - 1], question, conclusion.denial())
+    and refutes(proof[1..proof.size - 1], question, [conclusion.denial()])
     and proof[proof.size - 1] == "That can't be, so ".bytes + words(conclusion) + "."
 }
 
 pub spec fn disproves(proof: [Text], question: Question, conclusion: Statement) -> Bool {
   proof.size >= 2
     and proof[0] == "Suppose that ".bytes + words(conclusion) + "."
-    and refutes(proof[1..proof.size - 1], question, conclusion)
+    and refutes(proof[1..proof.size - 1], question, [conclusion])
     and proof[proof.size - 1]
       == "That can't be, so it's false that ".bytes + words(conclusion) + "."
 }
 
+pub spec fn proves_either(
+  proof: [Text],
+  question: Question,
+  one: Statement,
+  other: Statement,
+) -> Bool {
+  proof.size >= 2
+    and proof[0]
+      == "Suppose, to the contrary, that ".bytes
+        + words(one.denial())
+        + " and "
+        + words(other.denial())
+        + "."
+    and refutes(proof[1..proof.size - 1], question, [one.denial(), other.denial()])
+    and proof[proof.size - 1]
+      == "That can't be, so either ".bytes + words(one) + " or " + words(other) + "."
+}
+
 pub spec fn proves_contradictory(proof: [Text], question: Question) -> Bool {
   proof.size >= 1
-    and refutes(proof[..proof.size - 1], question, none)
+    and refutes(proof[..proof.size - 1], question, [])
     and proof[proof.size - 1] == "That can't be, so the statements contradict each other."
 }
