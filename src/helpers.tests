@@ -1,4 +1,5 @@
 // Shorthand for statements, and a slow model of what they mean, which tries every possible world.
+import ./options { Option, Options }
 import ./questions { Conclusion, Question }
 import ./statements { Form, Group, Statement, Verdict }
 
@@ -159,4 +160,90 @@ pub fn pairs_by_trying(question: Question) -> List<(Int, Int)> {
   }
 
   found
+}
+
+// ## Options
+
+// The options that papers give with two conclusions.
+pub fn five() -> Options {
+  [
+    Option { follow: [1] },
+    Option { follow: [2] },
+    Option { either: [(1, 2)] },
+    Option {},
+    Option { follow: [1, 2] },
+  ]
+}
+
+pub fn certain_by_trying(question: Question) -> List<Int> {
+  var found = List<Int>()
+  for at, each in question.conclusions {
+    if verdict_by_trying(question, each) == :certain { found.push(at + 1) }
+  }
+
+  found
+}
+
+pub fn sorted_pairs(option: Option) -> List<(Int, Int)> {
+  option.either.map(((one, other)) => (min(one, other), max(one, other))).sorted()
+}
+
+// Returns the number of every option that's right.
+pub fn right_by_trying(offered: [Option], question: Question) -> List<Int> {
+  (certain, pairs) = (certain_by_trying(question), pairs_by_trying(question))
+  var solving = List<Int>(), declining = List<Int>()
+  for at, option in offered {
+    if option.none_of_these {
+      declining.push(at + 1)
+    } else if option.follow.sorted() == certain and sorted_pairs(option) == pairs {
+      solving.push(at + 1)
+    }
+  }
+
+  if solving.is_empty() { declining } else { solving }
+}
+
+// How an option differs from the right one, in a question with four conclusions.
+pub type Numeral = Int where 1 <= it <= 4
+pub type Toggle = conclusion(Numeral) | pair(Numeral, Numeral)
+pub type Toggles = List<Toggle> where it.size <= 5
+pub type Tweak = exact | toggled(Toggles) | none_of_these
+
+fn toggle<T: Equal + Copy>(edit items: List<T>, item: T) {
+  from item
+
+  if items.find(item) is some(at) { _ = items.remove(at) } else { items.push(item) }
+}
+
+// Returns an option for each tweak that makes a new one, and last, one that's never right.
+pub fn options_near(question: Question, tweaks: [Tweak; 3]) -> Options {
+  (certain, pairs) = (certain_by_trying(question), pairs_by_trying(question))
+  var offered = List<Option>()
+  for tweak in tweaks {
+    var follow = copy certain, either = copy pairs
+    if tweak is :toggled(toggles) {
+      for each in toggles {
+        match each {
+          :conclusion(number) => toggle<Int>(edit follow, number)
+          :pair(one, other) => if one != other {
+            toggle<(Int, Int)>(edit either, (min(one, other), max(one, other)))
+          }
+        }
+      }
+    }
+
+    offered.push_unique(
+      if tweak is :none_of_these {
+        Option { none_of_these: true }
+      } else {
+        Option {
+          follow: follow.sorted().reversed(),
+          either: either.sorted().reversed().map(((one, other)) => (other, one)),
+        }
+      }
+    )
+  }
+
+  offered
+    + [Option { follow: [1, 2, 3, 4], either: [(1, 2), (1, 3), (1, 4), (2, 3), (2, 4), (3, 4)] }]
 }

@@ -1,0 +1,57 @@
+import ./helpers {
+  Close, Smalls, Tweak, asking_close, asking_each, five, options_near, right_by_trying,
+}
+
+fn is_read(text: Str) -> Bool { json.try_decode<Options>(text) is not none }
+
+test is_read {
+  `[{}, {"none_of_these": true}]`                => true
+  `[{"follow": [2, 1]}, {"follow": [1], "either": [[1, 2], [3, 1]]}]` => true
+  `[{}]`                                         => false
+  `[{}, {"follow": [1]}, {"follow": [2]}, {"follow": [3]}, {"follow": [4]}, {"follow": [5]}]` => true
+  `[{}, {"follow": [1]}, {"follow": [2]}, {"follow": [3]}, {"follow": [4]}, {"follow": [5]}, {"follow": [6]}]` => false
+  `[{}, {"follow": [0]}]`                        => false
+  `[{}, {"either": [[1, 11]]}]`                  => false
+  `[{}, {"follow": [1, 2, 1]}]`                  => false
+  `[{}, {"either": [[1, 1]]}]`                   => false
+  `[{}, {"either": [[1, 2], [2, 1]]}]`           => false
+  `[{}, {"either": [[1]]}]`                      => false
+  `[{}, {"either": [[1, 2, 3]]}]`                => false
+  `[{}, {"none_of_these": true, "follow": [1]}]` => false
+  `[{}, {"follow": [], "either": []}]`           => false
+  `[{}, {"none_of_these": false}]`               => false
+  `[{"none_of_these": true}, {"none_of_these": true}]` => false
+  `[{"follow": [1, 2]}, {"follow": [2, 1]}]`     => false
+  `[{"either": [[1, 2], [3, 4]]}, {"either": [[4, 3], [1, 2]]}]` => false
+}
+
+fn right_of_five(given: Str, conclusions: Str, groups_have_members: Bool) -> Int? {
+  find_right(five(), asking_each(given, conclusions, groups_have_members))
+}
+
+test right_of_five {
+  "all a b, all b c", "all a c, some_not a c", true  => 1
+  "all a b, all b c", "all c a, maybe all c a", true => 2
+  "some a b, some b c", "some a c, no c a", true     => 3
+  "some a b, some b c", "all a c, no a c", true      => 4
+  "all a b", "some a b, some b a", true              => 5
+  "all a b", "some a c, no a c, some a b", true      => none
+}
+
+test "none of these is right only if no other option is, wherever it stands" {
+  offered: Options = [Option { none_of_these: true }, Option { follow: [1] }]
+  expect find_right(offered, asking_each("all a b", "some a b")) == 2
+  expect find_right(offered, asking_each("all a b", "all b a")) == 1
+}
+
+test "the right option is the only one that trying every world finds right" (
+  smalls: Smalls,
+  conclusions: [Close; 4],
+  groups_have_members: Bool,
+  tweaks: [Tweak; 3],
+) {
+  question = asking_close(smalls, conclusions, groups_have_members)
+  offered = options_near(question, tweaks)
+  expect right_by_trying(offered, question)
+    == if find_right(offered, question) is some(number) { [number] } else { List<Int>() }
+}
