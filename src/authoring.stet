@@ -43,7 +43,32 @@ fn find_reviewed(tutor: Tutor, edit tx: Tx, id: Int) -> Reviewed? {
   Reviewed { id, status: stored.status, question, review: review.review(question) }
 }
 
+// Refuses a question whose fields don't agree with each other.
+fn check_fields(question: Question) {
+  if question.key_option is not none {
+    _ = error.check_field("options", question.options, "is needed")
+  }
+
+  offered = question.options else {
+    for at, conclusion in question.conclusions {
+      _ = error.check_field("conclusions[{at}].key", conclusion.key, "is needed")
+    }
+
+    return
+  }
+
+  key = error.check_field("key_option", question.key_option, "is needed")
+  if not (1 <= key <= offered.size) {
+    fail error.with_field(error.bad_request("is out of range"), "key_option")
+  }
+
+  if offered.find_where(option => option.goes_past(question.conclusions.size)) is some(at) {
+    fail error.with_field(error.bad_request("has a number that's out of range"), "options[{at}]")
+  }
+}
+
 fn add_question(tutor: Tutor, edit tx: Tx, question: Question) -> Saved {
+  check_fields(question)
   own = access.own_questions(tutor)
   if row.required(tx.one<Int>("select count(*) from {own}")) >= max_questions_per_tutor {
     fail error.conflict("You have as many questions as one tutor may.", code: "over_quota")
@@ -73,6 +98,7 @@ fn Stored.check_is_draft(self) {
 }
 
 fn replace_question(tutor: Tutor, edit tx: Tx, id: Int, question: Question) -> Saved {
+  check_fields(question)
   find_own(tutor, edit tx, id).check_is_draft()
   tx.must_change("""
     update {access.own_questions(tutor)} set content = {json.AsText(question.respelled())} where id = {id}
@@ -105,6 +131,9 @@ fn publish(tutor: Tutor, edit tx: Tx, id: Int) {
     )
     some(:contradictory) =>
       fail error.conflict("The statements contradict each other.", code: "contradictory")
+    some(:no_right_option) =>
+      fail error.conflict("None of the options is right.", code: "no_right_option")
+    some(:wrong_key_option) => fail error.conflict("The key option is wrong.", code: "wrong_key")
     some(:wrong_key(number)) =>
       fail error.conflict("The key to conclusion {number} is wrong.", code: "wrong_key")
   }

@@ -211,5 +211,71 @@ pub Migrations is db.Schema {
               from jsonb_array_elements(content -> 'conclusions'))
         """,
     ).block_rollback(),
+    // One jsonb value contains another whatever the order of their lists, so two options say the
+    // same if each contains the other.
+    db.step(
+      "mark_options",
+      """
+        create function solution_of(premises jsonb, conclusions jsonb) returns jsonb immutable return (
+          with marked as materialized (
+            select number, verdict_for(premises, conclusion) as verdict,
+              denial_of(conclusion -> 'statement') as denial,
+              jsonb_build_array(conclusion #> '\{statement,subject}', conclusion #> '\{statement,predicate}') as names
+            from jsonb_array_elements(conclusions) with ordinality as c (conclusion, number))
+          select jsonb_build_object(
+            'none_of_these', false,
+            'follow', array(select number from marked where verdict = 'certain'),
+            'either', array(
+              select jsonb_build_array(one.number, other.number) from marked as one, marked as other
+              where case when one.number < other.number
+                  and one.verdict = 'undecided' and other.verdict = 'undecided'
+                  and one.names @> other.names and one.names <@ other.names
+                then are_contradictory(premises || one.denial || other.denial) end)));
+        create function right_options(options jsonb, solution jsonb) returns bigint[] immutable return (
+          select coalesce(
+            array_agg(number) filter (where option @> solution and option <@ solution),
+            array_agg(number) filter (where option -> 'none_of_these' = 'true'))
+          from (
+            select number, '\{"none_of_these": false, "follow": [], "either": []}' || given as option
+            from jsonb_array_elements(options) with ordinality as o (given, number)) as offered);
+        create or replace function is_fit_to_publish(content jsonb) returns boolean immutable set jit = off return (
+          select not are_contradictory(premises)
+            and not exists (
+              select from jsonb_array_elements(content -> 'conclusions')
+              where case when value ? 'key' then verdict_for(premises, value) <> value ->> 'key' end)
+            and case when content ? 'options'
+              then right_options(content -> 'options', solution_of(premises, content -> 'conclusions'))
+                = array[(content ->> 'key_option')::bigint]
+              else true end
+          from premises_of(content) as premises);
+        create function are_numbers(list jsonb, highest integer) returns boolean immutable return not exists (
+          select from jsonb_array_elements(list)
+          where value::text not in (select generate_series(1, highest)::text));
+        create function is_option(option jsonb, conclusions integer) returns boolean immutable
+          return jsonb_typeof(option) = 'object' and is_flag(option -> 'none_of_these')
+            and (not option @> '\{"none_of_these": true}'
+              or option <@ '\{"none_of_these": true, "follow": [], "either": []}')
+            and are_numbers(option -> 'follow', conclusions)
+            and not exists (
+              select from jsonb_array_elements(option -> 'either')
+              where not (jsonb_array_length(value) = 2 and value -> 0 <> value -> 1
+                and are_numbers(value, conclusions)));
+        create or replace function is_well_formed(content jsonb) returns boolean immutable
+          return is_text(content -> 'title')
+            and jsonb_typeof(content -> 'groups_have_members') = 'boolean'
+            and (select bool_and(is_statement(value)) from jsonb_array_elements(content -> 'statements'))
+            and (
+              select bool_and(is_statement(value -> 'statement') and is_flag(value -> 'is_possibility')
+                and (value ->> 'key' in ('certain', 'impossible', 'undecided')
+                  or (content ? 'options' and not value ? 'key')) is true)
+              from jsonb_array_elements(content -> 'conclusions'))
+            and case when content ? 'options'
+              then are_numbers(jsonb_build_array(content -> 'key_option'), jsonb_array_length(content -> 'options'))
+                and (
+                  select bool_and(is_option(value, jsonb_array_length(content -> 'conclusions')))
+                  from jsonb_array_elements(content -> 'options'))
+              else not content ? 'key_option' end
+        """,
+    ),
   ]
 }

@@ -175,6 +175,12 @@ pub fn five() -> Options {
   ]
 }
 
+// Its conclusions have no keys.
+pub fn offering(question: Question, offered: Options, key_option: Int) -> Question {
+  conclusions = question.conclusions.map(each => Conclusion { ..each, key: none })
+  Question { ..question, conclusions, options: offered, key_option }
+}
+
 pub fn certain_by_trying(question: Question) -> List<Int> {
   var found = List<Int>()
   for at, each in question.conclusions {
@@ -209,9 +215,7 @@ pub type Toggle = conclusion(Numeral) | pair(Numeral, Numeral)
 pub type Toggles = List<Toggle> where it.size <= 5
 pub type Tweak = exact | toggled(Toggles) | none_of_these
 
-fn toggle<T: Equal + Copy>(edit items: List<T>, item: T) {
-  from item
-
+fn toggle<T: Equal + Copy>(edit items: List<T>, take item: T) {
   if items.find(item) is some(at) { _ = items.remove(at) } else { items.push(item) }
 }
 

@@ -13,9 +13,12 @@ import server/test_db
 import server/two_worlds
 import ./answers { Answer, Step }
 import ./helpers {
-  Small, Smalls, all_said, asking, asking_about, asking_each, concluded, said, verdict_by_trying,
+  Small, Smalls, all_said, asking, asking_about, asking_close, asking_each, concluded, Close, Tweak,
+  five, offering, options_near, right_by_trying, said, verdict_by_trying,
 }
+import ./options { Option, Options }
 import ./questions { Conclusion, Question }
+import ./review { Review }
 import ./statements { Verdict }
 import ./feedback { Feedback }
 import ./mistakes { Mistake }
@@ -306,6 +309,14 @@ test "the database itself refuses to publish a question that isn't fit" {
 fn is_published_after(tutor: TestClient, damage: sql.Fragment<Question>) -> Bool {
   var question = asking("all a b, some c d", "all b a")
   question.conclusions.push(Conclusion { statement: said("all a b"), key: :certain })
+  is_published_with(tutor, question, damage)
+}
+
+fn is_published_with(
+  tutor: TestClient,
+  question: Question,
+  damage: sql.Fragment<Question>,
+) -> Bool {
   id = draft(tutor, question)
   with db.Pool = db.new_pool(), Db = test_db.of_scene() {
     expect is_accepted("update question set content = {damage} where id = {id}")
@@ -515,6 +526,7 @@ test "no reply to another candidate or tutor depends on how a candidate answered
 
     expect attempt(chand, id, [certain]).status() == 201
     _ = attempt(chand, published(tariq, asking("all a b", "all b a")), [certain])
+    for outsider in [chand, tariq, anonymous()] { _ = outsider.put("/questions/{id}", poets) }
     worlds.also_get(["/mistakes?question_id={id}", "/mistakes/steps?question_id={id}"])
   })
 }
@@ -877,6 +889,196 @@ test "the database itself refuses to publish an is_possibility that isn't true o
   })
 }
 
+// ## Questions with options
+
+const two_somes: Str = "some poets teachers, some teachers judges"
+
+// Its right option is "either I or II follows", which is the third of the five.
+fn either_or(offered: Options = five(), key_option: Int = 3) -> Question {
+  offering(asking_each(two_somes, "some poets judges, no judges poets"), offered, key_option)
+}
+
+// Its right option is the third.
+fn with_possibility(more: [Option] = []) -> Question {
+  offered: List<Option> = [
+    Option { follow: [1] },
+    Option { either: [(3, 2)] },
+    Option { follow: [1], either: [(2, 3)] },
+    Option { none_of_these: true },
+  ]
+  conclusions = "maybe all judges poets, some poets judges, no poets judges"
+  offering(asking_each("all poets teachers, some teachers judges", conclusions), offered + more, 3)
+}
+
+fn refusal_of(tutor: TestClient, question: Question) -> Text {
+  refused = tutor.post("/questions/{draft(tutor, question)}/publish", "")
+  expect refused.status() == 409
+  refused.text_at("code")
+}
+
+fn review_of(tutor: TestClient, question: Question) -> Review {
+  json.decode<Review>(tutor.post("/questions", json.encode(question)).json_at("review"))
+}
+
+test "a question is published only with its right option as the key" {
+  with_server(() => {
+    tara = join("tara", :tutor)
+    saved = tara.post("/questions", json.encode(either_or()))
+    expect saved.json_at("question") == json.encode(either_or())
+    expect saved.int_at("review.right_option") == 3 and saved.int_at("review.pairs.size") == 1
+    expect saved.json_at("review.pairs.0.conclusions") == "[1,2]"
+    expect saved.text_at("review.pairs.0.proof.3")
+      == "That can't be, so either some poets are judges or no judges are poets."
+    expect not saved.contains("is_key_right")
+    expect tara.post("/questions/1/publish", "").status() == 204
+    expect refusal_of(tara, either_or(key_option: 4)) == "wrong_key"
+
+    (before, after) = (five()[..2].map(each => copy each), five()[3..].map(each => copy each))
+    var lacking = either_or(before + after)
+    lacking.conclusions[0].key = :certain
+    expect review_of(tara, lacking).right_option is none
+    expect refusal_of(tara, lacking) == "no_right_option"
+    declining = either_or(before + [Option { none_of_these: true }] + after)
+    expect review_of(tara, declining).right_option == 3
+    _ = published(tara, declining)
+  })
+}
+
+test "a review has the right option and the pairs" {
+  with_server(() => {
+    tara = join("tara", :tutor)
+    some_and_some_not = "some poets judges, some_not poets judges"
+    cases: List<(Str, Str, Bool, Int)> = [
+      (two_somes, "all poets judges, no poets judges", true, 4),
+      ("all poets teachers", some_and_some_not, true, 3),
+      ("all poets teachers", some_and_some_not, false, 4),
+      ("all poets teachers, some poets singers", some_and_some_not, false, 3),
+      ("all poets teachers", "some teachers judges, no poets judges", true, 4),
+      (
+        "all poets teachers, all teachers readers",
+        "all poets readers, some_not poets readers",
+        true,
+        1,
+      ),
+    ]
+    for (given, conclusions, groups_have_members, right) in cases {
+      question = offering(asking_each(given, conclusions, groups_have_members), five(), right)
+      review = review_of(tara, question)
+      expect review.right_option == right
+      expect review.pairs.map(list => list.size) == if right == 3 { 1 } else { 0 }
+      expect try_publishing(tara, question) == (true, 204)
+    }
+
+    expect review_of(tara, with_possibility()).right_option == 3
+  })
+}
+
+test "a contradiction has no right option or pairs, and outranks the lack of one" {
+  with_server(() => {
+    tara = join("tara", :tutor)
+    question = offering(asking_each("all a b, no a b", "some a c, no a c"), five(), 4)
+    review = review_of(tara, question)
+    expect review.right_option is none and review.pairs is none
+    expect refusal_of(tara, question) == "contradictory"
+    expect refusal_of(tara, Question {
+      ..question,
+      options: some([Option { follow: [1] }, Option { follow: [2] }]),
+      key_option: 1,
+    }) == "contradictory"
+  })
+}
+
+test "a key that's given beside options has to be right" {
+  with_server(() => {
+    tara = join("tara", :tutor)
+    given = "all poets teachers, all teachers readers"
+    var question =
+      offering(asking_each(given, "all poets readers, some_not poets readers"), five(), 1)
+    question.conclusions[1].key = :undecided
+    expect review_of(tara, question).conclusions.map(each => each.is_key_right) == [none, false]
+    expect refusal_of(tara, question) == "wrong_key"
+      and try_publishing(tara, question) == (false, 409)
+    question.conclusions[1].key = :impossible
+    expect try_publishing(tara, question) == (true, 204)
+  })
+}
+
+test "a question whose options, keys and conclusions don't agree isn't saved" {
+  with_server(() => {
+    tara = join("tara", :tutor)
+    path = "/questions/{draft(tara, either_or())}"
+    cases: List<(Text, Str)> = [
+      (json.encode(with_possibility([Option { follow: [4] }])), "options[4]"),
+      (json.encode(with_possibility([Option { either: [(4, 1)] }])), "options[4]"),
+      (json.encode(with_possibility([Option { either: [(1, 4)] }])), "options[4]"),
+      (json.encode(with_possibility()).replace("true}]", `true},{"either":[[2,3]]}]`), "options"),
+      (json.encode(either_or(key_option: 0)), "key_option"),
+      (json.encode(either_or(key_option: 6)), "key_option"),
+      (json.encode(Question { ..either_or(), key_option: none }), "key_option"),
+      (json.encode(Question { ..asking("all a b", "all b a"), key_option: 1 }), "options"),
+    ]
+    for (body, field) in cases {
+      for refused in [tara.post("/questions", body), tara.put(path, body)] {
+        expect refused.status() == 400 and refused.text_at("field") == field
+      }
+    }
+
+    expect tara.post("/questions", poets.replace(`, "key": "undecided"`, "")).body
+      == `{"error":"conclusions[0].key: is needed","field":"conclusions[0].key"}`
+  })
+}
+
+test "the database and the server publish just the key option that trying every world finds right" (
+  smalls: Smalls,
+  conclusions: [Close; 4],
+  groups_have_members: Bool,
+  tweaks: [Tweak; 3],
+) {
+  set_time_limit(2m)
+  question = asking_close(smalls, conclusions, groups_have_members)
+  offered = options_near(question, tweaks)
+  is_consistent = verdict_by_trying(question, question.conclusions[0]) is not none
+  right = right_by_trying(offered, question)
+  with_server(() => {
+    tara = join("tara", :tutor)
+    for key in 1..=offered.size {
+      expect try_publishing(tara, offering(question, offered, key))
+        == if is_consistent and right == [key] { (true, 204) } else { (false, 409) }
+    }
+  })
+}
+
+test "the database itself refuses to publish options of the wrong sort, or two right ones" {
+  set_time_limit(2m)
+  with_server(() => {
+    (tara, question) = (join("tara", :tutor), with_possibility())
+    expect is_published_with(tara, question, "content")
+    for (part, values) in [
+      ("options", `null 7 {} []`),
+      ("key_option", `null "3" 3.0 [3] 0 5`),
+      ("conclusions", `[]`),
+      ("conclusions,0,key", `null "Certain"`),
+      ("options,0", `null 7 [] {"follow":[1],"either":[[3,2]]}`),
+      ("options,0,follow", `null 1 ["1"] [0] [4] [1.0] [null]`),
+      ("options,0,none_of_these", `null 0 true`),
+      ("options,1,either", `null [2,3] [[2]] [[2,2]] [[1,2,3]] [[2,4]] [null]`),
+    ] {
+      path = "\{{part}}"
+      for value in values.words() {
+        expect not is_published_with(
+          tara,
+          question,
+          "jsonb_set(content, {path}::text::text[], {value}::text::jsonb)",
+        )
+      }
+    }
+
+    expect not is_published_with(tara, question, "content - 'options'")
+    expect not is_published_with(tara, question, "content - 'key_option'")
+    expect not is_published_after(tara, "content || jsonb_build_object('key_option', 1)")
+  })
+}
+
 // ## The reports, against a count of the feedback that candidates were given
 
 type Place = first | second | third
@@ -1215,11 +1417,13 @@ test "candidates who answer at once are each counted" {
   })
 }
 
-// A tutor with a draft and a published question, and a candidate who has answered it.
+// A tutor with drafts and a published question, and a candidate who has answered it.
 fn set_up_class(name: Str) -> Customer {
   (tutor, candidate) = (join("{name} tutor", :tutor), join("{name} candidate", :candidate))
   private = Question { ..asking("all a b", "all b a"), title: "{name}'s draft" }
   expect tutor.put("/questions/{draft(tutor, private)}", json.encode(private)).status() == 200
+  paper = Question { ..with_possibility(), title: private.title }
+  expect tutor.put("/questions/{draft(tutor, paper)}", json.encode(paper)).status() == 200
   id = published(tutor, asking("all a b", "all b a"))
   _ = attempt(candidate, id, [certain])
   _ = attempt(candidate, id, [Answer { verdict: :impossible }])

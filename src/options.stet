@@ -33,6 +33,10 @@ pub type Options = List<Option>
 
 pub fn Option.pairs_up(self, first: Int, second: Int) -> Bool { has_pair(@either, first, second) }
 
+pub fn Option.goes_past(self, last: Int) -> Bool {
+  @follow.any(number => number > last) or @either.any(pair => pair.0 > last or pair.1 > last)
+}
+
 fn Option.says_the_same(self, other: Option) -> Bool {
   @none_of_these == other.none_of_these
     and @follow.all(number => other.follow.has(number))

@@ -2,6 +2,7 @@
 import json { Json }
 import unicode
 import ./meaning { World, are_true }
+import ./options { Options }
 import ./statements { Group, Statement, Verdict }
 import ./wording
 
@@ -12,9 +13,13 @@ pub type Title = Text
   where it.char_count() <= 200 and not it.is_blank(), "must have 1 to 200 characters"
 
 // A possibility says only that its statement can be true. `key` is the verdict that the tutor
-// expects.
-pub data Conclusion { statement: Statement, is_possibility: Bool = false, key: Verdict }
-pub Conclusion is Json { omits_defaults = true }
+// expects, which a question with options may leave out.
+pub data Conclusion { statement: Statement, is_possibility: Bool = false, key: Verdict? = none }
+
+pub Conclusion is Json {
+  omits_defaults = true
+  null_is_none = false
+}
 
 pub fn Conclusion.in_words(self) -> Text {
   claim result == wording.conclusion_words(self)
@@ -25,15 +30,20 @@ pub fn Conclusion.in_words(self) -> Text {
 pub type Statements = List<Statement> where 1 <= it.size <= max_statements
 pub type Conclusions = List<Conclusion> where 1 <= it.size <= max_conclusions
 
-pub data Question is Json {
+// `key_option` is the option that the tutor expects to be right, counting from 1.
+pub data Question {
   title: Title,
   groups_have_members: Bool,
   statements: Statements,
   conclusions: Conclusions,
+  options: Options? = none,
+  key_option: Int? = none,
 }
 
+pub Question is Json { null_is_none = false }
+
 pub spec fn Question.differs_only_in_keys(self, other: Question) -> Bool {
-  Question { ..other, conclusions: @conclusions } == self
+  Question { ..other, conclusions: @conclusions, key_option: @key_option } == self
     and other.conclusions.size == @conclusions.size
     and every at, each in @conclusions {
       Conclusion { ..other.conclusions[at], key: each.key } == each
@@ -200,6 +210,7 @@ pub fn Question.spells_a_group_twice(self) -> Bool {
 pub fn Question.respelled(self) -> Question {
   // It's still the tutor's question, so groups that were different still are.
   claim result.title == @title and result.groups_have_members == @groups_have_members
+  claim result.options == @options and result.key_option == @key_option
   claim result.statements.size == @statements.size
     and every at, statement in @statements { say_the_same(result.statements[at], statement) }
 
