@@ -1079,6 +1079,22 @@ test "the database itself refuses to publish options of the wrong sort, or two r
   })
 }
 
+test "a candidate is shown the options in the tutor's order, and nothing of which is right" {
+  with_server(() => {
+    (tara, chitra) = (join("tara", :tutor), join("chitra", :candidate))
+    posed = chitra.get("/practice/{published(tara, either_or())}")
+    expect posed.body.ends_with(
+      `}}],"options":[{"number":1,"text":"only I follows"},{"number":2,"text":"only II follows"},`
+        + `{"number":3,"text":"either I or II follows"},{"number":4,"text":"neither I nor II follows"},`
+        + `{"number":5,"text":"both I and II follow"}]}`
+    )
+    expect not ["key", "right", "pairs"].any(word => posed.body.contains("\"{word}"))
+    expect chitra.get("/practice").json_at("items") == "[{posed.body}]"
+    expect chitra.get("/practice/{published(tara, with_possibility())}").text_at("options.2.text")
+      == "only I and either II or III follow"
+  })
+}
+
 // ## The reports, against a count of the feedback that candidates were given
 
 type Place = first | second | third

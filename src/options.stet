@@ -93,3 +93,42 @@ pub fn find_right(offered: Options, question: Question) -> Int? {
     else offered.find_where(option => option.none_of_these)
   at.map(found => found + 1)
 }
+
+const numerals: [Str; max_conclusions] = [
+  "I", "II", "III", "IV", "V", "VI", "VII", "VIII", "IX", "X",
+]
+
+// Words the option as a paper would, for a question with that many conclusions.
+pub fn Option.in_words(self, conclusions: Int) -> Text {
+  if @none_of_these { return "none of these" }
+  var parts: List<Text> = @follow.sorted().map(number => copy numerals[number - 1])
+  for (first, second) in @either
+      .map(((one, other)) => (min(one, other), max(one, other)))
+      .sorted() {
+    parts.push("either {numerals[first - 1]} or {numerals[second - 1]}")
+  }
+
+  if parts.is_empty() {
+    return match conclusions {
+      1 => "I does not follow"
+      2 => "neither I nor II follows"
+      else => "none follows"
+    }
+  }
+
+  if @either.is_empty() and @follow.size == conclusions {
+    return match conclusions {
+      1 => "I follows"
+      2 => "both I and II follow"
+      else => "all follow"
+    }
+  }
+
+  only = if @follow.is_empty() { "" } else { "only " }
+  last = parts.size - 1
+  if last == 0 {
+    "{only}{parts[0]} follows"
+  } else {
+    "{only}{parts[..last].join(", ")} and {parts[last]} follow"
+  }
+}

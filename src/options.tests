@@ -55,3 +55,35 @@ test "the right option is the only one that trying every world finds right" (
   expect right_by_trying(offered, question)
     == if find_right(offered, question) is some(number) { [number] } else { List<Int>() }
 }
+
+fn words_of(option: Str, conclusions: Int) -> Text {
+  json.decode<Option>(option).in_words(conclusions)
+}
+
+test words_of {
+  `{}`, 1                                     => "I does not follow"
+  `{}`, 3                                     => "none follows"
+  `{"follow": [1]}`, 1                        => "I follows"
+  `{"follow": [3, 1, 2]}`, 3                  => "all follow"
+  `{"follow": [2, 1]}`, 3                     => "only I and II follow"
+  `{"follow": [10, 4, 9]}`, 10                => "only IV, IX and X follow"
+  `{"either": [[3, 2]]}`, 3                   => "either II or III follows"
+  `{"either": [[4, 3], [1, 2]]}`, 4           => "either I or II and either III or IV follow"
+  `{"follow": [1], "either": [[2, 3]]}`, 3    => "only I and either II or III follow"
+  `{"follow": [4, 1], "either": [[2, 3]]}`, 4 => "only I, IV and either II or III follow"
+  `{"none_of_these": true}`, 2                => "none of these"
+}
+
+test "options that say different things never read the same" {
+  conclusions = each(1..=4)
+  var all: List<Option> = [Option {}]
+  for last in 1..=conclusions {
+    all.append(all.map(option => Option { ..option, follow: option.follow + [last] }))
+    for first in 1..last {
+      all.append(all.map(option => Option { ..option, either: option.either + [(first, last)] }))
+    }
+  }
+
+  all.push(Option { none_of_these: true })
+  expect Set.of(all.map(option => option.in_words(conclusions))).size == all.size
+}

@@ -14,6 +14,7 @@ import ./attempts
 import ./chains
 import ./database { Saved }
 import ./feedback { Feedback }
+import ./options { Option }
 import ./questions { Conclusion }
 import ./reports
 import ./statements { Statement }
@@ -39,6 +40,8 @@ pub fn add_routes(edit router: http.Router<Text>) {
 data Line { number: Int, text: Text, statement: Statement, is_possibility: Bool = false }
 Line is Json { omits_defaults = true }
 
+data PosedOption is Json { number: Int, text: Text }
+
 // A question without its key.
 data Posed is Json {
   id: Int,
@@ -46,6 +49,7 @@ data Posed is Json {
   groups_have_members: Bool,
   statements: List<Line>,
   conclusions: List<Line>,
+  options: List<PosedOption>?,
 }
 
 spec fn are_numbered(lines: [Line], list: [Statement]) -> Bool {
@@ -80,6 +84,13 @@ fn numbered_conclusions(list: [Conclusion]) -> List<Line> {
   })
 }
 
+fn numbered_options(list: [Option], conclusions: Int) -> List<PosedOption> {
+  List.filled_by(list.size, at => PosedOption {
+    number: at + 1,
+    text: list[at].in_words(conclusions),
+  })
+}
+
 fn pose(open: OpenQuestion) -> Posed {
   // Candidates see the question that they're graded on, with the numbers that steps and proofs
   // cite.
@@ -87,6 +98,13 @@ fn pose(open: OpenQuestion) -> Posed {
   claim result.groups_have_members == asked.groups_have_members
   claim are_numbered(result.statements, asked.statements)
   claim are_posed(result.conclusions, asked.conclusions)
+  claim if asked.options is some(offered) {
+    result.options is some(shown) and shown.size == offered.size and every at, option in shown {
+      option.number == at + 1 and option.text == offered[at].in_words(asked.conclusions.size)
+    }
+  } else {
+    result.options is none
+  }
 
   question = open.content.value
   Posed {
@@ -95,6 +113,7 @@ fn pose(open: OpenQuestion) -> Posed {
     groups_have_members: question.groups_have_members,
     statements: numbered(question.statements),
     conclusions: numbered_conclusions(question.conclusions),
+    options: question.options.map(offered => numbered_options(offered, question.conclusions.size)),
   }
 }
 
