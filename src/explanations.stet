@@ -135,6 +135,30 @@ pub fn prove_either(question: Question, one: Statement, other: Statement) -> Lis
   proof
 }
 
+// Returns a counterexample to both conclusions, if there is one. A certain possibility has none,
+// even where its statement is false.
+pub fn break_both(question: Question, one: Conclusion, other: Conclusion) -> List<Imaginary>? {
+  claim (result is not none)
+    == (can_both_be_false(question.premises(), one.statement, other.statement)
+      and not is_right_for(:certain, question.premises(), one)
+      and not is_right_for(:certain, question.premises(), other))
+  claim if result is some(individuals) {
+    shows(individuals, question, one.statement, false)
+      and shows(individuals, question, other.statement, false)
+  }
+
+  premises = question.premises()
+  if marking.verdict_for(premises, one) == :certain
+      or marking.verdict_for(premises, other) == :certain {
+    return none
+  }
+
+  describe(
+    try marking.find_world(premises + [one.statement.denial(), other.statement.denial()]),
+    question,
+  )
+}
+
 // Returns a proof that the question's statements contradict each other, if they do.
 pub fn contradiction(question: Question) -> List<Text>? {
   claim (result is not none) == are_contradictory(question.premises())

@@ -2,7 +2,7 @@
 import json { Json }
 import sql { Row }
 import ./answers { Answer, Inference }
-import ./explanations { Explanation }
+import ./explanations { Explanation, Imaginary }
 import ./grading { Grade, Slip }
 import ./meaning { is_right_for }
 import ./mistakes { Mistake }
@@ -22,7 +22,8 @@ pub fn as_counted(grade: Grade) -> Counted? {
 }
 
 // If the mistake is in one of the candidate's own steps, `step` says which, and `explanation` is
-// about what that step says. Otherwise the mistake is inferred from the verdict.
+// about what that step says. Otherwise the mistake is inferred from the verdict or the option. A
+// false pair has a `counterexample` that breaks both of its conclusions, if one exists.
 pub data ShownMistake is Json {
   kind: Mistake,
   is_inferred: Bool,
@@ -31,6 +32,7 @@ pub data ShownMistake is Json {
   to: Text,
   advice: Text,
   explanation: Explanation?,
+  counterexample: List<Imaginary>? = none,
 }
 
 pub data Feedback is Json {
@@ -124,7 +126,7 @@ pub fn give(
 }
 
 // Which step is at fault isn't stored, since that's a matter of logic and not of naming.
-fn show(counted: Counted, question: Question, steps: [Inference]) -> ShownMistake {
+pub fn show(counted: Counted, question: Question, steps: [Inference]) -> ShownMistake {
   blamed = if counted.is_inferred { none } else { grading.find_unsound_step(question, steps) }
   ShownMistake {
     kind: counted.kind,

@@ -1323,6 +1323,7 @@ const stored_kinds: List<Text> = [
   "assumed_members", "reversed_all", "joined_two_somes", "joined_two_negatives",
   "reversed_some_not", "some_as_only_some", "some_as_all", "unproved_as_false", "unsupported",
   "opposite", "wrong_lines", "missed_chain", "overlooked_members", "missed_possibility",
+  "missed_either", "false_either",
 ]
 
 // Changes the record of an answer to what a build that named its mistake in another way would have

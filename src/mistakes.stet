@@ -21,6 +21,8 @@ pub table Mistake      | advice: Str {
   missed_chain         | "These statements settle it."
   overlooked_members   | "This question assumes that every group has members, and that settles it."
   missed_possibility   | "A possibility follows if the statements leave any way for it to be true. It needn't be proved."
+  missed_either        | "Neither conclusion is certain, but they name the same two groups and can't both be false. So either one or the other follows."
+  false_either         | "Two conclusions are a pair only if both are undecided, they name the same two groups, and they can't both be false."
 }
 
 pub Mistake is Json

@@ -94,6 +94,9 @@ pub fn find_right(offered: Options, question: Question) -> Int? {
   at.map(found => found + 1)
 }
 
+// Works it out from the statements, and not from the key.
+pub fn right_option(question: Question) -> Int? { find_right(try question.options, question) }
+
 const numerals: [Str; max_conclusions] = [
   "I", "II", "III", "IV", "V", "VI", "VII", "VIII", "IX", "X",
 ]
