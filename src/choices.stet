@@ -1,9 +1,8 @@
 // Grades an attempt that chooses one of a question's options, and infers the mistakes behind it.
 import error
-import json { Json }
 import ./chains
-import ./explanations { Explanation }
-import ./feedback { Counted, ShownMistake }
+import ./explanations
+import ./feedback { Counted, Feedback, ShownMistake }
 import ./grading
 import ./mistakes { Mistake }
 import ./options { Option }
@@ -13,8 +12,6 @@ import ./statements { Verdict }
 
 // `mistakes` has a place for each conclusion.
 pub data Graded { score: Int, mistakes: List<Counted?> }
-
-pub data Feedback is Json { mistake: ShownMistake?, explanation: Explanation }
 
 // What an option gets wrong about one conclusion. A pair's `other` conclusion is the later one.
 type Fault = misjudged(given: Verdict) | missed_pair(other: Int) | false_pair(other: Int)

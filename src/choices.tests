@@ -1,3 +1,4 @@
+import json
 import ./helpers {
   Close, Smalls, Tweak, asking_close, asking_each, certain_by_trying, five, holds, offering,
   options_near, pairs_by_trying, right_by_trying, sorted_pairs, verdict_by_trying, worlds_allowed,

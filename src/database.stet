@@ -277,5 +277,7 @@ pub Migrations is db.Schema {
               else not content ? 'key_option' end
         """,
     ),
+    // An attempt that chose an option has an empty list of answers.
+    db.step("add_attempt_option", "alter table attempt add column chosen_option bigint"),
   ]
 }

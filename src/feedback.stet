@@ -1,4 +1,4 @@
-// What a candidate is told about one answer.
+// What a candidate is told about one conclusion.
 import json { Json }
 import sql { Row }
 import ./answers { Answer, Inference }
@@ -35,9 +35,10 @@ pub data ShownMistake is Json {
   counterexample: List<Imaginary>? = none,
 }
 
+// If the candidate chose an option, then a conclusion has no `answer` or `is_correct` of its own.
 pub data Feedback is Json {
-  answer: Answer,
-  is_correct: Bool,
+  answer: Answer? = none,
+  is_correct: Bool? = none,
   mistake: ShownMistake?,
   explanation: Explanation,
 }
@@ -92,7 +93,8 @@ pub spec fn Feedback.is_fair(
   conclusion: Conclusion,
   steps: [Inference],
 ) -> Bool {
-  @is_correct == is_right_for(@answer.verdict, question.premises(), conclusion)
+  @answer is some(answer)
+    and @is_correct == is_right_for(answer.verdict, question.premises(), conclusion)
     and explanations.explain_conclusion(question, conclusion) == @explanation
     and if @mistake is some(shown) and shown.step is some(number) {
       grading.find_unsound_step(question, steps) == number - 1

@@ -14,8 +14,9 @@ import server/two_worlds
 import ./answers { Answer, Step }
 import ./helpers {
   Small, Smalls, all_said, asking, asking_about, asking_close, asking_each, concluded, Close, Tweak,
-  five, offering, options_near, right_by_trying, said, verdict_by_trying,
+  five, holds, offering, options_near, right_by_trying, said, verdict_by_trying,
 }
+import ./explanations { Imaginary }
 import ./options { Option, Options }
 import ./questions { Conclusion, Question }
 import ./review { Review }
@@ -1095,6 +1096,129 @@ test "a candidate is shown the options in the tutor's order, and nothing of whic
   })
 }
 
+fn choose(candidate: TestClient, question_id: Int, option: Int) -> Reply {
+  candidate.post("/practice/{question_id}/attempts", json.object().put("option", option).finish())
+}
+
+// The score, what it's out of, and each mistake with its conclusion's number.
+fn outcome_of(marked: Reply) -> Text {
+  var outcome = "{marked.int_at("score")} of {marked.int_at("out_of")}"
+  for at, given in json.decode<List<Feedback>>(marked.json_at("feedback")) {
+    if given.mistake is some(mistake) { outcome.add(", {mistake.kind.name} on {at + 1}") }
+  }
+
+  outcome
+}
+
+test "a chosen option is scored, its mistakes are counted, and it reads again as it first did" {
+  with_server(() => {
+    (tara, chitra) = (join("tara", :tutor), join("chitra", :candidate))
+    id = published(tara, either_or())
+    marked = [
+      choose(chitra, id, 3),
+      choose(chitra, id, 4),
+      choose(chitra, id, 1),
+      attempt(chitra, id, [undecided, undecided]),
+    ]
+    expect marked.map(each => outcome_of(each))
+      == ["1 of 1", "0 of 1, missed_either on 1", "0 of 1, joined_two_somes on 1", "2 of 2"]
+    expect (marked[1].int_at("option"), marked[1].int_at("right_option")) == (4, 3)
+    expect marked[1].json_at("pairs") == tara.get("/questions/{id}").json_at("review.pairs")
+    expect marked[1].text_at("feedback.1.explanation.statement") == "no judges are poets"
+    expect named_in(marked[1])
+      == ["missed_either:  / either some poets are judges or no judges are poets"]
+    expect not marked[3].body.contains("option") and not marked[3].body.contains("pairs")
+
+    kinds = tara.get("/mistakes")
+    expect [tally_at(kinds, 0), tally_at(kinds, 1)]
+      == [("joined_two_somes", 1, 1, 1), ("missed_either", 1, 1, 1)]
+    check_reports(tara, "", marked.flat_map(each => mistakes_told(each, :first)))
+    for each in marked {
+      expect chitra.get("/attempts/{each.int_at("id")}").body == each.body
+    }
+  })
+}
+
+test "an attempt sends its answers or an option that the question has, and not both" {
+  with_server(() => {
+    (tara, chitra) = (join("tara", :tutor), join("chitra", :candidate))
+    (id, plain) = (published(tara, either_or()), published(tara, asking("all a b", "all b a")))
+    for refused in [choose(chitra, id, 6), choose(chitra, id, 0), choose(chitra, plain, 1)] {
+      expect refused.status() == 400 and refused.text_at("code") == "unknown_option"
+    }
+
+    both = json.object().put("option", 3).put("answers", [undecided, undecided]).finish()
+    for body in [both, `{"option":3,"answers":[]}`, `{}`] {
+      expect chitra.post("/practice/{id}/attempts", body).status() == 400
+    }
+
+    expect chitra.post("/practice/{plain}/attempts", `{}`).body
+      == `{"error":"answers: is needed","field":"answers"}`
+    expect chitra.get("/attempts").int_at("items.size") == 0
+  })
+}
+
+test "a false pair has a counterexample to both of its conclusions, if one exists" {
+  with_server(() => {
+    (tara, chitra) = (join("tara", :tutor), join("chitra", :candidate))
+    contraries = offering(asking_each(two_somes, "all poets judges, no poets judges"), five(), 4)
+    marked = choose(chitra, published(tara, contraries), 3)
+    expect outcome_of(marked) == "0 of 1, false_either on 1"
+    world = json.decode<List<Imaginary>>(marked.json_at("feedback.0.mistake.counterexample"))
+      .map(one => one.member_of)
+    expect all_said("{two_somes}, some poets judges, some_not poets judges")
+      .all(each => holds(each, world))
+    expect chitra.get("/attempts/1").body == marked.body
+
+    apart = offering(
+      asking_each("all poets teachers", "some teachers judges, no poets judges"),
+      five(),
+      4,
+    )
+    unbroken = choose(chitra, published(tara, apart), 3)
+    expect outcome_of(unbroken) == "0 of 1, false_either on 1"
+    expect not unbroken.json_at("feedback.0.mistake").contains("counterexample")
+  })
+}
+
+test "a misjudged conclusion comes before its pair, and none of these gets no mistake" {
+  with_server(() => {
+    (tara, chitra) = (join("tara", :tutor), join("chitra", :candidate))
+    id = published(tara, with_possibility())
+    expect [1, 2, 3, 4].map(option => outcome_of(choose(chitra, id, option)))
+      == ["0 of 1, missed_either on 2", "0 of 1, missed_possibility on 1", "1 of 1", "0 of 1"]
+
+    chain = asking_each(
+      "all poets teachers, all teachers readers",
+      "all poets readers, some_not poets readers",
+    )
+    expect outcome_of(choose(chitra, published(tara, offering(chain, five(), 1)), 3))
+      == "0 of 1, missed_chain on 1"
+  })
+}
+
+test "no reply to a candidate depends on a published question's key option" {
+  set_time_limit(5m)
+  two_worlds.run(with_any_key_allowed, worlds => {
+    (tara, chitra) = (join("tara", :tutor), join("chitra", :candidate))
+    save = "/questions/{draft(tara, either_or())}"
+    _ = worlds.secretly_either(
+      owner: tara,
+      outsiders: [chitra, anonymous()],
+      () => tara.put(save, json.encode(either_or(key_option: 3))),
+      () => tara.put(save, json.encode(either_or(key_option: 4))),
+    )
+
+    with db.Pool = db.new_pool(), Db = test_db.of_scene() {
+      expect is_accepted("update question set status = 'published'")
+    }
+
+    expect choose(chitra, 1, 6).status() == 400 and choose(chitra, 1, 4).int_at("score") == 0
+    for outsider in [chitra, anonymous()] { _ = outsider.put(save, poets) }
+    worlds.also_get(["/practice?limit=1"])
+  })
+}
+
 // ## The reports, against a count of the feedback that candidates were given
 
 type Place = first | second | third
@@ -1434,7 +1558,7 @@ test "candidates who answer at once are each counted" {
   })
 }
 
-// A tutor with drafts and a published question, and a candidate who has answered it.
+// A tutor with drafts and published questions, and a candidate who has answered those.
 fn set_up_class(name: Str) -> Customer {
   (tutor, candidate) = (join("{name} tutor", :tutor), join("{name} candidate", :candidate))
   private = Question { ..asking("all a b", "all b a"), title: "{name}'s draft" }
@@ -1444,6 +1568,7 @@ fn set_up_class(name: Str) -> Customer {
   id = published(tutor, asking("all a b", "all b a"))
   _ = attempt(candidate, id, [certain])
   _ = attempt(candidate, id, [Answer { verdict: :impossible }])
+  _ = choose(candidate, published(tutor, with_possibility()), 2)
   for (reader, path) in [
     (tutor, "/questions"),
     (tutor, "/mistakes/steps"),

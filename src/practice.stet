@@ -12,9 +12,11 @@ import ./access { Candidate, OpenQuestion }
 import ./answers { Answer }
 import ./attempts
 import ./chains
+import ./choices
 import ./database { Saved }
 import ./feedback { Feedback }
 import ./options { Option }
+import ./pairs { ProvedPair }
 import ./questions { Conclusion }
 import ./reports
 import ./statements { Statement }
@@ -136,12 +138,28 @@ fn show_posed(_: SignedIn<Text>, edit tx: Tx, id: Int) -> Posed {
 
 const max_attempts_per_question = 100
 
-data NewAttempt is Json { answers: List<Answer> }
+data NewAttempt { answers: List<Answer>?, option: Int? }
+NewAttempt is Json { null_is_none = false }
+
 data Attempt is Json, Row { id: Int, question_id: Int, created_at: Moment, score: Int, out_of: Int }
-data Stored is Row { attempt: Attempt, answers: json.AsText<List<Answer>> }
-data Marked is Json { attempt: format.Flat<Attempt>, feedback: List<Feedback> }
+data Stored is Row { attempt: Attempt, answers: json.AsText<List<Answer>>, chosen_option: Int? }
+
+// Only an attempt that chose an option has `option`, `right_option` and `pairs`.
+data Marked is Json {
+  attempt: format.Flat<Attempt>,
+  option: Int? = none,
+  right_option: Int? = none,
+  pairs: List<ProvedPair>? = none,
+  feedback: List<Feedback>,
+}
 
 fn add_attempt(candidate: Candidate, edit tx: Tx, id: Int, new: NewAttempt) -> Saved {
+  if new.option is none {
+    _ = error.check_field("answers", new.answers, "is needed")
+  } else if new.answers is not none {
+    fail error.with_field(error.bad_request("can't be sent with answers"), "option")
+  }
+
   question = error.found(tx.find<OpenQuestion>(access.published_questions(), id)).content.value
   own = access.own_attempts(candidate)
   earlier = row.required(tx.one<Int>("select count(*) from {own} where question_id = {id}"))
@@ -152,23 +170,42 @@ fn add_attempt(candidate: Candidate, edit tx: Tx, id: Int, new: NewAttempt) -> S
     )
   }
 
-  attempts.Graded { grades, score } = attempts.grade(question, new.answers)
+  sent: List<Answer> = new.answers else []
+  (score, out_of, mistakes) = if new.option is some(number) {
+    graded = choices.grade(question, number)
+    (graded.score, 1, graded.mistakes)
+  } else {
+    graded = attempts.grade(question, sent)
+    (graded.score, sent.size, graded.grades.map(grade => feedback.as_counted(grade)))
+  }
+
   attempt_id = row.required(tx.execute_one<Int>("""
-    insert into {own} (question_id, answers, score, out_of)
-    values ({id}, {json.AsText(new.answers)}, {score}, {grades.size}) returning id
+    insert into {own} (question_id, answers, chosen_option, score, out_of)
+    values ({id}, {json.AsText(sent)}, {new.option}, {score}, {out_of}) returning id
     """))
-  reports.record(candidate, edit tx, id, attempt_id, grades)
+  reports.record(candidate, edit tx, id, attempt_id, mistakes)
   database.saved(attempt_id)
 }
 
 // A published question never changes, so the evidence can be worked out again from the answers. But
 // builds differ in how they name mistakes, so those are read from what the reports count.
 fn find_marked(candidate: Candidate, edit tx: Tx, id: Int) -> Marked? {
-  Stored { attempt, answers: sent } = try tx.find<Stored>(access.own_attempts(candidate), id)
+  Stored { attempt, answers: sent, chosen_option } =
+    try tx.find<Stored>(access.own_attempts(candidate), id)
   question = row.required(
     tx.find<OpenQuestion>(access.attempted_questions(candidate), attempt.question_id)
   ).content.value
   counted = reports.recorded(candidate, edit tx, id)
+  if chosen_option is some(option) {
+    return Marked {
+      attempt: format.Flat(attempt),
+      option,
+      right_option: options.right_option(question),
+      pairs: pairs.with_proofs(question),
+      feedback: choices.give_feedback(question, option, counted),
+    }
+  }
+
   Marked {
     attempt: format.Flat(attempt),
     feedback: attempts.give_feedback(question, sent.value, counted),

@@ -10,7 +10,6 @@ import server/owned
 import server/verbs { Verbs }
 import ./access { Candidate, SeenMistake, Tutor }
 import ./feedback { Counted }
-import ./grading { Grade }
 import ./mistakes { Mistake }
 
 pub fn add_routes(edit router: http.Router<Text>) {
@@ -18,15 +17,16 @@ pub fn add_routes(edit router: http.Router<Text>) {
   router.read("GET /mistakes/steps", list_steps)
 }
 
+// `mistakes` has a place for each conclusion.
 pub fn record(
   candidate: Candidate,
   edit tx: Tx,
   question_id: Int,
   attempt_id: Int,
-  grades: [Grade],
+  mistakes: [Counted?],
 ) {
-  for at, grade in grades {
-    Counted { kind, is_inferred, from_lines, to_line } = feedback.as_counted(grade) else continue
+  for at, mistake in mistakes {
+    Counted { kind, is_inferred, from_lines, to_line } = mistake else continue
     tx.execute("""
       insert into {access.own_mistakes(candidate)}
         (question_id, attempt_id, conclusion, kind, is_inferred, from_lines, to_line)
