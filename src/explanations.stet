@@ -22,7 +22,7 @@ pub data Explanation is Json {
 }
 
 // Whether the individuals are as the question describes, and the conclusion is as true as `truth`.
-spec fn shows(
+pub spec fn shows(
   individuals: [Imaginary],
   question: Question,
   conclusion: Statement,

@@ -51,6 +51,7 @@ spec fn ShownMistake.shows(self, slip: Slip, question: Question) -> Bool {
     and @from.size == slip.inference.from.size
     and (every at, line in slip.inference.from { @from[at] == line.in_words() })
     and @to == slip.to_line()
+    and @counterexample is none
     and if @is_inferred {
       @explanation is none
     } else {

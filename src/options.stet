@@ -84,11 +84,27 @@ pub fn solve(question: Question) -> Option {
   Option { follow, either: pairs.find(question) }
 }
 
+proof fn same_as_solution(option: Option, solution: Option, question: Question) {
+  require solution.solves(question)
+  claim option.says_the_same(solution) == option.solves(question)
+}
+
 // Returns its number. No two options say the same, so at most one is right.
 pub fn find_right(offered: Options, question: Question) -> Int? {
   claim every number: Int { is_right(offered, number, question) == (result == number) }
 
   solution = solve(question)
+  prove every option in offered { option.says_the_same(solution) == option.solves(question) } by {
+    same_as_solution(option, solution, question)
+  }
+
+  prove every later, option in offered {
+    every earlier in 0..later {
+      not (offered[earlier].solves(question) and option.solves(question))
+        and not (offered[earlier].none_of_these and option.none_of_these)
+    }
+  }
+
   at = offered.find_where(option => option.says_the_same(solution))
     else offered.find_where(option => option.none_of_these)
   at.map(found => found + 1)

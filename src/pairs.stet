@@ -39,7 +39,22 @@ pub fn find(question: Question) -> List<(Int, Int)> {
   is_open = conclusions.map(each => marking.verdict_for(premises, each) == :undecided)
   var found = List<(Int, Int)>()
   for first in 0..conclusions.size {
+    invariant every a: Int {
+      every b: Int {
+        found.has((a, b)) == (a <= first and a < b and is_pair(question, a, b))
+      }
+    }
+
     for second in first + 1..conclusions.size {
+      invariant every a: Int {
+        every b: Int {
+          found.has((a, b))
+            == ((a <= first or (a == first + 1 and b <= second))
+              and a < b
+              and is_pair(question, a, b))
+        }
+      }
+
       (one, other) = (conclusions[first].statement, conclusions[second].statement)
       if is_open[first]
           and is_open[second]

@@ -127,6 +127,10 @@ pub fn find_flaw(question: Question) -> Flaw? {
   if chains.search(premises) is :contradictory(_) { return :contradictory }
   var right_option: Int? = none
   if question.options is some(offered) {
+    prove if question.key_option is some(key) and has_right_key_option(question) {
+      options.is_right(offered, key, question)
+    }
+
     right_option = options.find_right(offered, question) else return :no_right_option
   }
 
