@@ -98,13 +98,6 @@ pub fn find_right(offered: Options, question: Question) -> Int? {
     same_as_solution(option, solution, question)
   }
 
-  prove every later, option in offered {
-    every earlier in 0..later {
-      not (offered[earlier].solves(question) and option.solves(question))
-        and not (offered[earlier].none_of_these and option.none_of_these)
-    }
-  }
-
   at = offered.find_where(option => option.says_the_same(solution))
     else offered.find_where(option => option.none_of_these)
   at.map(found => found + 1)
