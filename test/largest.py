@@ -1,6 +1,6 @@
 #!/usr/bin/env python3
 """Runs the built server on the largest questions and attempts that it allows, and up to a quota."""
-import json, os, subprocess, time, urllib.error, urllib.request
+import itertools, json, os, subprocess, time, urllib.error, urllib.request
 from concurrent.futures import ThreadPoolExecutor
 
 ADMIN = "the admin's token for this script"
@@ -82,6 +82,42 @@ def try_shape(tutor, candidate, statements):
         assert not holds(conclusion, individuals) and len(individuals) <= 20
 
 
+def try_options(tutor, candidate, statements):
+    """Ten conclusions about two groups make 25 pairs, and an option can list all 45."""
+    conclusions = [said(form, 40, 41) for form in ["some", "no"] for _ in range(5)]
+    every_pair = [list(pair) for pair in itertools.combinations(range(1, 11), 2)]
+    pairs = [[one, other] for one, other in every_pair if one <= 5 < other]
+    everything = list(range(1, 11))
+    options = [{"either": pairs}, {"either": every_pair}, {"follow": everything, "either": every_pair},
+               {"either": every_pair[1:]}, {"follow": everything}, {"none_of_these": True}]
+    question = {"title": "t" * 200, "groups_have_members": True, "statements": statements,
+                "conclusions": [{"statement": each} for each in conclusions],
+                "options": options, "key_option": 1}
+    for flood in [{"follow": everything * 10_000}, {"either": every_pair * 1_000}]:
+        call(tutor, "POST", "/questions", {**question, "options": [{}, flood]}, 400)
+    saved = timed(tutor, "POST", "/questions", question, 201)
+    assert [pair["conclusions"] for pair in saved["review"]["pairs"]] == pairs
+    timed(tutor, "POST", f"/questions/{saved['id']}/publish", None, 204)
+    path = f"/practice/{saved['id']}/attempts"
+    for option, score, kinds in [(1, 1, [None] * 10), (3, 0, ["unsupported"] * 10),
+                                 (2, 0, (["false_either"] * 4 + [None]) * 2)]:
+        marked = timed(candidate, "POST", path, {"option": option}, 201)
+        assert call(candidate, "GET", f"/attempts/{marked['id']}") == marked
+        assert (marked["score"], marked["pairs"]) == (score, saved["review"]["pairs"])
+        assert [each.get("mistake", {}).get("kind") for each in marked["feedback"]] == kinds
+
+    possibilities = [{"statement": said("some", 40 + 2 * n, 41 + 2 * n), "is_possibility": True}
+                     for n in range(10)]
+    question = {**question, "conclusions": possibilities, "key_option": 5}
+    number = timed(tutor, "POST", "/questions", question, 201)["id"]
+    timed(tutor, "POST", f"/questions/{number}/publish", None, 204)
+    marked = timed(candidate, "POST", f"/practice/{number}/attempts", {"option": 2}, 201)
+    for possibility, feedback in zip(possibilities, marked["feedback"], strict=True):
+        assert feedback["mistake"]["kind"] == "missed_possibility"
+        individuals = feedback["explanation"]["example"]
+        assert all(holds(each, individuals) for each in statements + [possibility["statement"]])
+
+
 def try_reversals(tutor, candidate):
     """Only the longest of 210 chains explains the last step, and each step promises somebody."""
     backward = said("all", 20, 0)
@@ -146,6 +182,7 @@ try:
     for shape, statements in SHAPES.items():
         print(shape)
         try_shape(tutor, candidate, statements)
+        try_options(tutor, candidate, statements)
     for path in ["/questions", "/practice", "/mistakes", "/mistakes/steps"]:
         assert timed(tutor, "GET", path)["items"]
     try_reversals(tutor, candidate)
