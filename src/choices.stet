@@ -51,12 +51,12 @@ spec fn is_fault_of(fault: Fault?, chosen: Option, number: Int, question: Questi
     none => every other in number + 1..=question.conclusions.size {
       not mispairs(chosen, number, other, question)
     }
-    some(:missed_pair(other)) | some(:false_pair(other)) => number
-        < other
-        <= question.conclusions.size
-      and mispairs(chosen, number, other, question)
-      and (fault is some(:missed_pair(_))) == pairs.is_pair(question, number, other)
-      and every nearer in number + 1..other { not mispairs(chosen, number, nearer, question) }
+    some(:missed_pair(other)) | some(:false_pair(other)) => {
+      number < other <= question.conclusions.size
+        and mispairs(chosen, number, other, question)
+        and (fault is some(:missed_pair(_))) == pairs.is_pair(question, number, other)
+        and every nearer in number + 1..other { not mispairs(chosen, number, nearer, question) }
+    }
     some(:misjudged(_)) => false
   }
 }

@@ -114,9 +114,8 @@ const numerals: [Str; max_conclusions] = [
 pub fn Option.in_words(self, conclusions: Int) -> Text {
   if @none_of_these { return "none of these" }
   var parts: List<Text> = @follow.sorted().map(number => copy numerals[number - 1])
-  for (first, second) in @either
-      .map(((one, other)) => (min(one, other), max(one, other)))
-      .sorted() {
+  ordered = @either.map(((one, other)) => (min(one, other), max(one, other)))
+  for (first, second) in ordered.sorted() {
     parts.push("either {numerals[first - 1]} or {numerals[second - 1]}")
   }
 
