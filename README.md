@@ -4,6 +4,7 @@ An HTTP service on Postgres for practicing "all, some and no" reasoning question
 statements, conclusions and an answer key. The service marks each conclusion `certain`, `impossible`
 or `undecided`, and won't publish a question that's wrong. Candidates answer, and get a short proof or
 a tiny counterexample, with the step where they went wrong. Tutors see which mistakes recur.
+A question may be set as a paper sets it, with possibilities and options.
 
 ## Running it
 Postgres 14 or later has to be installed.
@@ -13,7 +14,9 @@ Postgres 14 or later has to be installed.
 
 For production, `stet release` writes the program to out/. It needs `ADMIN_TOKEN` and `DATABASE_URL`,
 and also reads `HOST`, `PORT` and `HOSTS` (the names that it answers to). `ADMIN_TOKEN` always signs in
-account 1, the first admin, even after a token is issued for that account.
+account 1, the first admin, even after a token is issued for that account. A build from before
+possibilities would mark them wrongly, so one won't start on a database that this build has opened.
+Stop any that's still serving before tutors enter possibilities or options.
 
 In another shell with the same `ADMIN_TOKEN`, on a new database:
 
@@ -47,19 +50,53 @@ of "all poets are teachers", and gets this `counterexample`:
     [{"member_of": ["teachers", "singers"], "not_member_of": ["poets"]},
      {"member_of": ["poets", "teachers"], "not_member_of": ["singers"]}]
 
+## Possibilities, pairs and options
+**A possibility** is a conclusion with `"is_possibility": true`, and reads like "some poets not being
+judges is a possibility". It's `certain` if its statement can be true, or must be, and its only evidence
+is then an `example`. Otherwise it's `impossible`, with its statement's proof and counterexample. It's
+never `undecided`. A wrong verdict on a certain one is `missed_possibility`.
+
+**A pair** is what "either I or II follows" is said of. Two conclusions are a pair if both are
+undecided, they name the same two groups in either order, and they can't both be false, given the
+statements and what's assumed about members.
+- "Some poets are judges" and "no judges are poets" are a pair, if both are undecided.
+- "All poets are judges" and "no poets are judges" aren't, if some poets may be judges and others not.
+- "Some poets are judges" and "some poets are not judges" are a pair only if there have to be poets.
+- Conclusions that name different groups never are, even if they can't both be false.
+
+**Options.** A question may have two to six `options`, with a `key_option`. Options and conclusions are
+numbered from 1. A conclusion's own `key` may then be left out, but has to be right if it's given.
+
+    "options": [{"follow": [1]}, {"follow": [1], "either": [[2, 3]]}, {}, {"none_of_these": true}],
+    "key_option": 2
+
+An option is right if `follow` has just the certain conclusions and `either` just the pairs, in any
+order. "None of these" is right if no other is. The `review` has any `right_option`, and the `pairs`
+with their proofs. Candidates see each option's `number` and `text`, such as "only I and either II or
+III follow".
+
+An attempt may send `{"option": 2}` in place of `answers`, and scores 1 or 0. Its reply has the `option`,
+the `right_option`, the `pairs`, and each conclusion's `explanation` and any inferred `mistake`:
+- A conclusion that's wrongly in `follow` gets what answering `certain` would, and one that's wrongly
+  left out gets what answering `undecided` would.
+- Then, in ascending order, a pair that's left out is `missed_either`, and one that's wrongly listed is
+  `false_either`. It goes on the earlier conclusion, if neither has a mistake yet. A `false_either` has a
+  `counterexample` that breaks both, if one exists.
+- "None of these" gets no mistake.
+
 ## Routes
 | Who | Route | What it does |
 |-|-|-|
 | Admin | `POST /accounts` | Adds a `candidate`, a `tutor` or an `admin`. An admin can also act as a tutor |
 | | `POST /accounts/:id/token` | Issues a token, which ends the account's last one |
-| Tutor | `POST /questions` | Saves a draft. Its `review` has any `name_problems`, and any contradiction or else each conclusion's verdict and whether the key agrees |
+| Tutor | `POST /questions` | Saves a draft. Its `review` has any `name_problems`, and any contradiction or else each conclusion's verdict and whether the key agrees. With options, it also has any `right_option`, and the `pairs` |
 | | `GET /questions`, `GET /questions/:id` | Their own questions, or one with its review |
 | | `PUT /questions/:id`, `DELETE /questions/:id` | Replaces or deletes a draft |
-| | `POST /questions/:id/publish` | Publishes it, or is 409 with the first code that applies: `two_spellings`, `negated_name`, `similar_names`, `contradictory` or `wrong_key` |
+| | `POST /questions/:id/publish` | Publishes it, or is 409 with the first code that applies: `two_spellings`, `negated_name`, `similar_names`, `contradictory`, `no_right_option` or `wrong_key` |
 | | `POST /questions/:id/withdraw` | Hides it from candidates until it's published again |
 | | `GET /mistakes`, `GET /mistakes/steps` | Mistakes on their questions, by kind or by exact step. Both take `?question_id=` and `?kind=` |
 | Anyone signed in | `GET /practice`, `GET /practice/:id` | Published questions, without their keys |
-| Candidate | `POST /practice/:id/attempts` | Takes one answer for each conclusion, and replies with a score and feedback |
+| Candidate | `POST /practice/:id/attempts` | Takes one answer for each conclusion, or one option, and replies with a score and feedback |
 | | `GET /attempts`, `GET /attempts/:id` | Their own attempts, or one with its feedback |
 | Anyone | `GET /healthz` | Says whether the server is ready |
 
@@ -85,17 +122,23 @@ stop at the routes: the SQL and JSON that carry values to and from the proved co
   assumption that groups have members. Statements are called contradictory just when they are.
 - Every conclusion that isn't certain gets a counterexample. It satisfies all the statements, gives
   each group a member if that's assumed, and breaks the conclusion.
+- A certain possibility gets an example, which satisfies all the statements and its own. An impossible
+  one gets its statement's evidence.
+- Two conclusions are listed as a pair just when they are one, so never if both can be false, and each
+  pair comes with its proof. That the pairs are in ascending order is only tested.
+- The `right_option` is the one option that's right, and there's none just when no option is.
 - Every proof, from what it supposes to its last line, tells word for word of a valid chain. That
   uses each all statement only from its subject to its predicate. A quoted statement has its true
   number, and a group is only said to have members if the question assumes so.
-- Respelling a question keeps its forms, keys and order, and leaves one spelling for each group. It
-  merges two names only if they match. Which names match is only tested.
+- Respelling a question keeps its forms, possibilities, options, keys and order, and leaves one spelling
+  for each group. It merges two names only if they match. Which names match is only tested.
 - The routes that publish do so only for a question that spells each group in one way, has no negated
-  name or similar pair, and whose statements agree and whose keys are all right. Their check passes every
-  such question. For any other way, see the database's rules below.
+  name or similar pair, and whose statements agree and whose keys are all right. If it has options,
+  exactly one is right, and that's its `key_option`. Their check passes every such question. For any
+  other way, see the database's rules below.
 - `name_problems` is empty just when a question has no negated name or similar pair. Which names count
   as those, what the list then holds and how the refusals rank are only tested.
-- An attempt can be graded just when it has one answer for each conclusion, and its steps cite only
+- An attempt's answers can be graded just when there's one for each conclusion, and their steps cite only
   earlier lines and name only the question's groups. A step is judged on just the lines that it cites,
   by the numbers that the candidate was shown. A name that it copies from the question is never taken
   for another group.
@@ -103,32 +146,40 @@ stop at the routes: the SQL and JSON that carry values to and from the proved co
   that's blamed is the first that doesn't follow from the lines it cites, and a right answer with sound
   steps is blamed for nothing. Each answer's feedback has its own conclusion's evidence, and its own
   grade if this build saved it.
-- Whichever build saved an attempt, each answer shows just the mistake that's stored for it, with that
+- An option can be graded just when the question has it, and scores just when it's right. The right one
+  is blamed for nothing, and any other gets the mistakes that are listed above. A `false_either` that
+  this build saved has a counterexample to both conclusions just when there is one. The `to` of a pair's
+  mistake is only tested, as are an option's text and which options can be saved.
+- Whichever build saved an attempt, each conclusion shows just the mistake that's stored for it, with that
   kind's advice, and only ever points at its first unsound step. Storing and fetching the mistakes is
   only tested, as is showing them on an old question that spells a group in two ways (see NOTES.md).
 - A mistake's `to` is what the blamed step or the wrong verdict asserts, its `from` has only lines that
   were cited (for a verdict, the question's statements), and `to` doesn't follow from them. For a wrong
-  `undecided` it's the other way round: they're a sound inference that settles the conclusion.
+  `undecided` it's the other way round: they're a sound inference that settles the conclusion. This
+  leaves out the mistakes about pairs, and `missed_possibility`, which has no `from`, and is given just
+  for a wrong verdict on a certain possibility whose steps are sound.
 - A `reversed_all` quotes one all statement or one chain of them, in order, and the other misreadings
   likewise quote the sort that they're about. The lines that `assumed_members` quotes would prove its `to`
   if a group had members. That the kind is the likeliest, that a chain is the shortest to explain the
   mistake, and that no idle line is quoted as misread, is only tested.
-- A question is posed in the same way whatever its keys are, and they don't decide whether an attempt
-  can be graded. The routes for practice work out a verdict only to save or show an attempt. That the
-  words of a refusal don't depend on a key is only tested.
+- A question is posed in the same way whatever its keys and `key_option` are, and they don't decide
+  whether an attempt can be graded. The routes for practice work out a verdict, a pair or the right
+  option only to save or show an attempt. That the words of a refusal don't depend on a key is only
+  tested.
 - Each route in src/accounts.stet is for staff. That staff means admins alone is only tested.
 
 ## What's checked at run time
 The database keeps these rules, whichever route or program writes to it. Tests try to break each with
 plain SQL.
-- It won't publish a question with contradictory statements or a wrong key. It marks the question for
-  itself, in SQL that's tested and not proved. It takes two spellings for two groups, and doesn't look
-  for negated or similar names.
+- It won't publish a question with contradictory statements or a wrong key, or one whose `key_option`
+  isn't its only right option. It marks the question for itself, in SQL that's tested and not proved. It
+  takes two spellings for two groups, and doesn't look for negated or similar names.
 - It won't publish a question with a part that's missing or of the wrong sort, such as a key that isn't
-  a verdict. It doesn't check the limits on sizes and names. A program that writes questions has to
-  keep to those, since the server can't read a list that has a question which breaks them.
+  a verdict. It doesn't check the limits on sizes and names, or that options don't repeat themselves or
+  each other. A program that writes questions has to keep to those, since the server can't read a list
+  that has a question which breaks them.
 - It refuses any change to the content of a question that has been published.
-- It refuses a second mistake for one answer.
+- It refuses a second mistake for one conclusion of an attempt.
 
 ## What's only tested
 - No reply to a candidate depends on a stored key, and outsiders' replies don't depend on what a draft
@@ -137,9 +188,9 @@ plain SQL.
 - Both reports, with their filters, order and pages, equal a count of the feedback that candidates were
   given, on drawn runs of attempts. They still do once the stored mistakes are renamed, as if another
   build had saved them.
-- Verdicts, and what the server and the database will publish, are compared with trying every world of
-  three groups. Verdicts are also compared with the textbook counts of valid syllogisms, and drawn
-  proofs are read back and checked a sentence at a time.
+- Verdicts, pairs, an option's score and mistakes, and what the server and the database will publish,
+  are compared with trying every world of three groups. Verdicts are also compared with the textbook
+  counts of valid syllogisms, and drawn proofs are read back and checked a sentence at a time.
 - Other tests cover how short proofs and counterexamples are, who may call each route, races and
   retries, and a search for a request that gets a 500.
 - test/largest.py runs the largest questions and attempts through the built server, each in under a
