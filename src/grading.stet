@@ -5,6 +5,7 @@ import ./meaning { are_among, can_be_false, can_be_true, is_right, is_right_for 
 import ./mistakes { Mistake }
 import ./questions { Conclusion, Question }
 import ./statements { Statement, Verdict }
+import ./wording
 
 // `inference` is the one that was wrongly made, or for a missed chain, the one that wasn't made.
 // For a missed possibility, it leads from no lines to the statement that can be true. `step` counts
@@ -12,6 +13,12 @@ import ./statements { Statement, Verdict }
 pub data Slip { mistake: Mistake, inference: Inference, step: Int? }
 
 pub fn Slip.to_line(self) -> Text {
+  claim if @mistake == :missed_possibility {
+    result == wording.possibility_words(@inference.to)
+  } else {
+    result == wording.words(@inference.to)
+  }
+
   to = @inference.to
   if @mistake == :missed_possibility { to.as_possibility() } else { to.in_words() }
 }
