@@ -1,7 +1,11 @@
 # Notes
 
 ## Open questions about the spec
-None.
+- May a candidate see `chosen` before answering? The ticket for `results` gives it to everyone, but beside
+  `full_marks` it gives the right option away: with 1 full mark and `[0, 0, 1, 2, 0]`, that's option 3.
+  Rules 6 and 13 forbid that, so it's held back from them for now (rule 13).
+- Should results wait for a few candidates? They're up to date at once, as the ticket asks. So someone who
+  knows who has just answered can tell whether they got full marks, and perhaps which option they chose.
 
 ## Rules that must always hold
 1. A verdict is never wrong. A certain conclusion is true whenever the statements are, an impossible
@@ -25,7 +29,11 @@ None.
 11. A published question with options has exactly one right option, and that's its key.
 12. Two conclusions that can both be false are never called a pair, and a possibility's example
     satisfies all the statements and its own.
-13. A candidate is shown neither the right option nor the pairs before answering.
+13. A candidate is shown neither the right option nor the pairs before answering. So once anyone's choice
+    of an option has been counted, a candidate's `results` have no `chosen` until they've attempted that
+    question.
+14. A candidate counts once in a question's results, by their first attempt, however often they try it.
+15. The results never name a candidate.
 
 ## Other rules
 - A question has a title of up to 200 characters, 1 to 20 statements and 1 to 10 conclusions. A group's
@@ -68,5 +76,7 @@ None.
 - One misreading is looked for behind a mistake. Assuming members ranks first, then reversing one all
   statement, then reversing the shortest chain that explains it, and then the others.
 - A mistake keeps the `kind`, `from` and `to` that it was saved with. Its advice is today's for that kind.
-- Withdrawing a question keeps its attempts and its mistakes.
+- Sending `answers` to a question with options is enough to be shown its `chosen`, and a refused attempt
+  isn't. Every tutor and admin is shown it, whoever wrote the question.
+- Withdrawing a question keeps its attempts, its mistakes and its results.
 - Every candidate sees every published question. No rate of requests is limited.
