@@ -105,6 +105,23 @@ pub fn own_attempts(candidate: Candidate) -> sql.Writable<Attempts> {
   Attempts.writable(candidate.caller.owner())
 }
 
+data AnyAttempt is Row { id: Int, candidate_id: Int, question_id: Int, score: Int, out_of: Int }
+
+// How many candidates' first attempts at a question ended in one way.
+pub data Outcome is Row { question_id: Int, has_full_marks: Bool, candidates: Int }
+
+// This reads everyone's attempts, so it only gives out counts.
+pub fn first_outcomes(question_ids: [Int]) -> sql.Rows<Outcome> {
+  attempts = Attempts.whole().any_owner_read<AnyAttempt>("question_id = any({question_ids})")
+  """
+    select question_id, score = out_of as has_full_marks, count(*) as candidates
+    from (
+      select distinct on (question_id, candidate_id) * from {attempts}
+      order by question_id, candidate_id, id) as first
+    group by question_id, has_full_marks
+    """
+}
+
 pub type Mistakes {}
 
 Mistakes is tables.OfMember {

@@ -439,13 +439,14 @@ test "candidates see published questions only, and without their keys" {
   })
 }
 
-test "a candidate is sent the question's words, and nothing more" {
+test "a candidate is sent the question's words and results, and nothing more" {
   with_server(() => {
     id = published(join("tara", :tutor), asking("all a b", "some_not a b", :impossible))
     chitra = join("chitra", :candidate)
     posed = `{"id":1,"title":"Practice","groups_have_members":false,`
       + `"statements":[{"number":1,"text":"all a are b","statement":{"form":"all","subject":"a","predicate":"b"}}],`
-      + `"conclusions":[{"number":1,"text":"some a are not b","statement":{"form":"some_not","subject":"a","predicate":"b"}}]}`
+      + `"conclusions":[{"number":1,"text":"some a are not b","statement":{"form":"some_not","subject":"a","predicate":"b"}}],`
+      + `"results":{"candidates":0,"full_marks":0}}`
     expect chitra.get("/practice/{id}").body == posed
     expect chitra.get("/practice").json_at("items") == "[{posed}]"
   })
@@ -512,17 +513,21 @@ test "no reply to anyone else depends on what a draft says" {
   })
 }
 
-test "no reply to another candidate or tutor depends on how a candidate answered" {
+// The results do say whether a first attempt got full marks.
+test "no reply to another candidate or tutor depends on a candidate's retry, or how they went wrong" {
   set_time_limit(5m)
+  is_retry = each(false, true)
   two_worlds.run(with_server, worlds => {
     (tara, tariq) = (join("tara", :tutor), join("tariq", :tutor))
     (chitra, chand) = (join("chitra", :candidate), join("chand", :candidate))
     id = published(tara, asking("all a b", "all b a"))
+    if is_retry { expect attempt(chitra, id, [certain]).status() == 201 }
+    other = if is_retry { undecided } else { Answer { verdict: :impossible } }
     _ = worlds.secretly_either(
       owner: chitra,
       outsiders: [chand, tariq, anonymous()],
       () => attempt(chitra, id, [certain]),
-      () => attempt(chitra, id, [undecided]),
+      () => attempt(chitra, id, [other]),
     )
 
     expect attempt(chand, id, [certain]).status() == 201
@@ -1087,7 +1092,8 @@ test "a candidate is shown the options in the tutor's order, and nothing of whic
     expect posed.body.ends_with(
       `}}],"options":[{"number":1,"text":"only I follows"},{"number":2,"text":"only II follows"},`
         + `{"number":3,"text":"either I or II follows"},{"number":4,"text":"neither I nor II follows"},`
-        + `{"number":5,"text":"both I and II follow"}]}`
+        + `{"number":5,"text":"both I and II follow"}],`
+        + `"results":{"candidates":0,"full_marks":0}}`
     )
     expect not ["key", "right", "pairs"].any(word => posed.body.contains("\"{word}"))
     expect chitra.get("/practice").json_at("items") == "[{posed.body}]"
@@ -1530,6 +1536,82 @@ test "the database itself refuses a second mistake for one answer" {
   })
 }
 
+// ## Results
+
+// Also checks that the list says the same.
+fn results_of(reader: TestClient, id: Int) -> Text {
+  posed = reader.get("/practice/{id}")
+  expect reader.get("/practice").body.contains(posed.body)
+  posed.json_at("results")
+}
+
+fn poets_and_teachers() -> Question {
+  var question = asking("all poets teachers", "some teachers poets", :certain, true)
+  question.conclusions.push(concluded("all teachers poets"))
+  question
+}
+
+test "a question's results count each candidate's first attempt, by its score" {
+  with_server(() => {
+    tara = join("tara", :tutor)
+    (a, b, c) = (join("a", :candidate), join("b", :candidate), join("c", :candidate))
+    id = published(tara, poets_and_teachers())
+    expect results_of(a, id) == `{"candidates":0,"full_marks":0}`
+
+    _ = attempt(a, id, [certain, undecided])
+    _ = attempt(b, id, [certain, certain])
+    expect results_of(c, id) == `{"candidates":2,"full_marks":1}`
+    expect outcome_of(attempt(b, id, [certain, undecided])) == "2 of 2"
+    expect results_of(c, id) == `{"candidates":2,"full_marks":1}`
+
+    unsound = Answer {
+      ..undecided,
+      steps: [Step { from: [1], statement: said("all teachers poets") }],
+    }
+
+    expect outcome_of(attempt(c, id, [certain, unsound])) == "2 of 2, reversed_all on 2"
+    expect results_of(c, id) == `{"candidates":3,"full_marks":2}`
+  })
+}
+
+test "results include an earlier build's attempts, and the first is the one with the lowest id" {
+  with_server(() => {
+    (tara, first) = (join("tara", :tutor), join("first", :candidate))
+    id = published(tara, asking("all a b", "all b a"))
+    save_old_attempt(
+      `{"verdict":"certain"}`,
+      was_told("reversed_all", ["all a are b"], "all b are a"),
+    )
+    expect results_of(tara, id) == `{"candidates":1,"full_marks":0}`
+
+    expect attempt(first, id, [undecided]).int_at("score") == 1
+    with db.Pool = db.new_pool(), Db = test_db.of_scene() {
+      expect is_accepted("update attempt set created_at = now() + interval '1 day' where id = 1")
+    }
+
+    expect results_of(tara, id) == `{"candidates":1,"full_marks":0}`
+  })
+}
+
+test "no reply to anyone else depends on which candidate made an attempt" {
+  set_time_limit(5m)
+  two_worlds.run(with_server, worlds => {
+    (tara, chitra) = (join("tara", :tutor), join("chitra", :candidate))
+    (chand, charu) = (join("chand", :candidate), join("charu", :candidate))
+    id = published(tara, either_or())
+    expect choose(charu, id, 3).status() == 201
+    _ = worlds.secretly_either(
+      owner: chitra,
+      outsiders: [tara, charu, anonymous()],
+      () => choose(chitra, id, 4),
+      () => choose(chand, id, 4),
+    )
+
+    for outsider in [tara, charu, anonymous()] { _ = outsider.put("/questions/{id}", poets) }
+    worlds.also_get(["/practice?limit=1"])
+  })
+}
+
 // ## Retries, races, access and quotas
 
 test "a retry isn't counted twice, even if a reply is lost" {
@@ -1555,6 +1637,7 @@ test "candidates who answer at once are each counted" {
     )
     expect statuses == [201, 201, 201]
     expect tally_at(tara.get("/mistakes"), 0) == ("reversed_all", 2, 3, 3)
+    expect results_of(tara, id) == `{"candidates":2,"full_marks":0}`
   })
 }
 

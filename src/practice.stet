@@ -19,6 +19,7 @@ import ./options { Option }
 import ./pairs { ProvedPair }
 import ./questions { Conclusion }
 import ./reports
+import ./results { Results }
 import ./statements { Statement }
 import ./wording
 
@@ -26,7 +27,7 @@ pub fn add_routes(edit router: http.Router<Text>) {
   // A verdict would give a key away, so one is only worked out for an attempt.
   claim never uses chains.search except [add_attempt, find_marked]
 
-  router.read("GET /practice", list_posed)
+  router.query("GET /practice", list_posed)
   router.query("GET /practice/:id", show_posed)
   router.change_then(
     "POST /practice/:id/attempts",
@@ -125,13 +126,24 @@ pub proof fn keys_are_not_posed(one: OpenQuestion, other: OpenQuestion) {
   claim pose(one) == pose(other)
 }
 
-fn list_posed(_: SignedIn<Text>, paging: owned.Wanted<100>) -> Page<Posed> {
-  page = db.page<OpenQuestion>(access.published_questions(), "id", paging.page())
-  Page { items: page.items.map(open => pose(open)), next: page.next }
+data WithResults is Json { posed: format.Flat<Posed>, results: Results }
+
+fn pose_with_results(edit tx: Tx, questions: [OpenQuestion]) -> List<WithResults> {
+  counted = results.of_each(edit tx, questions)
+  List.filled_by(questions.size, at => WithResults {
+    posed: format.Flat(pose(questions[at])),
+    results: counted[at],
+  })
 }
 
-fn show_posed(_: SignedIn<Text>, edit tx: Tx, id: Int) -> Posed {
-  pose(error.found(tx.find<OpenQuestion>(access.published_questions(), id)))
+fn list_posed(_: SignedIn<Text>, edit tx: Tx, paging: owned.Wanted<100>) -> Page<WithResults> {
+  page = tx.page<OpenQuestion>(access.published_questions(), "id", paging.page())
+  Page { items: pose_with_results(edit tx, page.items), next: page.next }
+}
+
+fn show_posed(_: SignedIn<Text>, edit tx: Tx, id: Int) -> WithResults {
+  open = error.found(tx.find<OpenQuestion>(access.published_questions(), id))
+  pose_with_results(edit tx, [open])[0]
 }
 
 // ## Attempts
