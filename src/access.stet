@@ -6,6 +6,7 @@ import json { Json }
 import keys
 import sql { Row }
 import server/auth
+import server/db { Tx }
 import server/http { SignedIn, Staff }
 import server/tables
 import server/verbs
@@ -105,20 +106,43 @@ pub fn own_attempts(candidate: Candidate) -> sql.Writable<Attempts> {
   Attempts.writable(candidate.caller.owner())
 }
 
-data AnyAttempt is Row { id: Int, candidate_id: Int, question_id: Int, score: Int, out_of: Int }
+// Returns those of the questions that the caller hasn't attempted, or none of them unless the
+// caller is a candidate, since nobody else answers.
+pub fn yet_to_answer(caller: SignedIn<Text>, edit tx: Tx, question_ids: [Int]) -> List<Int> {
+  if caller.role != Int(Role.candidate) { return [] }
+  answered = tx.all<Int>("""
+    select distinct question_id from {Attempts.readable(caller.owner())}
+    where question_id = any({question_ids})
+    """)
+  question_ids.filter(id => not answered.has(id))
+}
+
+data AnyAttempt is Row {
+  id: Int,
+  candidate_id: Int,
+  question_id: Int,
+  score: Int,
+  out_of: Int,
+  chosen_option: Int?,
+}
 
 // How many candidates' first attempts at a question ended in one way.
-pub data Outcome is Row { question_id: Int, has_full_marks: Bool, candidates: Int }
+pub data Outcome is Row {
+  question_id: Int,
+  chosen_option: Int?,
+  has_full_marks: Bool,
+  candidates: Int,
+}
 
 // This reads everyone's attempts, so it only gives out counts.
 pub fn first_outcomes(question_ids: [Int]) -> sql.Rows<Outcome> {
   attempts = Attempts.whole().any_owner_read<AnyAttempt>("question_id = any({question_ids})")
   """
-    select question_id, score = out_of as has_full_marks, count(*) as candidates
+    select question_id, chosen_option, score = out_of as has_full_marks, count(*) as candidates
     from (
       select distinct on (question_id, candidate_id) * from {attempts}
       order by question_id, candidate_id, id) as first
-    group by question_id, has_full_marks
+    group by question_id, chosen_option, has_full_marks
     """
 }
 

@@ -128,22 +128,26 @@ pub proof fn keys_are_not_posed(one: OpenQuestion, other: OpenQuestion) {
 
 data WithResults is Json { posed: format.Flat<Posed>, results: Results }
 
-fn pose_with_results(edit tx: Tx, questions: [OpenQuestion]) -> List<WithResults> {
-  counted = results.of_each(edit tx, questions)
+fn pose_with_results(
+  caller: SignedIn<Text>,
+  edit tx: Tx,
+  questions: [OpenQuestion],
+) -> List<WithResults> {
+  counted = results.of_each(caller, edit tx, questions)
   List.filled_by(questions.size, at => WithResults {
     posed: format.Flat(pose(questions[at])),
     results: counted[at],
   })
 }
 
-fn list_posed(_: SignedIn<Text>, edit tx: Tx, paging: owned.Wanted<100>) -> Page<WithResults> {
+fn list_posed(caller: SignedIn<Text>, edit tx: Tx, paging: owned.Wanted<100>) -> Page<WithResults> {
   page = tx.page<OpenQuestion>(access.published_questions(), "id", paging.page())
-  Page { items: pose_with_results(edit tx, page.items), next: page.next }
+  Page { items: pose_with_results(caller, edit tx, page.items), next: page.next }
 }
 
-fn show_posed(_: SignedIn<Text>, edit tx: Tx, id: Int) -> WithResults {
+fn show_posed(caller: SignedIn<Text>, edit tx: Tx, id: Int) -> WithResults {
   open = error.found(tx.find<OpenQuestion>(access.published_questions(), id))
-  pose_with_results(edit tx, [open])[0]
+  pose_with_results(caller, edit tx, [open])[0]
 }
 
 // ## Attempts
