@@ -134,15 +134,24 @@ pub data Outcome is Row {
   candidates: Int,
 }
 
-// This reads everyone's attempts, so it only gives out counts.
+// This reads everyone's attempts, so it only gives out counts. There may be a hundred times as many
+// retries as first attempts, so it jumps from one candidate's first attempt to the next's, along
+// the index attempt_in_order. No account has the id 0.
 pub fn first_outcomes(question_ids: [Int]) -> sql.Rows<Outcome> {
-  attempts = Attempts.whole().any_owner_read<AnyAttempt>("question_id = any({question_ids})")
+  attempts = Attempts.whole().any_owner_read<AnyAttempt>("true")
   """
-    select question_id, chosen_option, score = out_of as has_full_marks, count(*) as candidates
-    from (
-      select distinct on (question_id, candidate_id) * from {attempts}
-      order by question_id, candidate_id, id) as first
-    group by question_id, chosen_option, has_full_marks
+    with recursive first (question_id, candidate_id, chosen_option, has_full_marks) as (
+      select question_id, 0::bigint, null::bigint, false
+      from unnest({question_ids}::bigint[]) as question_id
+      union all
+      select next.* from first, lateral (
+        select attempt.question_id, attempt.candidate_id, attempt.chosen_option,
+          attempt.score = attempt.out_of
+        from {attempts}
+        where attempt.question_id = first.question_id and attempt.candidate_id > first.candidate_id
+        order by attempt.candidate_id, attempt.id limit 1) as next)
+    select question_id, chosen_option, has_full_marks, count(*) as candidates
+    from first where candidate_id > 0 group by question_id, chosen_option, has_full_marks
     """
 }
 

@@ -279,5 +279,12 @@ pub Migrations is db.Schema {
     ),
     // An attempt that chose an option has an empty list of answers.
     db.step("add_attempt_option", "alter table attempt add column chosen_option bigint"),
+    db.step(
+      "create_attempt_in_order",
+      """
+        create index concurrently if not exists attempt_in_order
+          on attempt (question_id, candidate_id, id)
+        """,
+    ),
   ]
 }

@@ -1,10 +1,11 @@
 #!/usr/bin/env python3
 """Runs the built server on the largest questions and attempts that it allows, and up to a quota."""
-import itertools, json, os, subprocess, time, urllib.error, urllib.request
+import itertools, json, os, statistics, subprocess, time, urllib.error, urllib.request
 from concurrent.futures import ThreadPoolExecutor
 
 ADMIN = "the admin's token for this script"
 URL = os.environ["URL"]
+TRIES = int(os.environ.get("TRIES", 5))  # by each of a class. slow/most_retries.sh makes it 100.
 opener = urllib.request.build_opener(urllib.request.ProxyHandler({}))
 
 
@@ -166,6 +167,43 @@ def try_quota(tutor):
     assert (kind["kind"], kind["candidates"], kind["times"]) == ("reversed_all", 4, 400)
 
 
+def try_class(tutor):
+    """A class of 200 has tried each of a full page of the largest questions, TRIES times."""
+    every_pair = [list(pair) for pair in itertools.combinations(range(1, 11), 2)]
+    question = {"title": "t" * 200, "groups_have_members": False, "statements": SHAPES["separate pairs"],
+                "conclusions": [{"statement": said("some", 40 + 2 * n, 41 + 2 * n)} for n in range(10)],
+                "options": [{}] + [{"follow": list(range(1, 11)), "either": every_pair[n:]} for n in range(5)],
+                "key_option": 1}
+    earlier = len(call(tutor, "GET", "/practice")["items"])
+    numbers = [call(tutor, "POST", "/questions", question, 201)["id"] for _ in range(100)]
+    for number in numbers:
+        call(tutor, "POST", f"/questions/{number}/publish", None, 204)
+    after = call(tutor, "GET", f"/practice?limit={earlier}")["next"]
+    candidates = [join("candidate") for _ in range(200)]
+
+    # So many attempts would take too long to send. Each round moves everyone on by one option.
+    subprocess.run(["psql", os.environ["DATABASE_URL"], "-qc", f"""
+        insert into attempt (candidate_id, question_id, answers, chosen_option, score, out_of)
+        select class.id, question_id, '[]', option, (option = 1)::int, 1
+        from generate_series(0, {TRIES - 1}) as round, unnest(array{numbers}) as question_id,
+          (select id, row_number() over (order by id desc) - 1 as seat
+           from account order by id desc limit 200) as class,
+          lateral (select (seat + round) % 6 + 1 as option) as choice
+        order by round"""], check=True)
+
+    results = {"candidates": 200, "full_marks": 34, "chosen": [34, 34, 33, 33, 33, 33]}
+    for reader in [tutor, candidates[0]]:
+        seconds = []
+        for _ in range(9):
+            started = time.monotonic()
+            page = call(reader, "GET", f"/practice?limit=100&after={after}")
+            seconds.append(time.monotonic() - started)
+            assert [each["results"] for each in page["items"]] == [results] * 100
+        print(f"  a class's page: {min(seconds):.3f} to {max(seconds):.3f} s", flush=True)
+        assert statistics.median(seconds) < 1, seconds
+        assert timed(reader, "GET", f"/practice/{numbers[0]}")["results"] == results
+
+
 def wait_until_up():
     for _ in range(600):
         try:
@@ -188,6 +226,7 @@ try:
     try_reversals(tutor, candidate)
     try_names(tutor)
     try_quota(tutor)
+    try_class(tutor)
 finally:
     server.terminate()
     server.wait()
