@@ -84,6 +84,23 @@ the `right_option`, the `pairs`, and each conclusion's `explanation` and any inf
   `counterexample` that breaks both, if one exists.
 - "None of these" gets no mistake.
 
+## How a question has gone
+Each question in `GET /practice` and `GET /practice/:id` has `results`:
+
+    {"candidates": 3, "full_marks": 1, "chosen": [0, 0, 1, 2, 0]}
+
+- `candidates` is how many candidates have attempted it.
+- `full_marks` is how many of them scored all that they could. An unsound step costs no marks.
+- `chosen` is only for a question with options, and counts those who chose each, in the options' order.
+  A candidate who sent `answers` is in the other counts but not in this one.
+
+Only a candidate's first attempt counts, which is the one with the lowest `id`. A refused attempt counts
+for nothing. The counts are always up to date, include attempts that older builds saved, outlast a
+withdrawal, and name nobody. The mistake reports differ, since they count retries too.
+
+**A candidate isn't shown `chosen` until they've attempted the question,** unless it's all zeros. Beside
+`full_marks` it would give the answer away: above, only option 3 can be right.
+
 ## Routes
 | Who | Route | What it does |
 |-|-|-|
@@ -95,7 +112,7 @@ the `right_option`, the `pairs`, and each conclusion's `explanation` and any inf
 | | `POST /questions/:id/publish` | Publishes it, or is 409 with the first code that applies: `two_spellings`, `negated_name`, `similar_names`, `contradictory`, `no_right_option` or `wrong_key` |
 | | `POST /questions/:id/withdraw` | Hides it from candidates until it's published again |
 | | `GET /mistakes`, `GET /mistakes/steps` | Mistakes on their questions, by kind or by exact step. Both take `?question_id=` and `?kind=` |
-| Anyone signed in | `GET /practice`, `GET /practice/:id` | Published questions, without their keys |
+| Anyone signed in | `GET /practice`, `GET /practice/:id` | Published questions with their `results`, and without their keys |
 | Candidate | `POST /practice/:id/attempts` | Takes one answer for each conclusion, or one option, and replies with a score and feedback |
 | | `GET /attempts`, `GET /attempts/:id` | Their own attempts, or one with its feedback |
 | Anyone | `GET /healthz` | Says whether the server is ready |
@@ -166,6 +183,10 @@ stop at the routes: the SQL and JSON that carry values to and from the proved co
   whether an attempt can be graded. The routes for practice work out a verdict, a pair or the right
   option only to save or show an attempt. That the words of a refusal don't depend on a key is only
   tested.
+- A question's `results` are the right sums of the counts that the database gives for it, and `chosen` has
+  one for each option. It's left out just when there are no options, or the reader is yet to answer and
+  someone's choice has been counted. That reader's results are the same whichever options were chosen,
+  if the scores are. Finding each question's first attempts, and who is yet to answer, is only tested.
 - Each route in src/accounts.stet is for staff. That staff means admins alone is only tested.
 
 ## What's checked at run time
@@ -183,8 +204,10 @@ plain SQL.
 
 ## What's only tested
 - No reply to a candidate depends on a stored key, and outsiders' replies don't depend on what a draft
-  says or on how a candidate answered. Each scene is played twice, with only that secret changed. Gaps
-  in ids do show that other drafts and attempts exist.
+  says, on which candidate made an attempt, on a retry or on which wrong verdict was given. Each scene is
+  played twice, with only that secret changed. Gaps in ids do show that other drafts and attempts exist,
+  and `results` show whether a first attempt got full marks and which option it chose.
+- After each of a drawn run of attempts, the `results` equal a count of the first ones that were taken.
 - Both reports, with their filters, order and pages, equal a count of the feedback that candidates were
   given, on drawn runs of attempts. They still do once the stored mistakes are renamed, as if another
   build had saved them.
@@ -195,3 +218,5 @@ plain SQL.
   retries, and a search for a request that gets a 500.
 - test/largest.py runs the largest questions and attempts through the built server, each in under a
   second. An attempt that's made to be slow has taken 1.2 s to save, and 0.5 s to read again.
+  It also reads a full page of practice that a class of 200 has tried five times each, which it sets up
+  with `psql`. slow/most_retries.sh makes that 100 times each, and the page then takes about 0.2 s.
