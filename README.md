@@ -92,7 +92,7 @@ Each question in `GET /practice` and `GET /practice/:id` has `results`:
 - `candidates` is how many candidates have attempted it.
 - `full_marks` is how many of them scored all that they could. An unsound step costs no marks.
 - `chosen` is only for a question with options, and counts those who chose each, in the options' order.
-  A candidate who sent `answers` is in the other counts but not in this one.
+  A first attempt that sent `answers` isn't in it, but has full marks if every verdict was right.
 
 Only a candidate's first attempt counts, which is the one with the lowest `id`. A refused attempt counts
 for nothing. The counts are always up to date, include attempts that older builds saved, outlast a
