@@ -132,62 +132,80 @@ withdrawal, and name nobody. The mistake reports differ, since they count retrie
   an `Idempotency-Key` header.
 
 ## What's proved
-These hold for every question, whenever the code returns an answer. That it does return one, and
-doesn't panic, is only tested. src/meaning.stet and src/wording.stet define their words. The proofs
-stop at the routes: the SQL and JSON that carry values to and from the proved code are only tested.
-- Each verdict is right, over every possible collection of individuals, with or without the
-  assumption that groups have members. Statements are called contradictory just when they are.
+These hold for every question. src/meaning.stet and src/wording.stet define their words. All of them
+share two gaps, which are only tested:
+- That the code returns an answer, and doesn't panic.
+- What the routes do around the proved code: finding the right question and attempt, saving the score
+  and the mistakes, and putting the reply together, with all of the SQL and JSON.
+
+**Verdicts and evidence**
+- Each verdict is right, whether or not groups are assumed to have members. Statements are called
+  contradictory just when they are.
 - Every conclusion that isn't certain gets a counterexample. It satisfies all the statements, gives
   each group a member if that's assumed, and breaks the conclusion.
 - A certain possibility gets an example, which satisfies all the statements and its own. An impossible
-  one gets its statement's evidence.
-- Two conclusions are listed as a pair just when they are one, so never if both can be false, and each
-  pair comes with its proof. That the pairs are in ascending order is only tested.
-- The `right_option` is the one option that's right, and there's none just when no option is.
-- Every proof, from what it supposes to its last line, tells word for word of a valid chain. That
-  uses each all statement only from its subject to its predicate. A quoted statement has its true
-  number, and a group is only said to have members if the question assumes so.
-- Respelling a question keeps its forms, possibilities, options, keys and order, and leaves one spelling
-  for each group. It merges two names only if they match. Which names match is only tested.
-- The routes that publish do so only for a question that spells each group in one way, has no negated
-  name or similar pair, and whose statements agree and whose keys are all right. If it has options,
-  exactly one is right, and that's its `key_option`. Their check passes every such question. For any
-  other way, see the database's rules below.
-- `name_problems` is empty just when a question has no negated name or similar pair. Which names count
-  as those, what the list then holds and how the refusals rank are only tested.
-- An attempt's answers can be graded just when there's one for each conclusion, and their steps cite only
-  earlier lines and name only the question's groups. A step is judged on just the lines that it cites,
-  by the numbers that the candidate was shown. A name that it copies from the question is never taken
-  for another group.
-- An answer is graded correct just when its verdict is right, and the score counts those. The step
-  that's blamed is the first that doesn't follow from the lines it cites, and a right answer with sound
-  steps is blamed for nothing. Each answer's feedback has its own conclusion's evidence, and its own
-  grade if this build saved it.
-- An option can be graded just when the question has it, and scores just when it's right. The right one
-  is blamed for nothing, and any other gets the mistakes that are listed above. A `false_either` that
-  this build saved has a counterexample to both conclusions just when there is one. The `to` of a pair's
-  mistake is only tested, as are an option's text and which options can be saved.
-- Whichever build saved an attempt, each conclusion shows just the mistake that's stored for it, with that
-  kind's advice, and only ever points at its first unsound step. Storing and fetching the mistakes is
-  only tested, as is showing them on an old question that spells a group in two ways (see NOTES.md).
-- A mistake's `to` is what the blamed step or the wrong verdict asserts, its `from` has only lines that
-  were cited (for a verdict, the question's statements), and `to` doesn't follow from them. For a wrong
-  `undecided` it's the other way round: they're a sound inference that settles the conclusion. This
-  leaves out the mistakes about pairs, and `missed_possibility`, which has no `from`, and is given just
-  for a wrong verdict on a certain possibility whose steps are sound.
-- A `reversed_all` quotes one all statement or one chain of them, in order, and the other misreadings
-  likewise quote the sort that they're about. The lines that `assumed_members` quotes would prove its `to`
-  if a group had members. That the kind is the likeliest, that a chain is the shortest to explain the
-  mistake, and that no idle line is quoted as misread, is only tested.
-- A question is posed in the same way whatever its keys and `key_option` are, and they don't decide
-  whether an attempt can be graded. The routes for practice work out a verdict, a pair or the right
-  option only to save or show an attempt. That the words of a refusal don't depend on a key is only
-  tested.
-- A question's `results` are the right sums of the counts that the database gives for it, and `chosen` has
-  one for each option. It's left out just when there are no options, or the reader is yet to answer and
-  someone's choice has been counted. That reader's results are the same whichever options were chosen,
-  if the scores are. Finding each question's first attempts, and who is yet to answer, is only tested.
-- Each route in src/accounts.stet is for staff. That staff means admins alone is only tested.
+  one gets its statement's proof and counterexample.
+- Every proof is valid, sentence by sentence, and never reverses an all statement. It quotes statements
+  by their true numbers, and says that every group has members only if the question assumes so.
+- Two conclusions are listed as a pair just when they are one, so never if both can be false. Each pair
+  comes with its proof. The pairs' order is only tested.
+- The `right_option` is the one option that's right, and there's none just when no option is. An option's
+  text, and which options can be saved, are only tested.
+
+**Saving and publishing**
+- Giving each group one spelling changes nothing else in a question, and merges only names that match.
+- A question passes the check for publishing just when all of these hold, and the route publishes no other:
+  - Each group is spelled in one way, and no name is negated or similar to another.
+  - The statements agree, and every key is right.
+  - If there are options, exactly one is right, and that's the `key_option`.
+- `name_problems` is empty just when no name is negated or similar to another.
+- Which names count as matching, negated or similar is only tested. So are what `name_problems` lists,
+  and which refusal comes first.
+
+**Scores**
+- Answers are graded just when there's one for each conclusion, and their steps cite only earlier lines
+  and name only the question's groups. An option is graded just when the question has it.
+- An answer scores just when its verdict is right, and an option just when it's the right one.
+- Each conclusion's feedback has that conclusion's own evidence.
+
+**Mistakes in an attempt that this build graded.** An older attempt keeps the mistakes that it was saved
+with, and these rules don't cover those.
+- A step is judged on just the lines that it cites, by the numbers that the candidate was shown, and on
+  what's assumed about members. A name that it copies from the question is never taken for another group.
+- The step that's blamed is the first that doesn't follow. A right answer with sound steps is blamed for
+  nothing, and nor is the right option.
+- For a faulty step, or a wrong `certain` or `impossible`, `to` is what the candidate asserted, and it
+  doesn't follow from `from`. That has only lines which the step cited, or for a verdict, the question's
+  statements.
+- For a wrong `undecided`, `from` and `to` are a sound inference that settles the conclusion.
+- A certain possibility is the exception to those two. A wrong verdict on one, with sound steps, gets
+  `missed_possibility`, and nothing else does.
+- A mistake quotes the sort of lines that its kind is about. For `reversed_all`, that's one all statement
+  or one chain in order. For `assumed_members`, it's lines that would prove `to` if a group had members.
+- A wrong option gets the mistakes that "Possibilities, pairs and options" lists. A `false_either` has a
+  counterexample to both conclusions just when there is one. The `to` of a pair's mistake is only tested.
+- Choosing among the kinds is only tested: that a misreading is noticed at all, that the quoted lines
+  explain it, and that it's the likeliest, with the shortest chain.
+
+**Reading an attempt again**
+- Whichever build saved it, each conclusion shows just the mistake that's stored for it, with that kind's
+  advice. On an old question that spells a group in two ways, this is only tested (see NOTES.md).
+- No step but an answer's first unsound one is ever pointed at.
+
+**Results**
+- `candidates`, `full_marks` and each option's count in `chosen` are added up rightly from the database's
+  counts. Those counts are only tested: that each candidate is in them once, by their first attempt, under
+  the right question, and with full marks only if they scored them.
+- `chosen` is left out just when there are no options, or when the reader is yet to answer and someone's
+  choice has been counted. Such a reader can't tell from the `results` which options were chosen. Finding
+  who is yet to answer is only tested.
+
+**Keys and access**
+- A question's keys don't affect how it's shown for practice, or whether an attempt is accepted. The
+  routes for practice work out the answer only to save or show an attempt. That a refusal's words don't
+  depend on a key is only tested.
+- Only staff can add an account or issue a token. That only admins are staff is only tested, as is who
+  may see which drafts, attempts and reports.
 
 ## What's checked at run time
 The database keeps these rules, whichever route or program writes to it. Tests try to break each with
