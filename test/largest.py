@@ -167,6 +167,32 @@ def try_quota(tutor):
     assert (kind["kind"], kind["candidates"], kind["times"]) == ("reversed_all", 4, 400)
 
 
+def run_sql(statements):
+    subprocess.run(["psql", os.environ["DATABASE_URL"], "-qc", statements], check=True)
+
+
+def publish_page(tutor, question):
+    """Returns the ids of 100 copies of the question, and the path of the page that has them."""
+    after = ""  # Only a question with another after it has a cursor, so the last one's comes later.
+    while cursor := call(tutor, "GET", f"/practice?limit=1{after}").get("next"):
+        after = f"&after={cursor}"
+    numbers = [call(tutor, "POST", "/questions", question, 201)["id"] for _ in range(100)]
+    for number in numbers:
+        call(tutor, "POST", f"/questions/{number}/publish", None, 204)
+    return numbers, "/practice?limit=100&after=" + call(tutor, "GET", f"/practice?limit=1{after}")["next"]
+
+
+def check_page(label, reader, path, results):
+    seconds = []
+    for _ in range(9):
+        started = time.monotonic()
+        page = call(reader, "GET", path)
+        seconds.append(time.monotonic() - started)
+        assert [each["results"] for each in page["items"]] == results
+    print(f"  {label}: {min(seconds):.3f} to {max(seconds):.3f} s", flush=True)
+    assert statistics.median(seconds) < 1, seconds
+
+
 def try_class(tutor):
     """A class of 200 has tried each of a full page of the largest questions, TRIES times."""
     every_pair = [list(pair) for pair in itertools.combinations(range(1, 11), 2)]
@@ -174,34 +200,45 @@ def try_class(tutor):
                 "conclusions": [{"statement": said("some", 40 + 2 * n, 41 + 2 * n)} for n in range(10)],
                 "options": [{}] + [{"follow": list(range(1, 11)), "either": every_pair[n:]} for n in range(5)],
                 "key_option": 1}
-    earlier = len(call(tutor, "GET", "/practice")["items"])
-    numbers = [call(tutor, "POST", "/questions", question, 201)["id"] for _ in range(100)]
-    for number in numbers:
-        call(tutor, "POST", f"/questions/{number}/publish", None, 204)
-    after = call(tutor, "GET", f"/practice?limit={earlier}")["next"]
+    numbers, path = publish_page(tutor, question)
     candidates = [join("candidate") for _ in range(200)]
 
     # So many attempts would take too long to send. Each round moves everyone on by one option.
-    subprocess.run(["psql", os.environ["DATABASE_URL"], "-qc", f"""
+    run_sql(f"""
         insert into attempt (candidate_id, question_id, answers, chosen_option, score, out_of)
         select class.id, question_id, '[]', option, (option = 1)::int, 1
         from generate_series(0, {TRIES - 1}) as round, unnest(array{numbers}) as question_id,
           (select id, row_number() over (order by id desc) - 1 as seat
            from account order by id desc limit 200) as class,
           lateral (select (seat + round) % 6 + 1 as option) as choice
-        order by round"""], check=True)
+        order by round""")
 
     results = {"candidates": 200, "full_marks": 34, "chosen": [34, 34, 33, 33, 33, 33]}
     for reader in [tutor, candidates[0]]:
-        seconds = []
-        for _ in range(9):
-            started = time.monotonic()
-            page = call(reader, "GET", f"/practice?limit=100&after={after}")
-            seconds.append(time.monotonic() - started)
-            assert [each["results"] for each in page["items"]] == [results] * 100
-        print(f"  a class's page: {min(seconds):.3f} to {max(seconds):.3f} s", flush=True)
-        assert statistics.median(seconds) < 1, seconds
+        check_page("a class's page", reader, path, [results] * 100)
         assert timed(reader, "GET", f"/practice/{numbers[0]}")["results"] == results
+
+
+def try_crowd(tutor):
+    """20,000 candidates have each tried the first two of a page's questions twice."""
+    question = {"title": "Daily", "groups_have_members": True, "statements": [said("all", 0, 1)],
+                "conclusions": [{"statement": said("some", 1, 0)}],
+                "options": [{"follow": [1]}, {}], "key_option": 1}
+    numbers, path = publish_page(tutor, question)
+    run_sql(f"""
+        alter table attempt set (autovacuum_enabled = false);
+        truncate attempt cascade;
+        insert into account (name, role) select 'crowd', 'candidate' from generate_series(1, 20000);
+        insert into attempt (candidate_id, question_id, answers, chosen_option, score, out_of)
+        select crowd.id, question_id, '[]', 1, 1, 1
+        from generate_series(1, 2), unnest(array{numbers[:2]}) as question_id,
+          (select id from account where name = 'crowd') as crowd
+        order by random()""")
+    results = [{"candidates": count, "full_marks": count, "chosen": [count, 0]}
+               for count in [20_000] * 2 + [0] * 98]
+    check_page("a crowd's page", tutor, path, results)
+    run_sql("analyze")
+    check_page("once it's analyzed", tutor, path, results)
 
 
 def wait_until_up():
@@ -227,6 +264,7 @@ try:
     try_names(tutor)
     try_quota(tutor)
     try_class(tutor)
+    try_crowd(tutor)
 finally:
     server.terminate()
     server.wait()
