@@ -1,11 +1,12 @@
 #!/usr/bin/env python3
 """Runs the built server on the largest questions and attempts that it allows, and up to a quota."""
-import itertools, json, os, statistics, subprocess, time, urllib.error, urllib.request
+import itertools, json, os, random, statistics, subprocess, time, urllib.error, urllib.request
 from concurrent.futures import ThreadPoolExecutor
 
 ADMIN = "the admin's token for this script"
 URL = os.environ["URL"]
 TRIES = int(os.environ.get("TRIES", 5))  # by each of a class. slow/most_retries.sh makes it 100.
+CROWDS = int(os.environ.get("CROWDS", 3))  # that are drawn. slow/most_retries.sh makes it 30.
 opener = urllib.request.build_opener(urllib.request.ProxyHandler({}))
 
 
@@ -219,26 +220,40 @@ def try_class(tutor):
         assert timed(reader, "GET", f"/practice/{numbers[0]}")["results"] == results
 
 
-def try_crowd(tutor):
-    """20,000 candidates have each tried the first two of a page's questions twice."""
+def draw_crowd(rng):
+    """Spreads up to 80,000 attempts, of which up to 40,000 are first ones, over a page."""
+    places = sorted(rng.sample(range(100), rng.choice([1, 2, 3, 10, 50])))
+    tries = rng.choice([2, 4, 20, 100])
+    order = rng.choice(["random()", "random()", "round", "crowd.id", "question_id"])
+    return min(20_000, 80_000 // (len(places) * tries)), places, tries, order
+
+
+def try_crowds(tutor):
+    """A page is quick however the attempts are spread, with the last crowd's statistics or its own."""
     question = {"title": "Daily", "groups_have_members": True, "statements": [said("all", 0, 1)],
                 "conclusions": [{"statement": said("some", 1, 0)}],
                 "options": [{"follow": [1]}, {}], "key_option": 1}
     numbers, path = publish_page(tutor, question)
-    run_sql(f"""
+    run_sql("""
         alter table attempt set (autovacuum_enabled = false);
-        truncate attempt cascade;
-        insert into account (name, role) select 'crowd', 'candidate' from generate_series(1, 20000);
-        insert into attempt (candidate_id, question_id, answers, chosen_option, score, out_of)
-        select crowd.id, question_id, '[]', 1, 1, 1
-        from generate_series(1, 2), unnest(array{numbers[:2]}) as question_id,
-          (select id from account where name = 'crowd') as crowd
-        order by random()""")
-    results = [{"candidates": count, "full_marks": count, "chosen": [count, 0]}
-               for count in [20_000] * 2 + [0] * 98]
-    check_page("a crowd's page", tutor, path, results)
-    run_sql("analyze")
-    check_page("once it's analyzed", tutor, path, results)
+        insert into account (name, role) select 'crowd', 'candidate' from generate_series(1, 20000)""")
+    rng = random.Random(1)
+    days_questions = (20_000, [0, 1], 2, "random()")
+    for size, places, tries, order in [days_questions] + [draw_crowd(rng) for _ in range(CROWDS)]:
+        print(f"{size} candidates try {len(places)} questions {tries} times, by {order}", flush=True)
+        run_sql(f"""
+            truncate attempt, mistake;
+            insert into attempt (candidate_id, question_id, answers, chosen_option, score, out_of)
+            select crowd.id, question_id, '[]', 1, 1, 1
+            from generate_series(1, {tries}) as round,
+              unnest(array{[numbers[place] for place in places]}) as question_id,
+              (select id from account where name = 'crowd' limit {size}) as crowd
+            order by {order}""")
+        counts = [size if place in places else 0 for place in range(100)]
+        results = [{"candidates": count, "full_marks": count, "chosen": [count, 0]} for count in counts]
+        check_page("before analyze", tutor, path, results)
+        run_sql("analyze account, question, attempt")
+        check_page("after analyze", tutor, path, results)
 
 
 def wait_until_up():
@@ -264,7 +279,7 @@ try:
     try_names(tutor)
     try_quota(tutor)
     try_class(tutor)
-    try_crowd(tutor)
+    try_crowds(tutor)
 finally:
     server.terminate()
     server.wait()
