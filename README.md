@@ -238,3 +238,5 @@ plain SQL.
   second. An attempt that's made to be slow has taken 1.2 s to save, and 0.5 s to read again.
   It also reads a full page of practice that a class of 200 has tried five times each, which it sets up
   with `psql`. slow/most_retries.sh makes that 100 times each, and the page then takes about 0.2 s.
+  Crowds of up to 20,000 who have tried some of a page's questions are timed too, before and after the
+  database analyzes its tables. A page's time grows with its first attempts, and 40,000 take about 0.2 s.

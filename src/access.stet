@@ -137,6 +137,10 @@ pub data Outcome is Row {
 // This reads everyone's attempts, so it only gives out counts. There may be a hundred times as many
 // retries as first attempts, so it jumps from one candidate's first attempt to the next's, along
 // the index attempt_in_order. No account has the id 0.
+//
+// A jump may land on the next question, and only then is that tested for. Given the question's id
+// inside the jump, Postgres may walk attempt_by_candidate instead, through every other question's
+// attempts.
 pub fn first_outcomes(question_ids: [Int]) -> sql.Rows<Outcome> {
   attempts = Attempts.whole().any_owner_read<AnyAttempt>("true")
   """
@@ -148,8 +152,9 @@ pub fn first_outcomes(question_ids: [Int]) -> sql.Rows<Outcome> {
         select attempt.question_id, attempt.candidate_id, attempt.chosen_option,
           attempt.score = attempt.out_of
         from {attempts}
-        where attempt.question_id = first.question_id and attempt.candidate_id > first.candidate_id
-        order by attempt.candidate_id, attempt.id limit 1) as next)
+        where (attempt.question_id, attempt.candidate_id) > (first.question_id, first.candidate_id)
+        order by attempt.question_id, attempt.candidate_id, attempt.id limit 1) as next
+      where next.question_id = first.question_id)
     select question_id, chosen_option, has_full_marks, count(*) as candidates
     from first where candidate_id > 0 group by question_id, chosen_option, has_full_marks
     """
