@@ -1085,6 +1085,28 @@ test "the database itself refuses to publish options of the wrong sort, or two r
   })
 }
 
+test "the database publishes just the right key option, though the options have labels" {
+  declining = each(`{"none_of_these":true}`, `{"none_of_these":true,"label":"b"}`)
+  with_server(() => {
+    (tara, chitra) = (join("tara", :tutor), join("chitra", :candidate))
+    asked = asking_each("all poets teachers", "some teachers poets")
+    labeled = `[{"follow":[1],"label":"a"},` + declining + "]"
+    for key in [2, 1] {
+      question = offering(asked, [Option { follow: [1] }, Option { none_of_these: true }], key)
+      expect (key == 1) == is_published_with(
+        tara,
+        question,
+        "jsonb_set(content, array['options'], {labeled}::text::jsonb)",
+      )
+
+      body = json.encode(question).replace(`"follow":[1]`, `"follow":[1],"label":"a"`)
+      expect tara.post("/questions", body).status() == 400
+    }
+
+    expect outcome_of(choose(chitra, 2, 1)) == "1 of 1"
+  })
+}
+
 test "a candidate is shown the options in the tutor's order, and nothing of which is right" {
   with_server(() => {
     (tara, chitra) = (join("tara", :tutor), join("chitra", :candidate))
