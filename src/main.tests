@@ -1107,6 +1107,69 @@ test "the database publishes just the right key option, though the options have 
   })
 }
 
+// A member that another program adds. Most of these names mean something elsewhere in a question.
+type StrayName = label | subject | predicate | form | key | is_possibility | follow | none_of_these
+type StrayValue = null | yes | text | numbers | statement
+data Stray { name: StrayName, value: StrayValue }
+
+// Adds it to the object at `path`, unless that name is read there.
+fn Stray.add_to(self, id: Int, path: Str) {
+  is_read = match @name {
+    :label => false
+    :subject | :predicate | :form => path.contains("statement")
+    :key | :is_possibility => path.starts_with("conclusions") and not path.contains("statement")
+    :follow | :none_of_these => path.starts_with("options")
+  }
+
+  if is_read { return }
+  member = "\{{path}{@name.name}}"
+  value: Text = match @value {
+    :null => "null"
+    :yes => "true"
+    :text => `"a"`
+    :numbers => "[1,2]"
+    :statement => json.encode(said("no a a"))
+  }
+
+  with db.Pool = db.new_pool(), Db = test_db.of_scene() {
+    expect is_accepted("""
+      update question set content = jsonb_set(content, {member}::text::text[], {value}::text::jsonb)
+      where id = {id}
+      """)
+  }
+}
+
+test "members that the service doesn't read make no difference to what the database publishes" (
+  smalls: Smalls,
+  conclusions: [Close; 4],
+  groups_have_members: Bool,
+  tweaks: [Tweak; 3],
+  strays: [Stray; 7],
+) {
+  set_time_limit(2m)
+  question = asking_close(smalls, conclusions, groups_have_members)
+  offered = options_near(question, tweaks)
+  is_consistent = verdict_by_trying(question, question.conclusions[0]) is not none
+  right = right_by_trying(offered, question)
+  paths: [Str; 7] = [
+    "", "statements,0,", "conclusions,0,", "conclusions,1,statement,", "options,0,", "options,1,",
+    "options,2,",
+  ]
+  with_server(() => {
+    (tara, chitra) = (join("tara", :tutor), join("chitra", :candidate))
+    for key in 1..=offered.size {
+      id = draft(tara, offering(question, offered, key))
+      for at, stray in strays { stray.add_to(id, paths[at]) }
+      is_fit = is_consistent and right == [key]
+      with db.Pool = db.new_pool(), Db = test_db.of_scene() {
+        expect is_accepted("update question set status = 'published' where id = {id}") == is_fit
+      }
+
+      if is_fit { expect choose(chitra, id, key).int_at("score") == 1 }
+    }
+  })
+}
+
 test "a candidate is shown the options in the tutor's order, and nothing of which is right" {
   with_server(() => {
     (tara, chitra) = (join("tara", :tutor), join("chitra", :candidate))
