@@ -212,7 +212,8 @@ The database keeps these rules, whichever route or program writes to it. Tests t
 plain SQL.
 - It won't publish a question with contradictory statements or a wrong key, or one whose `key_option`
   isn't its only right option. It marks the question for itself, in SQL that's tested and not proved. It
-  takes two spellings for two groups, and doesn't look for negated or similar names.
+  takes two spellings for two groups, and doesn't look for negated or similar names. Members that the
+  service doesn't read, such as an option's `label`, make no difference to it. Over HTTP they're 400.
 - It won't publish a question with a part that's missing or of the wrong sort, such as a key that isn't
   a verdict. It doesn't check the limits on sizes and names, or that options don't repeat themselves or
   each other. A program that writes questions has to keep to those, since the server can't read a list

@@ -286,5 +286,41 @@ pub Migrations is db.Schema {
           on attempt (question_id, candidate_id, id)
         """,
     ),
+    // Another program may add members of its own, so these take just the ones that the server
+    // reads.
+    db.step(
+      "ignore_unread_members",
+      """
+        create function option_of(given jsonb) returns jsonb immutable return jsonb_build_object(
+          'none_of_these', coalesce(given -> 'none_of_these', 'false'),
+          'follow', coalesce(given -> 'follow', '[]'),
+          'either', coalesce(given -> 'either', '[]'));
+        create or replace function right_options(options jsonb, solution jsonb) returns bigint[] immutable return (
+          select coalesce(
+            array_agg(number) filter (where option @> solution and option <@ solution),
+            array_agg(number) filter (where option -> 'none_of_these' = 'true'))
+          from jsonb_array_elements(options) with ordinality as o (given, number), option_of(given) as option);
+        create or replace function is_option(option jsonb, conclusions integer) returns boolean immutable
+          return jsonb_typeof(option) = 'object' and is_flag(option -> 'none_of_these')
+            and (not option @> '\{"none_of_these": true}'
+              or option_of(option) = option_of('\{"none_of_these": true}'))
+            and are_numbers(option -> 'follow', conclusions)
+            and not exists (
+              select from jsonb_array_elements(option -> 'either')
+              where not (jsonb_array_length(value) = 2 and value -> 0 <> value -> 1
+                and are_numbers(value, conclusions)));
+        create function names_in(content jsonb) returns table (name text) immutable begin atomic
+          select distinct statement ->> part
+          from jsonb_array_elements(
+              (content -> 'statements') || jsonb_path_query_array(content, '$.conclusions[*].statement')
+            ) as statement,
+            unnest(array['subject', 'predicate']) as part;
+        end;
+        create or replace function premises_of(content jsonb) returns jsonb immutable return (
+          select (content -> 'statements')
+            || coalesce(jsonb_agg(jsonb_build_object('form', 'some', 'subject', name, 'predicate', name)), '[]')
+          from names_in(content) where (content -> 'groups_have_members')::boolean)
+        """,
+    ),
   ]
 }
