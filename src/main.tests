@@ -20,7 +20,7 @@ import ./explanations { Imaginary }
 import ./options { Option, Options }
 import ./questions { Conclusion, Question }
 import ./review { Review }
-import ./statements { Verdict }
+import ./statements { Group, Statement, Verdict }
 import ./feedback { Feedback }
 import ./mistakes { Mistake }
 
@@ -616,11 +616,13 @@ test "a reversed chain ranks after one reversed statement, and ahead of the othe
   })
 }
 
+data Split { x: Str = "civil servants", y: Str = "civil\u{a0}servants" }
+
 // Stores a draft in which x and y are two spellings of one group, as an earlier build could.
-fn split_draft(tutor: TestClient, question: Question) -> Int {
+fn split_draft(tutor: TestClient, question: Question, split: Split = Split {}) -> Int {
   id = draft(tutor, question)
   content =
-    json.encode(question).replace(`"x"`, `"civil servants"`).replace(`"y"`, `"civil\u00a0servants"`)
+    json.encode(question).replace(`"x"`, json.quote(split.x)).replace(`"y"`, json.quote(split.y))
   with db.Pool = db.new_pool(), Db = test_db.of_scene() {
     expect is_accepted("update question set content = {content}::text::jsonb where id = {id}")
   }
@@ -628,8 +630,8 @@ fn split_draft(tutor: TestClient, question: Question) -> Int {
   id
 }
 
-fn split_published(tutor: TestClient, question: Question) -> Int {
-  id = split_draft(tutor, question)
+fn split_published(tutor: TestClient, question: Question, split: Split = Split {}) -> Int {
+  id = split_draft(tutor, question, split)
   with db.Pool = db.new_pool(), Db = test_db.of_scene() {
     expect is_accepted("update question set status = 'published' where id = {id}")
   }
@@ -643,6 +645,39 @@ test "a step that repeats its line is sound, even if the question spells that gr
     repeated = Step { from: [2], statement: said("all civil\u{a0}servants b") }
     marked = attempt(join("chitra", :candidate), id, [Answer { ..undecided, steps: [repeated] }])
     expect marked.status() == 201 and not marked.contains("mistake")
+  })
+}
+
+const kings_men = Split { x: "king's men", y: "king\u{2019}s men" }
+
+// Its first spelling is among the poets, and its second among the judges.
+fn poets_and_judges() -> Question {
+  asking("all x poets, all y judges", "some judges y", :certain, groups_have_members: true)
+}
+
+// Answers certain, with one step from that line to "some `subject` are `predicate`".
+fn converting(line: Int, subject: Group, predicate: Group) -> Answer {
+  statement = Statement { form: :some_are, subject, predicate }
+  Answer { ..certain, steps: [Step { from: [line], statement }] }
+}
+
+test "a step means the spelling that it differs from only in case or ordinary spaces" {
+  with_server(() => {
+    (tara, chitra) = (join("tara", :tutor), join("chitra", :candidate))
+    id = split_published(tara, poets_and_judges(), kings_men)
+    for answer in [
+      converting(2, "judges", "King\u{2019}s men"),
+      converting(2, "judges", "KING\u{2019}S MEN"),
+      converting(2, "judges", "king\u{2019}s  men"),
+      converting(1, "poets", "King's men"),
+    ] {
+      expect outcome_of(attempt(chitra, id, [answer])) == "1 of 1"
+    }
+
+    check_reports(tara, "", [])
+    crossed = attempt(chitra, id, [converting(2, "judges", "King's men")])
+    expect outcome_of(crossed) == "1 of 1, unsupported on 1"
+    expect crossed.int_at("feedback.0.mistake.step") == 1
   })
 }
 
@@ -1460,14 +1495,15 @@ test "the reports count just the mistakes that candidates were told of" (sitting
 
 // ## Attempts that an earlier build saved
 
-// Stores a wrong answer by the candidate named "first" to question 1, which has one conclusion. The
-// rows are written out, so that they stay as that build left them whatever this one would save.
-fn save_old_attempt(answer: Str, told: Told) {
+// Stores an answer by the candidate named "first" to question 1, which has one conclusion. The rows
+// are written out, so that they stay as that build left them whatever this one would save.
+fn save_old_attempt(answer: Str, mistake: Told?, score: Int = 0) {
   with db.Pool = db.new_pool(), Db = test_db.of_scene() {
     expect is_accepted("""
       insert into attempt (candidate_id, question_id, answers, score, out_of)
-      select id, 1, jsonb_build_array({answer}::text::jsonb), 0, 1 from account where name = 'first'
+      select id, 1, jsonb_build_array({answer}::text::jsonb), {score}, 1 from account where name = 'first'
       """)
+    told = mistake else return
     expect is_accepted("""
       insert into mistake
         (candidate_id, question_id, attempt_id, conclusion, kind, is_inferred, from_lines, to_line)
@@ -1530,6 +1566,24 @@ test "an old attempt isn't blamed for a step that its build misread" {
     expect first.get("/attempts/2").int_at("feedback.0.mistake.step") == 2
     expect first.get("/attempts/2").text_at("feedback.0.mistake.kind") == "reversed_all"
     expect mistakes_told(first.get("/attempts/3"), :first) == [fair]
+  })
+}
+
+test "an old attempt isn't blamed for a capital letter, and the report keeps any row for it" {
+  with_server(() => {
+    (tara, first) = (join("tara", :tutor), join("first", :candidate))
+    _ = split_published(tara, poets_and_judges(), kings_men)
+    answer = json.encode(converting(2, "judges", "King\u{2019}s men"))
+    unfair = was_told(
+      "unsupported",
+      ["all king\u{2019}s men are judges"],
+      "some judges are king's men",
+      is_inferred: false,
+    )
+    save_old_attempt(answer, none, score: 1)
+    save_old_attempt(answer, unfair, score: 1)
+    for id in 1..=2 { expect outcome_of(first.get("/attempts/{id}")) == "1 of 1" }
+    check_reports(tara, "", [unfair])
   })
 }
 
