@@ -1,6 +1,6 @@
 // A candidate's answer as it's sent, and the inferences that its steps stand for.
 import json { Json }
-import ./questions { Question, Spellings }
+import ./questions { Question, Spellings, case_key, is_same_group }
 import ./statements { Group, Statement, Verdict }
 
 const max_steps = 20
@@ -36,10 +36,16 @@ spec fn stands_for(inference: Inference, step: Step, lines: [Statement]) -> Bool
   }
 }
 
-// A group that's typed just as the question names it is never taken for another.
-spec fn keeps_exact_names(read: Statement, typed: Statement, question: Question) -> Bool {
-  (not question.names(typed.subject) or read.subject == typed.subject)
-    and (not question.names(typed.predicate) or read.predicate == typed.predicate)
+// A group that's typed just as the question names it is never taken for another. One that differs
+// from a spelling only in case or ordinary spaces is never taken for one that differs in more.
+spec fn keeps_name(read: Group, typed: Group, question: Question) -> Bool {
+  (not question.names(typed) or read == typed) and every named: Group {
+    if question.names(named)
+        and is_same_group(named, typed)
+        and case_key(named) == case_key(typed) {
+      case_key(read) == case_key(typed)
+    }
+  }
 }
 
 // Looks up the lines that each step cites, and gives them in the order of their numbers.
@@ -55,7 +61,8 @@ pub fn Answer.inferences(self, question: Question) -> List<Inference> {
 
   claim if succeeds {
     every at, inference in result {
-      keeps_exact_names(inference.to, @steps[at].statement, question)
+      keeps_name(inference.to.subject, @steps[at].statement.subject, question)
+        and keeps_name(inference.to.predicate, @steps[at].statement.predicate, question)
     }
   }
 

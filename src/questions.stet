@@ -133,6 +133,9 @@ pub fn name_key(name: Str) -> Text {
 // Names that differ only in case, spacing or such marks are one group.
 pub spec fn is_same_group(one: Group, other: Group) -> Bool { name_key(one) == name_key(other) }
 
+// Names have the same key if they differ only in case, or in runs of ordinary spaces.
+pub fn case_key(name: Str) -> Text { unicode.fold_full(name).words().list().join(" ") }
+
 // Whether two statements differ at most in how they spell their groups.
 pub spec fn say_the_same(one: Statement, other: Statement) -> Bool {
   one.form == other.form
