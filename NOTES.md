@@ -57,9 +57,8 @@
 - Names that differ only in case or spacing are one group, spelled as it first appears. Any run of
   spaces counts as one, even a no-break space. Invisible characters are ignored, and a curly apostrophe
   or a no-break hyphen matches a plain one. "Poet" and "poets" are two, and so are "a head" and "ahead".
-- A question that an earlier build saved may spell one group in two ways. It's marked as if they were
-  two groups, and a step gets the one that it spells exactly. It can't be published (`two_spellings`)
-  until it's saved again, as a new question if it isn't a draft.
+- A question that an earlier build saved may spell one group in two ways. It can't be published
+  (`two_spellings`) until it's saved again, as a new question if it isn't a draft.
 - A name that's just "not" is negated too. `name_problems` gives each name as it was first spelled, and
   puts similar pairs in the order of their earlier names. A refusal quotes all the names for its code.
 - A question that's already published stays open whatever its names are. Asking to publish it again is

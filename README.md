@@ -101,6 +101,17 @@ withdrawal, and name nobody. The mistake reports differ, since they count retrie
 **A candidate isn't shown `chosen` until they've attempted the question,** unless it's all zeros. Beside
 `full_marks` it would give the answer away: above, only option 3 can be right.
 
+## Old questions with two spellings
+An early build could publish a question that spells one group in two ways, such as `king's men` and
+`king’s men`. It's marked as if they were two groups. A name in a step means the spelling that it's
+closest to:
+1. One that it copies.
+2. Or else one that it differs from only in case or in runs of ordinary spaces.
+3. Or else one that it also differs from in whether an accented letter is one character or two.
+
+**Where that doesn't tell which is meant, it's the first.** That is, of the spellings that are as close
+as any, it's the one that comes first in the question.
+
 ## Routes
 | Who | Route | What it does |
 |-|-|-|
@@ -171,7 +182,9 @@ share two gaps, which are only tested:
 **Mistakes in an attempt that this build graded.** An older attempt keeps the mistakes that it was saved
 with, and these rules don't cover those.
 - A step is judged on just the lines that it cites, by the numbers that the candidate was shown, and on
-  what's assumed about members. A name that it copies from the question is never taken for another group.
+  what's assumed about members. A name that it copies from the question is never taken for another group,
+  and one that differs from a spelling only in case or ordinary spaces is never taken for a spelling that
+  differs in more. Which names differ only so, and the choice among other spellings, are only tested.
 - The step that's blamed is the first that doesn't follow. A right answer with sound steps is blamed for
   nothing, and nor is the right option.
 - For a faulty step, or a wrong `certain` or `impossible`, `to` is what the candidate asserted, and it

@@ -38,7 +38,7 @@ table Spelling | text: Str {
   invisible    | "king's caf\u{e9} ex-men\u{200b}"
 }
 
-data Retyping { capitals: [Bool; 18], more_spaces: [Bool; 2], splits_accent: Bool }
+data Retyping { capitals: [Bool; 19], more_spaces: [Bool; 2], splits_accent: Bool }
 
 fn Retyping.of(self, name: Str) -> Group {
   var typed = "", gaps = 0
@@ -76,4 +76,12 @@ test "a retyped spelling means that one, or the first if the question doesn't ha
     expect meant_by(retyping.of(meant.text), spellings)
       == if used.has(meant) { meant.text } else { used[0].text }
   }
+}
+
+// Only another program could save such spellings.
+test "of spellings that differ only in case or accents, a name means the closest, and then the first" {
+  spellings: List<Group> = ["Caf\u{e9}s\u{200b}", "Caf\u{e9}s", "caf\u{e9}s", "cafe\u{301}s"]
+  for name in spellings { expect meant_by(name, spellings) == name }
+  expect meant_by("CAF\u{c9}S", spellings) == spellings[1]
+  expect meant_by("CAFE\u{301}S", spellings) == spellings[3]
 }
