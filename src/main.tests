@@ -1587,6 +1587,28 @@ test "an old attempt isn't blamed for a capital letter, and the report keeps any
   })
 }
 
+test "an old attempt doesn't call a misread step true, and the report keeps its row" {
+  with_server(() => {
+    (tara, first) = (join("tara", :tutor), join("first", :candidate))
+    _ = split_published(tara, poets_and_judges(), Split {
+      x: "art teachers",
+      y: "art\u{a0}teachers",
+    })
+
+    leap = Step { from: [2], statement: said("all art\u{a0}teachers poets") }
+    line: Text = "all art\u{a0}teachers are judges"
+    misread = was_told("wrong_lines", [line], "all art teachers are poets", is_inferred: false)
+    save_old_attempt(json.encode(Answer { ..certain, steps: [leap] }), misread, score: 1)
+
+    again = first.get("/attempts/1")
+    expect outcome_of(again) == "1 of 1, unsupported on 1"
+    expect again.int_at("feedback.0.mistake.step") == 1
+    expect again.text_at("feedback.0.mistake.to") == "all art\u{a0}teachers are poets"
+    expect again.text_at("feedback.0.mistake.explanation.verdict") == "undecided"
+    check_reports(tara, "", [misread])
+  })
+}
+
 // Every kind that a build has ever stored. Add to these, and never remove or rename one.
 const stored_kinds: List<Text> = [
   "assumed_members", "reversed_all", "joined_two_somes", "joined_two_negatives",
