@@ -96,6 +96,10 @@ pub fn give_feedback(
     every at, given in result { given.repeats(counted.get(at + 1)) }
   }
 
+  claim if succeeds and not question.has_one_spelling_each() {
+    every at, given in result { given.fits_steps(question, sent[at].inferences(question)) }
+  }
+
   // What this build counts for an attempt gives back the whole of each answer's grade.
   claim if succeeds and grade(question, sent) returns graded {
     every at, given in result {

@@ -7,6 +7,7 @@ import ./grading { Grade, Slip }
 import ./meaning { is_right_for }
 import ./mistakes { Mistake }
 import ./questions { Conclusion, Question }
+import ./wording
 
 // A mistake as it's stored, which is what the reports count and what its candidate is shown.
 pub data Counted is Row { kind: Mistake, is_inferred: Bool, from_lines: List<Text>, to_line: Text }
@@ -100,6 +101,20 @@ pub spec fn Feedback.is_fair(
     and if @mistake is some(shown) and shown.step is some(number) {
       grading.find_unsound_step(question, steps) == number - 1
     }
+}
+
+// Whether it blames a step just if one is unsound, quotes that step as the candidate meant it, and
+// calls it true only if its explanation does.
+pub spec fn Feedback.fits_steps(self, question: Question, steps: [Inference]) -> Bool {
+  match grading.find_unsound_step(question, steps) {
+    some(at) => @mistake is some(shown)
+      and shown.step == at + 1
+      and steps.get(at) is some(step)
+      and shown.to == wording.words(step.to)
+      and (every quoted in shown.from { any line in step.from { quoted == wording.words(line) } })
+      and (shown.kind != :wrong_lines or shown.explanation?.verdict == :certain)
+    none => @mistake?.is_inferred != false
+  }
 }
 
 // The question's statements must agree, as those of a published one do.
