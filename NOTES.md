@@ -21,7 +21,8 @@
 7. A tutor's report counts each mistake once, as the candidate was told of it. An attempt shows the same
    mistakes whenever it's read, whichever build saved it, and the report counts just those. The one
    exception is where an earlier build misread a step, on a question that spells a group in two ways.
-   The attempt then shows that answer's true mistake or none, and the reports keep every row.
+   The attempt then shows that answer's true mistake or none. Its score stays, and the reports keep
+   every row.
 8. Only an admin adds an account or issues a token.
 9. No route publishes a question with a group whose first word is "not", or with one whose name is
    another's with "s" or "es" added, or with a final "y" turned into "ies".
@@ -34,6 +35,7 @@
     question.
 14. A candidate counts once in a question's results, by their first attempt, however often they try it.
 15. The results never name a candidate.
+16. A mistake's advice never calls a step true that its explanation breaks.
 
 ## Other rules
 - A question has a title of up to 200 characters, 1 to 20 statements and 1 to 10 conclusions. A group's
@@ -74,7 +76,8 @@
   Reports lead with what the most candidates got wrong, and don't name them.
 - One misreading is looked for behind a mistake. Assuming members ranks first, then reversing one all
   statement, then reversing the shortest chain that explains it, and then the others.
-- A mistake keeps the `kind`, `from` and `to` that it was saved with. Its advice is today's for that kind.
+- A mistake keeps the `kind`, `from` and `to` that it was saved with, apart from rule 7's exception. Its
+  advice is today's for that kind.
 - Sending `answers` to a question with options is enough to be shown its `chosen`, and a refused attempt
   isn't. Every tutor and admin is shown it, whoever wrote the question.
 - Withdrawing a question keeps its attempts, its mistakes and its results.

@@ -202,7 +202,11 @@ with, and these rules don't cover those.
 
 **Reading an attempt again**
 - Whichever build saved it, each conclusion shows just the mistake that's stored for it, with that kind's
-  advice. On an old question that spells a group in two ways, this is only tested (see NOTES.md).
+  advice, unless its question spells a group in two ways.
+- On such a question, a step is blamed just when one is unsound. The mistake has that step's own words,
+  quotes only lines that it cites, and is `wrong_lines` ("That's true, but…") only if its explanation says
+  `certain`. A stored mistake is checked for that on every reading, and gives way to today's if it fails.
+  That any other misreading is noticed, and that the rest keep their stored kinds, is only tested.
 - No step but an answer's first unsound one is ever pointed at.
 
 **Results**

@@ -7,6 +7,7 @@ import ./grading { Grade, Slip }
 import ./meaning { is_right_for }
 import ./mistakes { Mistake }
 import ./questions { Conclusion, Question }
+import ./statements { Statement }
 import ./wording
 
 // A mistake as it's stored, which is what the reports count and what its candidate is shown.
@@ -103,6 +104,12 @@ pub spec fn Feedback.is_fair(
     }
 }
 
+pub spec fn are_quoted_from(quoted: [Text], lines: [Statement]) -> Bool {
+  every text in quoted {
+    any line in lines { text == wording.words(line) }
+  }
+}
+
 // Whether it blames a step just if one is unsound, quotes that step as the candidate meant it, and
 // calls it true only if its explanation does.
 pub spec fn Feedback.fits_steps(self, question: Question, steps: [Inference]) -> Bool {
@@ -111,7 +118,7 @@ pub spec fn Feedback.fits_steps(self, question: Question, steps: [Inference]) ->
       and shown.step == at + 1
       and steps.get(at) is some(step)
       and shown.to == wording.words(step.to)
-      and (every quoted in shown.from { any line in step.from { quoted == wording.words(line) } })
+      and are_quoted_from(shown.from, step.from)
       and (shown.kind != :wrong_lines or shown.explanation?.verdict == :certain)
     none => @mistake?.is_inferred != false
   }

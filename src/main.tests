@@ -1558,14 +1558,15 @@ test "an old attempt isn't blamed for a step that its build misread" {
     // That build read each of these steps as if it had the first spelling.
     line: Text = "all civil\u{a0}servants are b"
     unfair = was_told("unsupported", [line], "all civil servants are b", is_inferred: false)
-    fair = was_told("unsupported", [line], "all b are civil servants", is_inferred: false)
+    misnamed = was_told("unsupported", [line], "all b are civil servants", is_inferred: false)
     save_old_attempt(json.encode(Answer { ..certain, steps: [repeated] }), unfair)
     save_old_attempt(json.encode(Answer { ..certain, steps: [repeated, backward] }), unfair)
-    save_old_attempt(json.encode(Answer { ..certain, steps: [backward] }), fair)
+    save_old_attempt(json.encode(Answer { ..certain, steps: [backward] }), misnamed)
     expect first.get("/attempts/1").json_at("feedback.0.mistake.is_inferred") == "true"
     expect first.get("/attempts/2").int_at("feedback.0.mistake.step") == 2
     expect first.get("/attempts/2").text_at("feedback.0.mistake.kind") == "reversed_all"
-    expect mistakes_told(first.get("/attempts/3"), :first) == [fair]
+    expect mistakes_told(first.get("/attempts/3"), :first)
+      == [Told { ..misnamed, kind: "reversed_all", to: "all b are civil\u{a0}servants" }]
   })
 }
 
