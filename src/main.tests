@@ -707,11 +707,33 @@ test "a draft with two spellings can be published once it's saved again" {
   })
 }
 
+// The question as JSON, with `name` in place of the group x.
+fn naming(question: Question, name: Str) -> Text {
+  json.encode(question).replace(`"x"`, json.quote(name))
+}
+
+test "a pasted direction mark is ignored, in a question or a step" {
+  pasted: Str = each("teachers\u{200e}", "\u{200f}teachers")
+  with_server(() => {
+    (tara, chitra) = (join("tara", :tutor), join("chitra", :candidate))
+    clashing = asking("all poets teachers, some_not poets x", "some teachers poets", :certain, true)
+    expect tara.post("/questions", naming(clashing, pasted)).status() == 201
+    refused = tara.post("/questions/1/publish", "")
+    expect refused.status() == 409 and refused.text_at("code") == "contradictory"
+
+    id = published(tara, asking("all poets teachers", "some teachers poets", :certain, true))
+    sent = json.object().put("answers", [converting(1, "x", "poets")]).finish()
+    marked = chitra.post("/practice/{id}/attempts", sent.replace(`"x"`, json.quote(pasted)))
+    expect outcome_of(marked) == "1 of 1"
+    expect chitra.get("/attempts/1").body == marked.body
+    expect tara.post("/questions", naming(clashing, "teach\u{202e}ers")).status() == 400
+  })
+}
+
 // Says that all poets are teachers, and that some poets are in the other group.
 fn some_poets_are(group: Str) -> Text {
   given = "all poets teachers, some poets x"
-  json.encode(asking(given, "some teachers poets", :certain, groups_have_members: true))
-    .replace(`"x"`, json.quote(group))
+  naming(asking(given, "some teachers poets", :certain, groups_have_members: true), group)
 }
 
 test "a draft with a name that begins with not is saved, but can't be published" {
