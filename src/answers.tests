@@ -38,12 +38,20 @@ table Spelling | text: Str {
   invisible    | "king's caf\u{e9} ex-men\u{200b}"
 }
 
-data Retyping { capitals: [Bool; 19], more_spaces: [Bool; 2], splits_accent: Bool }
+type Position = Int where 0 <= it < 19
+
+data Retyping {
+  capitals: [Bool; 19],
+  more_spaces: [Bool; 2],
+  splits_accent: Bool,
+  mark_after: Position?,
+}
 
 fn Retyping.of(self, name: Str) -> Group {
   var typed = "", gaps = 0
   for at, char in name.char_list() {
     typed.push_char(if @capitals[at] { unicode.upper_char(char) } else { char })
+    if @mark_after == at { typed.push_char('\u{200e}') }
     if char == ' ' {
       if @more_spaces[gaps] { typed.push(' ') }
       gaps += 1
@@ -81,7 +89,10 @@ test "a retyped spelling means that one, or the first if the question doesn't ha
 // Only another program could save such spellings.
 test "of spellings that differ only in case or accents, a name means the closest, and then the first" {
   spellings: List<Group> = ["Caf\u{e9}s\u{200b}", "Caf\u{e9}s", "caf\u{e9}s", "cafe\u{301}s"]
-  for name in spellings { expect meant_by(name, spellings) == name }
+  for name in spellings {
+    expect meant_by(name, spellings) == name and meant_by("\u{200f}{name}", spellings) == name
+  }
+
   expect meant_by("CAF\u{c9}S", spellings) == spellings[1]
   expect meant_by("CAFE\u{301}S", spellings) == spellings[3]
 }

@@ -730,6 +730,32 @@ test "a pasted direction mark is ignored, in a question or a step" {
   })
 }
 
+test "no program gets a group published as two by a direction mark, wherever it's pasted" {
+  pasted: Str = each("b\u{200e}", "\u{200f}b")
+  (fit, wrong) =
+    (asking("all a b, all b c", "all b b", :certain), asking("all a b, all b c", "all b b"))
+  with_server(() => {
+    tara = join("tara", :tutor)
+    for part in [
+      "statements,0,predicate", "statements,1,subject", "conclusions,0,statement,subject",
+      "conclusions,0,statement,predicate",
+    ] {
+      path = "\{{part}}"
+      for keyed in [fit, wrong] {
+        expect not is_published_with(
+          tara,
+          keyed,
+          "jsonb_set(content, {path}::text::text[], to_jsonb({pasted}::text))",
+        )
+      }
+    }
+
+    everywhere = json.encode(fit).replace(`"b"`, json.quote(pasted))
+    expect is_published_with(tara, fit, "{everywhere}::text::jsonb")
+    expect join("chitra", :candidate).get("/practice").int_at("items.size") == 1
+  })
+}
+
 // Says that all poets are teachers, and that some poets are in the other group.
 fn some_poets_are(group: Str) -> Text {
   given = "all poets teachers, some poets x"

@@ -83,6 +83,51 @@ test "two names are one group just when they have the same words" (
   expect are_one_group(type_out(first), type_out(retyped))
 }
 
+fn is_refused_anywhere(char: Char) -> Bool {
+  char.is_unsafe_to_print() and char is not '\u{200e}' | '\u{200f}'
+}
+
+test "a name may have any character but those that are unsafe to print, and the two marks too" {
+  set_time_limit(2m)
+  for code in 0..=0x10ffff {
+    char = Char.of(u32(code)) else continue
+    expect (Group.of("a{char}b") is none) == is_refused_anywhere(char)
+  }
+}
+
+table Piece | text: Str {
+  letter    | "a"
+  accent    | "\u{301}"
+  long      | "abcdefghijklmnopqrstuvwxyzabc"
+  space     | " "
+  hidden    | "\u{200b}"
+  override  | "\u{202e}"
+}
+
+type Marks = left_to_right | right_to_left | many
+
+fn Marks.text(self) -> Text {
+  match self {
+    :left_to_right => "\u{200e}"
+    :right_to_left => "\u{200f}"
+    :many => "\u{200e}\u{200f}".repeat(40)
+  }
+}
+
+test "direction marks change neither whether a name is taken, nor its group" (
+  start: Marks,
+  pieces: List<(Piece, Marks?)>,
+) {
+  var plain = "", pasted = start.text()
+  for (piece, marks) in pieces.first_items(5) {
+    plain.add(piece.text)
+    pasted.add(piece.text + (marks?.text() else ""))
+  }
+
+  expect (Group.of(pasted) is none) == (Group.of(plain) is none)
+  if Group.of(plain) is some(name) { expect are_one_group(name, pasted) }
+}
+
 test "no invisible character makes a second group, wherever it's put" {
   set_time_limit(2m)
   name: Group = "Cafe\u{301} कवि"
@@ -90,7 +135,7 @@ test "no invisible character makes a second group, wherever it's put" {
   for range in bounds.chunks(2) {
     for code in range[0]..=range[1] {
       invisible = Char.of(u32(code)) else panic("it's a character")
-      if invisible.is_unsafe_to_print() { continue }  // A name with one of these is refused.
+      if is_refused_anywhere(invisible) { continue }
       for at in unicode.char_indices(name).map(((at, _)) => at) + [name.size] {
         expect are_one_group(name, "{name[..at]}{invisible}{name[at..]}")
       }
