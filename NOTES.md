@@ -36,6 +36,7 @@
 14. A candidate counts once in a question's results, by their first attempt, however often they try it.
 15. The results never name a candidate.
 16. A mistake's advice never calls a step true that its explanation breaks.
+17. A pasted direction mark never makes one group into two.
 
 ## Other rules
 - A question has a title of up to 200 characters, 1 to 20 statements and 1 to 10 conclusions. A group's
@@ -65,7 +66,8 @@
   puts similar pairs in the order of their earlier names. A refusal quotes all the names for its code.
 - A question that's already published stays open whatever its names are. Asking to publish it again is
   refused if they mislead, which doesn't withdraw it.
-- A name can't begin or end with a space, and a step can only name the question's groups.
+- A name can't begin or end with a space, even behind a direction mark, and a step can only name the
+  question's groups.
 - A draft may have misleading names, be contradictory or have a wrong key, so that its tutor can read
   the review and mend it.
 - A step is sound if it follows from the lines that it cites, however long the leap. Steps needn't

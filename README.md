@@ -133,6 +133,9 @@ as any, it's the one that comes first in the question.
   A `negated_name` has "not" as its first word. `similar_names` are a name and the same with "s" or "es"
   added, or with a final "y" turned into "ies". They aren't merged. Nothing else is looked for, so "man"
   and "men", misspellings and look-alike letters go unnoticed, and are marked as different groups.
+- The direction marks U+200E and U+200F are ignored anywhere in a name, in a question or a step. They
+  don't count toward its length, and it's saved without them. Other characters that set the
+  direction of text are 400, as are control characters.
 - `steps` are optional. A step's `from` cites lines by number: the question's statements come first,
   and that answer's own steps follow them.
 - Without a faulty step to point at, the mistake behind a wrong verdict is a best guess, and has
@@ -165,6 +168,7 @@ share two gaps, which are only tested:
 
 **Saving and publishing**
 - Giving each group one spelling changes nothing else in a question, and merges only names that match.
+  Dropping its direction marks first is only tested.
 - A question passes the check for publishing just when all of these hold, and the route publishes no other:
   - Each group is spelled in one way, and no name is negated or similar to another.
   - The statements agree, and every key is right.
@@ -231,6 +235,7 @@ plain SQL.
   isn't its only right option. It marks the question for itself, in SQL that's tested and not proved. It
   takes two spellings for two groups, and doesn't look for negated or similar names. Members that the
   service doesn't read, such as an option's `label`, make no difference to it. Over HTTP they're 400.
+- It won't publish a question with two names that differ only by direction marks (U+200E and U+200F).
 - It won't publish a question with a part that's missing or of the wrong sort, such as a key that isn't
   a verdict. It doesn't check the limits on sizes and names, or that options don't repeat themselves or
   each other. A program that writes questions has to keep to those, since the server can't read a list

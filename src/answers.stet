@@ -2,7 +2,7 @@
 import json { Json }
 import unicode
 import ./questions { Question, case_key, is_same_group, name_key }
-import ./statements { Group, Statement, Verdict }
+import ./statements { Group, Statement, Verdict, without_marks }
 
 const max_steps = 20
 const max_lines = questions.max_statements + max_steps
@@ -13,6 +13,11 @@ pub data Step is Json { from: LineNumbers, statement: Statement }
 
 pub type Steps = List<Step> where it.size <= max_steps
 pub data Answer is Json { verdict: Verdict, steps: Steps = [] }
+
+pub fn Answer.without_marks(self) -> Answer {
+  steps = @steps.map(step => Step { ..step, statement: step.statement.without_marks() })
+  Answer { ..self, steps }
+}
 
 pub data Inference { from: List<Statement>, to: Statement }
 
@@ -130,8 +135,10 @@ fn match_name(typed: Group, spellings: Map<Text, List<Group>>) -> Group? {
 
 fn distance(typed: Group, spelling: Group) -> Int {
   if typed == spelling { return 0 }
-  if case_key(typed) == case_key(spelling) { return 1 }
-  if case_key(unicode.nfc(typed)) == case_key(unicode.nfc(spelling)) { 2 } else { 3 }
+  if without_marks(typed) == without_marks(spelling) { return 1 }
+  (one, other) = (case_key(typed), case_key(spelling))
+  if one == other { return 2 }
+  if unicode.nfc(one) == unicode.nfc(other) { 3 } else { 4 }
 }
 
 fn look_up(numbers: [Int], lines: [Statement]) -> List<Statement> {

@@ -67,6 +67,10 @@ fn check_fields(question: Question) {
   }
 }
 
+fn as_saved(question: Question) -> json.AsText<Question> {
+  json.AsText(question.without_marks().respelled())
+}
+
 fn add_question(tutor: Tutor, edit tx: Tx, question: Question) -> Saved {
   check_fields(question)
   own = access.own_questions(tutor)
@@ -75,7 +79,7 @@ fn add_question(tutor: Tutor, edit tx: Tx, question: Question) -> Saved {
   }
 
   database.saved(row.required(tx.execute_one<Int>("""
-    insert into {own} (content) values ({json.AsText(question.respelled())}) returning id
+    insert into {own} (content) values ({as_saved(question)}) returning id
     """)))
 }
 
@@ -101,7 +105,7 @@ fn replace_question(tutor: Tutor, edit tx: Tx, id: Int, question: Question) -> S
   check_fields(question)
   find_own(tutor, edit tx, id).check_is_draft()
   tx.must_change("""
-    update {access.own_questions(tutor)} set content = {json.AsText(question.respelled())} where id = {id}
+    update {access.own_questions(tutor)} set content = {as_saved(question)} where id = {id}
     """)
   database.saved(id)
 }

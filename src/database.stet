@@ -322,5 +322,15 @@ pub Migrations is db.Schema {
           from names_in(content) where (content -> 'groups_have_members')::boolean)
         """,
     ),
+    // The server drops direction marks as it saves a question, but another program may keep them.
+    db.step(
+      "marks_split_no_published_group",
+      """
+        create function is_split_by_marks(content jsonb) returns boolean immutable set jit = off return (
+          select count(*) <> count(distinct translate(name, U&'\\200E\\200F', '')) from names_in(content));
+        alter table question add constraint marks_split_no_published_group
+          check (status <> 'published' or not is_split_by_marks(content)) not valid
+        """,
+    ),
   ]
 }

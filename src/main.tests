@@ -725,8 +725,20 @@ test "a pasted direction mark is ignored, in a question or a step" {
     sent = json.object().put("answers", [converting(1, "x", "poets")]).finish()
     marked = chitra.post("/practice/{id}/attempts", sent.replace(`"x"`, json.quote(pasted)))
     expect outcome_of(marked) == "1 of 1"
+    expect marked.text_at("feedback.0.answer.steps.0.statement.subject") == "teachers"
     expect chitra.get("/attempts/1").body == marked.body
     expect tara.post("/questions", naming(clashing, "teach\u{202e}ers")).status() == 400
+  })
+}
+
+test "a question is saved without its direction marks, however many there are" {
+  with_server(() => {
+    (tara, question) = (join("tara", :tutor), asking("all x a, no a x", "some x x"))
+    name = "b".repeat(60)
+    pasted = naming(question, name + "\u{200e}\u{200f}".repeat(1000))
+    for saved in [tara.post("/questions", pasted), tara.put("/questions/1", pasted)] {
+      expect saved.json_at("question") == naming(question, name)
+    }
   })
 }
 

@@ -186,7 +186,8 @@ fn add_attempt(candidate: Candidate, edit tx: Tx, id: Int, new: NewAttempt) -> S
     )
   }
 
-  sent: List<Answer> = new.answers else []
+  // An earlier build couldn't read a step that was saved with a direction mark.
+  sent = (new.answers else []).map(answer => answer.without_marks())
   (score, out_of, mistakes) = if new.option is some(number) {
     graded = choices.grade(question, number)
     (graded.score, 1, graded.mistakes)

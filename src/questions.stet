@@ -3,7 +3,7 @@ import json { Json }
 import unicode
 import ./meaning { World, are_true }
 import ./options { Options }
-import ./statements { Group, Statement, Verdict }
+import ./statements { Group, Statement, Verdict, without_marks }
 import ./wording
 
 pub const max_statements = 20
@@ -133,8 +133,10 @@ pub fn name_key(name: Str) -> Text {
 // Names that differ only in case, spacing or such marks are one group.
 pub spec fn is_same_group(one: Group, other: Group) -> Bool { name_key(one) == name_key(other) }
 
-// Names have the same key if they differ only in case, or in runs of ordinary spaces.
-pub fn case_key(name: Str) -> Text { unicode.fold_full(name).words().list().join(" ") }
+// Names have the same key if they differ only in case, runs of ordinary spaces or direction marks.
+pub fn case_key(name: Str) -> Text {
+  unicode.fold_full(without_marks(name)).words().list().join(" ")
+}
 
 // Whether two statements differ at most in how they spell their groups.
 pub spec fn say_the_same(one: Statement, other: Statement) -> Bool {
@@ -237,4 +239,16 @@ pub fn Question.respelled(self) -> Question {
   })
 
   Question { ..self, statements, conclusions }
+}
+
+// Direction marks don't count toward a name's length, so a name that kept them could be huge.
+pub fn Question.without_marks(self) -> Question {
+  Question {
+    ..self,
+    statements: @statements.map(statement => statement.without_marks()),
+    conclusions: @conclusions.map(each => Conclusion {
+      ..each,
+      statement: each.statement.without_marks(),
+    }),
+  }
 }

@@ -8,11 +8,15 @@ import ./wording
 pub type Group = Text
   where is_name(it), "must have 1 to 60 printable characters, with no space at either end"
 
-fn is_name(text: Str) -> Bool {
+fn is_name(pasted: Str) -> Bool {
+  text = without_marks(pasted)
   1 <= text.char_count() <= 60
     and text == unicode.trim(text)
     and not text.chars.any(char => char.is_unsafe_to_print())
 }
+
+// Drops the left-to-right and right-to-left marks, which often come with pasted text.
+pub fn without_marks(name: Str) -> Text { name.replace("\u{200e}", "").replace("\u{200f}", "") }
 
 pub type Form = all_are | none_are | some_are | some_are_not
 
@@ -27,6 +31,10 @@ pub data Statement is Json { form: Form, subject: Group, predicate: Group }
 
 pub type Verdict = certain | impossible | undecided
 pub Verdict is Json
+
+pub fn Statement.without_marks(self) -> Statement {
+  Statement { ..self, subject: without_marks(@subject), predicate: without_marks(@predicate) }
+}
 
 // A particular statement says that somebody exists. The others are about everybody.
 pub fn Statement.is_particular(self) -> Bool { @form is :some_are | :some_are_not }
