@@ -768,6 +768,21 @@ test "no program gets a group published as two by a direction mark, wherever it'
   })
 }
 
+test "a name that can't be seen isn't saved, but an old question with one stays open" {
+  with_server(() => {
+    (tara, chitra) = (join("tara", :tutor), join("chitra", :candidate))
+    question = asking("all x poets", "some poets x", :certain, true)
+    for name in ["\u{200e}", "\u{200b}"] {
+      expect tara.post("/questions", naming(question, name)).status() == 400
+    }
+
+    id = split_published(tara, question, Split { x: "\u{200b}" })
+    expect chitra.get("/practice").text_at("items.0.statements.0.statement.subject") == "\u{200b}"
+    expect tara.get("/questions/{id}").status() == 200
+    expect outcome_of(attempt(chitra, id, [converting(1, "poets", "\u{200b}")])) == "1 of 1"
+  })
+}
+
 // Says that all poets are teachers, and that some poets are in the other group.
 fn some_poets_are(group: Str) -> Text {
   given = "all poets teachers, some poets x"
