@@ -783,6 +783,38 @@ test "a name that can't be seen isn't saved, but an old question with one stays 
   })
 }
 
+table Unseen  | text: Str {
+  zero_width  | "\u{200b}"
+  joiner      | "\u{200d}"
+  mark        | "\u{200f}"
+  soft_hyphen | "\u{ad}"
+  filler      | "\u{3164}"
+  selector    | "\u{fe0f}"
+  space       | " "
+  no_break    | "\u{a0}"
+}
+
+type Unseens = List<Unseen> where 1 <= it.size <= 5
+
+test "a name is saved only if some of it can be seen, wherever it is" (parts: Unseens) {
+  set_time_limit(2m)
+  unseen = parts.map(part => part.text).join("")
+  with_server(() => {
+    tara = join("tara", :tutor)
+    path = "/questions/{draft(tara, either_or())}"
+    for question in [
+      asking("all a b, all x b", "all a b"),
+      asking("all a x", "all a b"),
+      asking_each("all a b", "all a b, all x b"),
+      offering(asking_each("all a b", "all a b, all a x"), five(), 1),
+    ] {
+      expect tara.post("/questions", naming(question, unseen)).status() == 400
+      expect tara.put(path, naming(question, unseen)).status() == 400
+      expect tara.put(path, naming(question, "\u{200b}{unseen}z")).status() == 200
+    }
+  })
+}
+
 // Says that all poets are teachers, and that some poets are in the other group.
 fn some_poets_are(group: Str) -> Text {
   given = "all poets teachers, some poets x"
