@@ -136,6 +136,8 @@ as any, it's the one that comes first in the question.
 - The direction marks U+200E and U+200F are ignored anywhere in a name, in a question or a step. They
   don't count toward its length, and it's saved without them. Other characters that set the
   direction of text are 400, as are control characters.
+- Saving a question is 400 if a name has nothing but invisible characters and spaces. One that an earlier
+  build saved with such a name can still be read, published and answered.
 - `steps` are optional. A step's `from` cites lines by number: the question's statements come first,
   and that answer's own steps follow them.
 - Without a faulty step to point at, the mistake behind a wrong verdict is a best guess, and has

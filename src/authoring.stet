@@ -11,6 +11,7 @@ import ./access { Tutor }
 import ./database { Saved }
 import ./questions { Question }
 import ./review { Review }
+import ./statements { Statement }
 
 pub fn add_routes(edit router: http.Router<Text>) {
   router.change_then(
@@ -43,8 +44,25 @@ fn find_reviewed(tutor: Tutor, edit tx: Tx, id: Int) -> Reviewed? {
   Reviewed { id, status: stored.status, question, review: review.review(question) }
 }
 
-// Refuses a question whose fields don't agree with each other.
+// This isn't a rule of `Group`, since an earlier build's questions still have to be read.
+fn check_names_show(statement: Statement, path: Str) {
+  for (field, name) in [("subject", statement.subject), ("predicate", statement.predicate)] {
+    if questions.name_key(name).is_empty() {
+      fail error.with_field(
+        error.bad_request("has only invisible characters and spaces"),
+        "{path}.{field}",
+      )
+    }
+  }
+}
+
+// Refuses a question with a name that can't be seen, or whose fields don't agree with each other.
 fn check_fields(question: Question) {
+  for at, statement in question.statements { check_names_show(statement, "statements[{at}]") }
+  for at, conclusion in question.conclusions {
+    check_names_show(conclusion.statement, "conclusions[{at}].statement")
+  }
+
   if question.key_option is not none {
     _ = error.check_field("options", question.options, "is needed")
   }

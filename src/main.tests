@@ -776,6 +776,9 @@ test "a name that can't be seen isn't saved, but an old question with one stays 
       expect tara.post("/questions", naming(question, name)).status() == 400
     }
 
+    refused = tara.post("/questions", naming(asking("all a b", "all a x"), "\u{200b}"))
+    expect refused.text_at("field") == "conclusions[0].statement.predicate"
+
     id = split_published(tara, question, Split { x: "\u{200b}" })
     expect chitra.get("/practice").text_at("items.0.statements.0.statement.subject") == "\u{200b}"
     expect tara.get("/questions/{id}").status() == 200
