@@ -1,11 +1,7 @@
 # Notes
 
 ## Open questions about the spec
-- May a candidate see `chosen` before answering? The ticket for `results` gives it to everyone, but beside
-  `full_marks` it gives the right option away: with 1 full mark and `[0, 0, 1, 2, 0]`, that's option 3.
-  Rules 6 and 13 forbid that, so it's held back from them for now (rule 13).
-- Should results wait for a few candidates? They're up to date at once, as the ticket asks. So someone who
-  knows who has just answered can tell whether they got full marks, and perhaps which option they chose.
+None.
 
 ## Rules that must always hold
 1. A verdict is never wrong. A certain conclusion is true whenever the statements are, an impossible

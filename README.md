@@ -126,7 +126,7 @@ as any, it's the one that comes first in the question.
 | Anyone signed in | `GET /practice`, `GET /practice/:id` | Published questions with their `results`, and without their keys |
 | Candidate | `POST /practice/:id/attempts` | Takes one answer for each conclusion, or one option, and replies with a score and feedback |
 | | `GET /attempts`, `GET /attempts/:id` | Their own attempts, or one with its feedback |
-| Anyone | `GET /healthz` | Says whether the server is ready |
+| Anyone | `GET /healthz` | Says whether the server is up |
 
 - A statement's `form` is `all`, `no`, `some` or `some_not`.
 - `name_problems` is a list of `{"code", "names"}`, and any of them stops a question from being published.
@@ -146,6 +146,16 @@ as any, it's the one that comes first in the question.
   "all c are a". Its `from` then has the shortest chain that explains the mistake, in the chain's order.
 - A long list has a `next`, to pass as `?after=`, and takes a `?limit=`. To retry a write safely, send
   an `Idempotency-Key` header.
+
+## Known limits
+- "Non-teachers", "the teachers" and "teachers." with a full stop are each a different group from
+  "teachers", and get no warning.
+- While few have answered, the results can tell one candidate how another did. They're up to date at once,
+  and don't wait for a few candidates.
+- `/healthz` doesn't look at the database, so it's 200 even while that can't be reached.
+- Paging a report can miss a row whose count changes between pages.
+- An old question with two spellings stays open. Its review shows no problem, and only publishing it again
+  says so, with `two_spellings`.
 
 ## What's proved
 These hold for every question. src/meaning.stet and src/wording.stet define their words. All of them
