@@ -150,6 +150,21 @@ def try_names(tutor):
         assert all(f'"{stem}{end}"' in refused["error"] for stem in stems for end in ["", "s"])
 
 
+def try_marks(tutor, candidate):
+    """A name with as many direction marks as a request can hold is the first spelling of 21 others."""
+    first = said("some", 0, 1)
+    pasted = {**first, "subject": first["subject"] + "\u200e\u200f" * 37_000}
+    statements = SHAPES["a star of somes"]
+    question = {"title": "Marks", "groups_have_members": True, "statements": [pasted] + statements[1:],
+                "conclusions": [{"statement": first, "key": "certain"}] * 2}
+    saved = timed(tutor, "POST", "/questions", question, 201)
+    assert saved["question"]["statements"] == statements
+    call(tutor, "POST", f"/questions/{saved['id']}/publish", None, 204)
+    answers = [{"verdict": "certain", "steps": [{"from": [1], "statement": each}]} for each in [pasted, first]]
+    marked = timed(candidate, "POST", f"/practice/{saved['id']}/attempts", {"answers": answers}, 201)
+    assert marked["feedback"][0] == marked["feedback"][1] and "mistake" not in marked["feedback"][0]
+
+
 def try_quota(tutor):
     question = {"title": "Small", "groups_have_members": False, "statements": [said("all", 0, 1)],
                 "conclusions": [{"statement": said("all", 1, 0), "key": "undecided"}]}
@@ -277,6 +292,7 @@ try:
         assert timed(tutor, "GET", path)["items"]
     try_reversals(tutor, candidate)
     try_names(tutor)
+    try_marks(tutor, candidate)
     try_quota(tutor)
     try_class(tutor)
     try_crowds(tutor)
