@@ -112,6 +112,9 @@ closest to:
 **Where that doesn't tell which is meant, it's the first.** That is, of the spellings that are as close
 as any, it's the one that comes first in the question.
 
+If an earlier build misread a step on such a question, the attempt now shows what the same answer gets
+today. Its score stays, and the reports keep the row that they counted.
+
 ## Routes
 | Who | Route | What it does |
 |-|-|-|
