@@ -1,6 +1,6 @@
 import json
 import ./helpers {
-  Close, Smalls, Tweak, asking_close, asking_each, certain_by_trying, five, holds, offering,
+  Close, Smalls, Tweak, asking_close, asking_with_members, certain_by_trying, five, holds, offering,
   options_near, pairs_by_trying, right_by_trying, sorted_pairs, verdict_by_trying, worlds_allowed,
 }
 import ./questions { Conclusion }
@@ -14,7 +14,7 @@ fn shown_for(question: Question, number: Int) -> List<ShownMistake?> {
 
 fn choosing(given: Str, conclusions: Str, chosen: Str) -> Question {
   offering(
-    asking_each(given, conclusions),
+    asking_with_members(given, conclusions),
     [json.decode<Option>(chosen), Option { none_of_these: true }],
     1,
   )
@@ -48,7 +48,7 @@ test "a false pair with a certain possibility has no counterexample, though its 
 }
 
 test "an option that the question lacks is refused" {
-  question = asking_each("all a b", "some a c, no a c")
+  question = asking_with_members("all a b", "some a c, no a c")
   number = each(Int.min_value(), 0, 6, Int.max_value())
   expect grade(offering(question, five(), 3), number) fails error.Error { status: 400, .. }
   expect grade(question, 1) fails error.Error { status: 400, .. }

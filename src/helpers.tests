@@ -30,9 +30,10 @@ pub fn concluded(text: Str, key: Verdict = :undecided) -> Conclusion {
   }
 }
 
+// The statements and the conclusions have commas between them, and each conclusion gets `key`.
 pub fn asking(
   given: Str,
-  conclusion: Str,
+  conclusions: Str,
   key: Verdict = :undecided,
   groups_have_members: Bool = false,
 ) -> Question {
@@ -40,18 +41,12 @@ pub fn asking(
     title: "Practice",
     groups_have_members,
     statements: all_said(given),
-    conclusions: [concluded(conclusion, key)],
+    conclusions: conclusions.split(',').map(part => concluded(part, key)),
   }
 }
 
-// Reads conclusions with commas between them.
-pub fn asking_each(given: Str, conclusions: Str, groups_have_members: Bool = true) -> Question {
-  Question {
-    title: "Practice",
-    groups_have_members,
-    statements: all_said(given),
-    conclusions: conclusions.split(',').map(part => concluded(part)),
-  }
+pub fn asking_with_members(given: Str, conclusions: Str, key: Verdict = :undecided) -> Question {
+  asking(given, conclusions, key, groups_have_members: true)
 }
 
 // With three groups, generated statements often form chains, and there are only 256 worlds.

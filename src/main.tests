@@ -13,8 +13,8 @@ import server/test_db
 import server/two_worlds
 import ./answers { Answer, Step }
 import ./helpers {
-  Small, Smalls, all_said, asking, asking_about, asking_close, asking_each, concluded, Close, Tweak,
-  five, holds, offering, options_near, right_by_trying, said, verdict_by_trying,
+  Small, Smalls, all_said, asking, asking_about, asking_close, asking_with_members, concluded,
+  Close, Tweak, five, holds, offering, options_near, right_by_trying, said, verdict_by_trying,
 }
 import ./explanations { Imaginary }
 import ./options { Option, Options }
@@ -179,7 +179,7 @@ test "a question with contradictory statements or a wrong key can't be published
         "The statements contradict each other.",
       ),
       (
-        asking("all a b, no a b", "all a b", :certain, groups_have_members: true),
+        asking_with_members("all a b, no a b", "all a b", :certain),
         "The statements contradict each other.",
       ),
       (asking("all a b", "all b a", :certain), "The key to conclusion 1 is wrong."),
@@ -577,7 +577,7 @@ test "reading a chain backward is reversed_all, and quotes the chain in order" {
     (tara, chitra) = (join("tara", :tutor), join("chitra", :candidate))
     id = published(
       tara,
-      asking_each("all teachers readers, all poets teachers", "all readers poets"),
+      asking_with_members("all teachers readers, all poets teachers", "all readers poets"),
     )
     both = Answer {
       ..certain,
@@ -601,13 +601,14 @@ test "a reversed chain ranks after one reversed statement, and ahead of the othe
     (tara, chitra) = (join("tara", :tutor), join("chitra", :candidate))
     chain = "all poets teachers, all teachers readers"
     quoted = "all poets are teachers, all teachers are readers"
-    some_judges = published(tara, asking_each("{chain}, some readers judges", "some poets judges"))
+    some_judges =
+      published(tara, asking_with_members("{chain}, some readers judges", "some poets judges"))
     expect named_in(attempt(chitra, some_judges, [certain]))
       == ["reversed_all: {quoted} / some poets are judges"]
 
     all_judges = published(
       tara,
-      asking_each("{chain}, all readers judges", "all readers poets, all teachers poets"),
+      asking_with_members("{chain}, all readers judges", "all readers poets, all teachers poets"),
     )
     expect named_in(attempt(chitra, all_judges, [certain, certain])) == [
       "reversed_all: {quoted} / all readers are poets",
@@ -652,7 +653,7 @@ const kings_men = Split { x: "king's men", y: "king\u{2019}s men" }
 
 // Its first spelling is among the poets, and its second among the judges.
 fn poets_and_judges() -> Question {
-  asking("all x poets, all y judges", "some judges y", :certain, groups_have_members: true)
+  asking_with_members("all x poets, all y judges", "some judges y", :certain)
 }
 
 // Answers certain, with one step from that line to "some `subject` are `predicate`".
@@ -716,12 +717,13 @@ test "a pasted direction mark is ignored, in a question or a step" {
   pasted: Str = each("teachers\u{200e}", "\u{200f}teachers")
   with_server(() => {
     (tara, chitra) = (join("tara", :tutor), join("chitra", :candidate))
-    clashing = asking("all poets teachers, some_not poets x", "some teachers poets", :certain, true)
+    clashing =
+      asking_with_members("all poets teachers, some_not poets x", "some teachers poets", :certain)
     expect tara.post("/questions", naming(clashing, pasted)).status() == 201
     refused = tara.post("/questions/1/publish", "")
     expect refused.status() == 409 and refused.text_at("code") == "contradictory"
 
-    id = published(tara, asking("all poets teachers", "some teachers poets", :certain, true))
+    id = published(tara, asking_with_members("all poets teachers", "some teachers poets", :certain))
     sent = json.object().put("answers", [converting(1, "x", "poets")]).finish()
     marked = chitra.post("/practice/{id}/attempts", sent.replace(`"x"`, json.quote(pasted)))
     expect outcome_of(marked) == "1 of 1"
@@ -771,7 +773,7 @@ test "no program gets a group published as two by a direction mark, wherever it'
 test "a name that can't be seen isn't saved, but an old question with one stays open" {
   with_server(() => {
     (tara, chitra) = (join("tara", :tutor), join("chitra", :candidate))
-    question = asking("all x poets", "some poets x", :certain, true)
+    question = asking_with_members("all x poets", "some poets x", :certain)
     for name in ["\u{200e}", "\u{200b}"] {
       expect tara.post("/questions", naming(question, name)).status() == 400
     }
@@ -808,8 +810,8 @@ test "a name is saved only if some of it can be seen, wherever it is" (parts: Un
     for question in [
       asking("all a b, all x b", "all a b"),
       asking("all a x", "all a b"),
-      asking_each("all a b", "all a b, all x b"),
-      offering(asking_each("all a b", "all a b, all a x"), five(), 1),
+      asking_with_members("all a b", "all a b, all x b"),
+      offering(asking_with_members("all a b", "all a b, all a x"), five(), 1),
     ] {
       expect tara.post("/questions", naming(question, unseen)).status() == 400
       expect tara.put(path, naming(question, unseen)).status() == 400
@@ -821,7 +823,7 @@ test "a name is saved only if some of it can be seen, wherever it is" (parts: Un
 // Says that all poets are teachers, and that some poets are in the other group.
 fn some_poets_are(group: Str) -> Text {
   given = "all poets teachers, some poets x"
-  naming(asking(given, "some teachers poets", :certain, groups_have_members: true), group)
+  naming(asking_with_members(given, "some teachers poets", :certain), group)
 }
 
 test "a draft with a name that begins with not is saved, but can't be published" {
@@ -847,7 +849,7 @@ test "a draft with a singular beside its plural is saved, but can't be published
   with_server(() => {
     tara = join("tara", :tutor)
     given = "all poets teachers, no teacher judges"
-    typed = json.encode(asking(given, "no poets judges", :certain, groups_have_members: true))
+    typed = json.encode(asking_with_members(given, "no poets judges", :certain))
     saved = tara.post("/questions", typed)
     refused = tara.post("/questions/1/publish", "")
     expect (saved.status(), refused.status()) == (201, 409)
@@ -874,7 +876,7 @@ test "a review lists similar names in the order that they appear, with the short
       ),
       ("all man men", "some men man", "[]"),
     ] {
-      typed = json.encode(asking(given, conclusion, groups_have_members: true))
+      typed = json.encode(asking_with_members(given, conclusion))
       expect tara.post("/questions", typed).json_at("review.name_problems") == problems
     }
   })
@@ -885,7 +887,7 @@ test "a question that was published with misleading names stays open until it's 
     (tara, chitra) = (join("tara", :tutor), join("chitra", :candidate))
     for (name, code) in [("teacher", "similar_names"), ("not", "negated_name")] {
       given = "all poets teachers, no {name} judges"
-      id = draft(tara, asking(given, "no poets judges", groups_have_members: true))
+      id = draft(tara, asking_with_members(given, "no poets judges"))
       with db.Pool = db.new_pool(), Db = test_db.of_scene() {
         expect is_accepted("update question set status = 'published' where id = {id}")
       }
@@ -1000,7 +1002,10 @@ test "a possibility is published, posed and graded" {
   with_server(() => {
     (tara, chitra) = (join("tara", :tutor), join("chitra", :candidate))
     var question = Question {
-      ..asking_each("all poets teachers, no teachers judges, some teachers singers", "all a b"),
+      ..asking_with_members(
+        "all poets teachers, no teachers judges, some teachers singers",
+        "all a b",
+      ),
       conclusions: [
         concluded("maybe all poets singers", :undecided),
         concluded("maybe some poets judges", :impossible),
@@ -1046,7 +1051,11 @@ const two_somes: Str = "some poets teachers, some teachers judges"
 
 // Its right option is "either I or II follows", which is the third of the five.
 fn either_or(offered: Options = five(), key_option: Int = 3) -> Question {
-  offering(asking_each(two_somes, "some poets judges, no judges poets"), offered, key_option)
+  offering(
+    asking_with_members(two_somes, "some poets judges, no judges poets"),
+    offered,
+    key_option,
+  )
 }
 
 // Its right option is the third.
@@ -1058,7 +1067,11 @@ fn with_possibility(more: [Option] = []) -> Question {
     Option { none_of_these: true },
   ]
   conclusions = "maybe all judges poets, some poets judges, no poets judges"
-  offering(asking_each("all poets teachers, some teachers judges", conclusions), offered + more, 3)
+  offering(
+    asking_with_members("all poets teachers, some teachers judges", conclusions),
+    offered + more,
+    3,
+  )
 }
 
 fn refusal_of(tutor: TestClient, question: Question) -> Text {
@@ -1113,7 +1126,11 @@ test "a review has the right option and the pairs" {
       ),
     ]
     for (given, conclusions, groups_have_members, right) in cases {
-      question = offering(asking_each(given, conclusions, groups_have_members), five(), right)
+      question = offering(
+        asking(given, conclusions, groups_have_members: groups_have_members),
+        five(),
+        right,
+      )
       review = review_of(tara, question)
       expect review.right_option == right
       expect review.pairs.map(list => list.size) == if right == 3 { 1 } else { 0 }
@@ -1127,7 +1144,7 @@ test "a review has the right option and the pairs" {
 test "a contradiction has no right option or pairs, and outranks the lack of one" {
   with_server(() => {
     tara = join("tara", :tutor)
-    question = offering(asking_each("all a b, no a b", "some a c, no a c"), five(), 4)
+    question = offering(asking_with_members("all a b, no a b", "some a c, no a c"), five(), 4)
     review = review_of(tara, question)
     expect review.right_option is none and review.pairs is none
     expect refusal_of(tara, question) == "contradictory"
@@ -1144,7 +1161,7 @@ test "a key that's given beside options has to be right" {
     tara = join("tara", :tutor)
     given = "all poets teachers, all teachers readers"
     var question =
-      offering(asking_each(given, "all poets readers, some_not poets readers"), five(), 1)
+      offering(asking_with_members(given, "all poets readers, some_not poets readers"), five(), 1)
     question.conclusions[1].key = :undecided
     expect review_of(tara, question).conclusions.map(each => each.is_key_right) == [none, false]
     expect refusal_of(tara, question) == "wrong_key"
@@ -1234,7 +1251,7 @@ test "the database publishes just the right key option, though the options have 
   declining = each(`{"none_of_these":true}`, `{"none_of_these":true,"label":"b"}`)
   with_server(() => {
     (tara, chitra) = (join("tara", :tutor), join("chitra", :candidate))
-    asked = asking_each("all poets teachers", "some teachers poets")
+    asked = asking_with_members("all poets teachers", "some teachers poets")
     labeled = `[{"follow":[1],"label":"a"},` + declining + "]"
     for key in [2, 1] {
       question = offering(asked, [Option { follow: [1] }, Option { none_of_these: true }], key)
@@ -1397,7 +1414,8 @@ test "an attempt sends its answers or an option that the question has, and not b
 test "a false pair has a counterexample to both of its conclusions, if one exists" {
   with_server(() => {
     (tara, chitra) = (join("tara", :tutor), join("chitra", :candidate))
-    contraries = offering(asking_each(two_somes, "all poets judges, no poets judges"), five(), 4)
+    contraries =
+      offering(asking_with_members(two_somes, "all poets judges, no poets judges"), five(), 4)
     marked = choose(chitra, published(tara, contraries), 3)
     expect outcome_of(marked) == "0 of 1, false_either on 1"
     world = json.decode<List<Imaginary>>(marked.json_at("feedback.0.mistake.counterexample"))
@@ -1407,7 +1425,7 @@ test "a false pair has a counterexample to both of its conclusions, if one exist
     expect chitra.get("/attempts/1").body == marked.body
 
     apart = offering(
-      asking_each("all poets teachers", "some teachers judges, no poets judges"),
+      asking_with_members("all poets teachers", "some teachers judges, no poets judges"),
       five(),
       4,
     )
@@ -1424,7 +1442,7 @@ test "a misjudged conclusion comes before its pair, and none of these gets no mi
     expect [1, 2, 3, 4].map(option => outcome_of(choose(chitra, id, option)))
       == ["0 of 1, missed_either on 2", "0 of 1, missed_possibility on 1", "1 of 1", "0 of 1"]
 
-    chain = asking_each(
+    chain = asking_with_members(
       "all poets teachers, all teachers readers",
       "all poets readers, some_not poets readers",
     )
@@ -1643,7 +1661,7 @@ test "a reversed chain that was counted as unsupported stays so" {
     (tara, first) = (join("tara", :tutor), join("first", :candidate))
     id = published(
       tara,
-      asking_each("all teachers readers, all poets teachers", "all readers poets"),
+      asking_with_members("all teachers readers, all poets teachers", "all readers poets"),
     )
     lines: List<Text> = ["all teachers are readers", "all poets are teachers"]
     earlier = was_told("unsupported", lines, "all readers are poets")
@@ -1818,7 +1836,7 @@ fn results_of(reader: TestClient, id: Int) -> Text {
 }
 
 fn poets_and_teachers() -> Question {
-  var question = asking("all poets teachers", "some teachers poets", :certain, true)
+  var question = asking_with_members("all poets teachers", "some teachers poets", :certain)
   question.conclusions.push(concluded("all teachers poets"))
   question
 }
@@ -1951,7 +1969,7 @@ test "after every attempt, the results are a count of the first ones" (tries: Tr
   with_server(() => {
     tara = join("tara", :tutor)
     candidates = Place.all.map(place => join(place.name, :candidate))
-    plain = asking_each(two_somes, "some poets judges, no judges poets")
+    plain = asking_with_members(two_somes, "some poets judges, no judges poets")
     ids = [plain, either_or(), either_or()].map(question => published(tara, question))
     for at, one in tries {
       (candidate, id) = (candidates[Int(one.candidate)], ids[Int(one.question)])

@@ -1,5 +1,6 @@
 import ./helpers {
-  Close, Smalls, Tweak, asking_close, asking_each, five, options_near, right_by_trying,
+  Close, Smalls, Tweak, asking, asking_close, asking_with_members, five, options_near,
+  right_by_trying,
 }
 
 fn is_read(text: Str) -> Bool { json.try_decode<Options>(text) is not none }
@@ -26,7 +27,7 @@ test is_read {
 }
 
 fn right_of_five(given: Str, conclusions: Str, groups_have_members: Bool) -> Int? {
-  find_right(five(), asking_each(given, conclusions, groups_have_members))
+  find_right(five(), asking(given, conclusions, groups_have_members: groups_have_members))
 }
 
 test right_of_five {
@@ -40,8 +41,8 @@ test right_of_five {
 
 test "none of these is right only if no other option is, wherever it stands" {
   offered: Options = [Option { none_of_these: true }, Option { follow: [1] }]
-  expect find_right(offered, asking_each("all a b", "some a b")) == 2
-  expect find_right(offered, asking_each("all a b", "all b a")) == 1
+  expect find_right(offered, asking_with_members("all a b", "some a b")) == 2
+  expect find_right(offered, asking_with_members("all a b", "all b a")) == 1
 }
 
 test "the right option is the only one that trying every world finds right" (

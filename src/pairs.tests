@@ -1,7 +1,7 @@
-import ./helpers { Close, Smalls, asking_close, asking_each, pairs_by_trying }
+import ./helpers { Close, Smalls, asking, asking_close, asking_with_members, pairs_by_trying }
 
 fn pairs_in(given: Str, conclusions: Str, groups_have_members: Bool) -> List<(Int, Int)> {
-  find(asking_each(given, conclusions, groups_have_members))
+  find(asking(given, conclusions, groups_have_members: groups_have_members))
 }
 
 test pairs_in {
@@ -21,7 +21,7 @@ test pairs_in {
 
 test "a pair's proof supposes that both are false" {
   [pair] = with_proofs(
-    asking_each("all poets teachers", "some poets judges, some_not poets judges")
+    asking_with_members("all poets teachers", "some poets judges, some_not poets judges")
   ) else panic("there's one pair")
   expect pair.proof == [
     "Suppose, to the contrary, that no poets are judges and all poets are judges.",
