@@ -168,6 +168,51 @@ fn published(tutor: TestClient, question: Question) -> Int {
   id
 }
 
+// Runs a statement on the scene's database, and returns whether the database took it.
+fn is_accepted(statement: sql.Statement) -> Bool {
+  with db.Pool = db.new_pool(), Db = test_db.of_scene() {
+    db.transaction(tx => tx.execute(statement)) catch _ { return false }
+    true
+  }
+}
+
+// Asks the database to publish a draft, without the server's check.
+fn is_published_by_sql(id: Int) -> Bool {
+  is_accepted("update question set status = 'published' where id = {id}")
+}
+
+// Saves a draft, sets its content to the SQL expression `edited`, and asks the database to publish
+// it.
+fn is_published_once_edited(
+  tutor: TestClient,
+  question: Question,
+  edited: sql.Fragment<Question>,
+) -> Bool {
+  id = draft(tutor, question)
+  expect is_accepted("update question set content = {edited} where id = {id}")
+  is_published_by_sql(id)
+}
+
+// Saves a draft. Returns whether the database publishes it, and then the status of the server's own
+// route.
+fn try_publishing(tutor: TestClient, question: Question) -> (Bool, Int) {
+  id = draft(tutor, question)
+  (is_published_by_sql(id), tutor.post("/questions/{id}/publish", "").status())
+}
+
+// Stores a draft with just this JSON, even if the server would respell or refuse its names.
+fn draft_by_sql(tutor: TestClient, content: Str) -> Int {
+  id = draft(tutor, asking("all a b", "all b a"))
+  expect is_accepted("update question set content = {content}::text::jsonb where id = {id}")
+  id
+}
+
+fn published_by_sql(tutor: TestClient, content: Str) -> Int {
+  id = draft_by_sql(tutor, content)
+  expect is_published_by_sql(id)
+  id
+}
+
 test "a question with contradictory statements or a wrong key can't be published" {
   with_server(() => {
     tara = join("tara", :tutor)
@@ -253,19 +298,9 @@ test "the database itself refuses to change a published question" {
         "update question set content = {fit}, status = 'published' where id = 2"
       )
       expect is_accepted("update question set content = '[]' where id = 2")
-      expect not is_accepted("update question set status = 'published' where id = 2")
+      expect not is_published_by_sql(2)
     }
   })
-}
-
-// Whether the question is published by a statement that goes round the server's check, and then
-// whether the server's own route publishes it.
-fn try_publishing(tutor: TestClient, question: Question) -> (Bool, Int) {
-  id = draft(tutor, question)
-  with db.Pool = db.new_pool(), Db = test_db.of_scene() {
-    is_taken = is_accepted("update question set status = 'published' where id = {id}")
-    (is_taken, tutor.post("/questions/{id}/publish", "").status())
-  }
 }
 
 test "the database itself refuses to publish a question that isn't fit" {
@@ -306,32 +341,21 @@ test "the database itself refuses to publish a question that isn't fit" {
   })
 }
 
-// Whether the database publishes a fit question after `damage` has changed its content.
-fn is_published_after(tutor: TestClient, damage: sql.Fragment<Question>) -> Bool {
+// It's fit to publish, and has two statements and two conclusions.
+fn two_of_each() -> Question {
   var question = asking("all a b, some c d", "all b a")
-  question.conclusions.push(Conclusion { statement: said("all a b"), key: :certain })
-  is_published_with(tutor, question, damage)
-}
-
-fn is_published_with(
-  tutor: TestClient,
-  question: Question,
-  damage: sql.Fragment<Question>,
-) -> Bool {
-  id = draft(tutor, question)
-  with db.Pool = db.new_pool(), Db = test_db.of_scene() {
-    expect is_accepted("update question set content = {damage} where id = {id}")
-    is_accepted("update question set status = 'published' where id = {id}")
-  }
+  question.conclusions.push(concluded("all a b", :certain))
+  question
 }
 
 test "the database itself refuses to publish a key that isn't a verdict" {
   with_server(() => {
     tara = join("tara", :tutor)
-    expect is_published_after(tara, "content")
+    expect is_published_once_edited(tara, two_of_each(), "content")
     for key in [`"Certain"`, "null"] {
-      expect not is_published_after(
+      expect not is_published_once_edited(
         tara,
+        two_of_each(),
         "jsonb_set(content, array['conclusions', '0', 'key'], {key}::text::jsonb)",
       )
     }
@@ -353,15 +377,17 @@ test "the database itself refuses to publish a question with any part missing or
     for part in parts {
       path = "\{{part.replace(".", ",")}}"
       for value in ["null", "7", `""`, "[]", "\{}"] {
-        expect not is_published_after(
+        expect not is_published_once_edited(
           tara,
+          two_of_each(),
           "jsonb_set(content, {path}::text::text[], {value}::text::jsonb)",
         )
       }
 
       // A list can spare one of its items.
       is_item = part.ends_with(".0") or part.ends_with(".1")
-      expect is_published_after(tara, "content #- {path}::text::text[]") == is_item
+      expect is_published_once_edited(tara, two_of_each(), "content #- {path}::text::text[]")
+        == is_item
     }
 
     expect join("chitra", :candidate).get("/practice").int_at("items.size") == 2
@@ -407,11 +433,6 @@ test "the database and the server publish just the questions that trying every w
       }
     }
   })
-}
-
-fn is_accepted(statement: sql.Statement) -> Bool {
-  db.transaction(tx => tx.execute(statement)) catch _ { return false }
-  true
 }
 
 fn attempt(candidate: TestClient, question_id: Int, sent: List<Answer>) -> Reply {
@@ -472,9 +493,7 @@ test "no reply to a candidate depends on a published question's key" {
       () => tara.put(save, json.encode(asking("all a b", "all b a", other_key))),
     )
 
-    with db.Pool = db.new_pool(), Db = test_db.of_scene() {
-      expect is_accepted("update question set status = 'published'")
-    }
+    expect is_published_by_sql(1)
 
     for verdict in Verdict.all {
       answer = Answer { verdict }
@@ -617,39 +636,29 @@ test "a reversed chain ranks after one reversed statement, and ahead of the othe
   })
 }
 
-data Split { x: Str = "civil servants", y: Str = "civil\u{a0}servants" }
+// Two spellings of one group, which an early build took for two groups.
+data TwoSpellings { x: Str, y: Str }
 
-// Stores a draft in which x and y are two spellings of one group, as an earlier build could.
-fn split_draft(tutor: TestClient, question: Question, split: Split = Split {}) -> Int {
-  id = draft(tutor, question)
-  content =
-    json.encode(question).replace(`"x"`, json.quote(split.x)).replace(`"y"`, json.quote(split.y))
-  with db.Pool = db.new_pool(), Db = test_db.of_scene() {
-    expect is_accepted("update question set content = {content}::text::jsonb where id = {id}")
-  }
+const civil_servants = TwoSpellings { x: "civil servants", y: "civil\u{a0}servants" }
 
-  id
-}
-
-fn split_published(tutor: TestClient, question: Question, split: Split = Split {}) -> Int {
-  id = split_draft(tutor, question, split)
-  with db.Pool = db.new_pool(), Db = test_db.of_scene() {
-    expect is_accepted("update question set status = 'published' where id = {id}")
-  }
-
-  id
+// The question as JSON, with these spellings in place of the groups x and y.
+fn spelling(question: Question, names: TwoSpellings) -> Text {
+  naming(question, names.x).replace(`"y"`, json.quote(names.y))
 }
 
 test "a step that repeats its line is sound, even if the question spells that group in two ways" {
   with_server(() => {
-    id = split_published(join("tara", :tutor), asking("all a x, all y b", "all a b"))
+    id = published_by_sql(
+      join("tara", :tutor),
+      spelling(asking("all a x, all y b", "all a b"), civil_servants),
+    )
     repeated = Step { from: [2], statement: said("all civil\u{a0}servants b") }
     marked = attempt(join("chitra", :candidate), id, [Answer { ..undecided, steps: [repeated] }])
     expect marked.status() == 201 and not marked.contains("mistake")
   })
 }
 
-const kings_men = Split { x: "king's men", y: "king\u{2019}s men" }
+const kings_men = TwoSpellings { x: "king's men", y: "king\u{2019}s men" }
 
 // Its first spelling is among the poets, and its second among the judges.
 fn poets_and_judges() -> Question {
@@ -665,7 +674,7 @@ fn converting(line: Int, subject: Group, predicate: Group) -> Answer {
 test "a step means the spelling that it differs from only in case or ordinary spaces" {
   with_server(() => {
     (tara, chitra) = (join("tara", :tutor), join("chitra", :candidate))
-    id = split_published(tara, poets_and_judges(), kings_men)
+    id = published_by_sql(tara, spelling(poets_and_judges(), kings_men))
     for answer in [
       converting(2, "judges", "King\u{2019}s men"),
       converting(2, "judges", "KING\u{2019}S MEN"),
@@ -689,9 +698,9 @@ test "a second spelling doesn't get a contradiction or a wrong key published" {
       asking("all a x, some_not a y", "all a b"),
       asking("all a x, all y b", "all a b"),
     ] {
-      withdrawn = split_published(tara, question)
+      withdrawn = published_by_sql(tara, spelling(question, civil_servants))
       expect tara.post("/questions/{withdrawn}/withdraw", "").status() == 204
-      for id in [split_draft(tara, question), withdrawn] {
+      for id in [draft_by_sql(tara, spelling(question, civil_servants)), withdrawn] {
         refused = tara.post("/questions/{id}/publish", "")
         expect refused.status() == 409 and refused.text_at("code") == "two_spellings"
       }
@@ -702,7 +711,7 @@ test "a second spelling doesn't get a contradiction or a wrong key published" {
 test "a draft with two spellings can be published once it's saved again" {
   with_server(() => {
     tara = join("tara", :tutor)
-    path = "/questions/{split_draft(tara, asking("all a x, all y b", "all a b", :certain))}"
+    path = "/questions/{draft_by_sql(tara, spelling(asking("all a x, all y b", "all a b", :certain), civil_servants))}"
     expect tara.put(path, tara.get(path).json_at("question")).status() == 200
     expect tara.post("{path}/publish", "").status() == 204
   })
@@ -756,7 +765,7 @@ test "no program gets a group published as two by a direction mark, wherever it'
     ] {
       path = "\{{part}}"
       for keyed in [fit, wrong] {
-        expect not is_published_with(
+        expect not is_published_once_edited(
           tara,
           keyed,
           "jsonb_set(content, {path}::text::text[], to_jsonb({pasted}::text))",
@@ -765,7 +774,7 @@ test "no program gets a group published as two by a direction mark, wherever it'
     }
 
     everywhere = json.encode(fit).replace(`"b"`, json.quote(pasted))
-    expect is_published_with(tara, fit, "{everywhere}::text::jsonb")
+    expect is_published_once_edited(tara, fit, "{everywhere}::text::jsonb")
     expect join("chitra", :candidate).get("/practice").int_at("items.size") == 1
   })
 }
@@ -781,7 +790,7 @@ test "a name that can't be seen isn't saved, but an old question with one stays 
     refused = tara.post("/questions", naming(asking("all a b", "all a x"), "\u{200b}"))
     expect refused.text_at("field") == "conclusions[0].statement.predicate"
 
-    id = split_published(tara, question, Split { x: "\u{200b}" })
+    id = published_by_sql(tara, naming(question, "\u{200b}"))
     expect chitra.get("/practice").text_at("items.0.statements.0.statement.subject") == "\u{200b}"
     expect tara.get("/questions/{id}").status() == 200
     expect outcome_of(attempt(chitra, id, [converting(1, "poets", "\u{200b}")])) == "1 of 1"
@@ -888,9 +897,7 @@ test "a question that was published with misleading names stays open until it's 
     for (name, code) in [("teacher", "similar_names"), ("not", "negated_name")] {
       given = "all poets teachers, no {name} judges"
       id = draft(tara, asking_with_members(given, "no poets judges"))
-      with db.Pool = db.new_pool(), Db = test_db.of_scene() {
-        expect is_accepted("update question set status = 'published' where id = {id}")
-      }
+      expect is_published_by_sql(id)
 
       expect chitra.get("/practice").int_at("items.0.id") == id
       marked = attempt(chitra, id, [certain])
@@ -916,7 +923,7 @@ test "a question with several flaws is refused for the first in rank" {
     ]
     for at, (code, _) in flaws {
       given = flaws[..at + 1].map(flaw => flaw.1).join(", ")
-      id = split_draft(tara, asking(given, "all b a", :certain))
+      id = draft_by_sql(tara, spelling(asking(given, "all b a", :certain), civil_servants))
       expect tara.post("/questions/{id}/publish", "").text_at("code") == code
     }
   })
@@ -1037,8 +1044,9 @@ test "the database itself refuses to publish an is_possibility that isn't true o
   with_server(() => {
     tara = join("tara", :tutor)
     for value in ["true", "false", `"true"`, "1", "null"] {
-      expect (value is "true" | "false") == is_published_after(
+      expect (value is "true" | "false") == is_published_once_edited(
         tara,
+        two_of_each(),
         "jsonb_set(content, array['conclusions', '1', 'is_possibility'], {value}::text::jsonb)",
       )
     }
@@ -1220,7 +1228,7 @@ test "the database itself refuses to publish options of the wrong sort, or two r
   set_time_limit(2m)
   with_server(() => {
     (tara, question) = (join("tara", :tutor), with_possibility())
-    expect is_published_with(tara, question, "content")
+    expect is_published_once_edited(tara, question, "content")
     for (part, values) in [
       ("options", `null 7 {} []`),
       ("key_option", `null "3" 3.0 [3] 0 5`),
@@ -1233,7 +1241,7 @@ test "the database itself refuses to publish options of the wrong sort, or two r
     ] {
       path = "\{{part}}"
       for value in values.words() {
-        expect not is_published_with(
+        expect not is_published_once_edited(
           tara,
           question,
           "jsonb_set(content, {path}::text::text[], {value}::text::jsonb)",
@@ -1241,9 +1249,13 @@ test "the database itself refuses to publish options of the wrong sort, or two r
       }
     }
 
-    expect not is_published_with(tara, question, "content - 'options'")
-    expect not is_published_with(tara, question, "content - 'key_option'")
-    expect not is_published_after(tara, "content || jsonb_build_object('key_option', 1)")
+    expect not is_published_once_edited(tara, question, "content - 'options'")
+    expect not is_published_once_edited(tara, question, "content - 'key_option'")
+    expect not is_published_once_edited(
+      tara,
+      two_of_each(),
+      "content || jsonb_build_object('key_option', 1)",
+    )
   })
 }
 
@@ -1255,7 +1267,7 @@ test "the database publishes just the right key option, though the options have 
     labeled = `[{"follow":[1],"label":"a"},` + declining + "]"
     for key in [2, 1] {
       question = offering(asked, [Option { follow: [1] }, Option { none_of_these: true }], key)
-      expect (key == 1) == is_published_with(
+      expect (key == 1) == is_published_once_edited(
         tara,
         question,
         "jsonb_set(content, array['options'], {labeled}::text::jsonb)",
@@ -1293,12 +1305,10 @@ fn Stray.add_to(self, id: Int, path: Str) {
     :statement => json.encode(said("no a a"))
   }
 
-  with db.Pool = db.new_pool(), Db = test_db.of_scene() {
-    expect is_accepted("""
-      update question set content = jsonb_set(content, {member}::text::text[], {value}::text::jsonb)
-      where id = {id}
-      """)
-  }
+  expect is_accepted("""
+    update question set content = jsonb_set(content, {member}::text::text[], {value}::text::jsonb)
+    where id = {id}
+    """)
 }
 
 test "members that the service doesn't read make no difference to what the database publishes" (
@@ -1323,9 +1333,7 @@ test "members that the service doesn't read make no difference to what the datab
       id = draft(tara, offering(question, offered, key))
       for at, stray in strays { stray.add_to(id, paths[at]) }
       is_fit = is_consistent and right == [key]
-      with db.Pool = db.new_pool(), Db = test_db.of_scene() {
-        expect is_accepted("update question set status = 'published' where id = {id}") == is_fit
-      }
+      expect is_published_by_sql(id) == is_fit
 
       if is_fit { expect choose(chitra, id, key).int_at("score") == 1 }
     }
@@ -1463,9 +1471,7 @@ test "no reply to a candidate depends on a published question's key option" {
       () => tara.put(save, json.encode(either_or(key_option: 4))),
     )
 
-    with db.Pool = db.new_pool(), Db = test_db.of_scene() {
-      expect is_accepted("update question set status = 'published'")
-    }
+    expect is_published_by_sql(1)
 
     expect choose(chitra, 1, 6).status() == 400 and choose(chitra, 1, 4).int_at("score") == 0
     for outsider in [chitra, anonymous()] { _ = outsider.put(save, poets) }
@@ -1514,7 +1520,7 @@ data Told {
 }
 
 // A line of either report.
-data Counted is Json {
+data ReportLine is Json {
   question_id: Int = 0,
   kind: Text,
   from: List<Text> = [],
@@ -1524,7 +1530,7 @@ data Counted is Json {
   times_inferred: Int,
 }
 
-data Report is Json { items: List<Counted>, next: Text? = none }
+data Report is Json { items: List<ReportLine>, next: Text? = none }
 
 fn mistakes_told(marked: Reply, candidate: Place) -> List<Told> {
   var told = List<Told>()
@@ -1543,10 +1549,10 @@ fn mistakes_told(marked: Reply, candidate: Place) -> List<Told> {
   told
 }
 
-fn count_by_step(told: [Told]) -> List<Counted> {
+fn count_by_step(told: [Told]) -> List<ReportLine> {
   told
     .group_by(one => (one.question_id, copy one.kind, copy one.from, copy one.to))
-    .map((_, same) => Counted {
+    .map((_, same) => ReportLine {
       question_id: same[0].question_id,
       kind: same[0].kind,
       from: same[0].from,
@@ -1557,12 +1563,12 @@ fn count_by_step(told: [Told]) -> List<Counted> {
     })
 }
 
-fn count_by_kind(told: [Told]) -> List<Counted> {
+fn count_by_kind(told: [Told]) -> List<ReportLine> {
   count_by_step(told.map(one => Told { ..one, question_id: 0, from: [], to: "" }))
 }
 
-fn read_report(tutor: TestClient, path: Str) -> List<Counted> {
-  var page = json.decode<Report>(tutor.get(path).body), lines = List<Counted>()
+fn read_report(tutor: TestClient, path: Str) -> List<ReportLine> {
+  var page = json.decode<Report>(tutor.get(path).body), lines = List<ReportLine>()
   loop {
     lines.extend(page.items)
     next = page.next else return lines
@@ -1626,19 +1632,17 @@ test "the reports count just the mistakes that candidates were told of" (sitting
 // Stores an answer by the candidate named "first" to question 1, which has one conclusion. The rows
 // are written out, so that they stay as that build left them whatever this one would save.
 fn save_old_attempt(answer: Str, mistake: Told?, score: Int = 0) {
-  with db.Pool = db.new_pool(), Db = test_db.of_scene() {
-    expect is_accepted("""
-      insert into attempt (candidate_id, question_id, answers, score, out_of)
-      select id, 1, jsonb_build_array({answer}::text::jsonb), {score}, 1 from account where name = 'first'
-      """)
-    told = mistake else return
-    expect is_accepted("""
-      insert into mistake
-        (candidate_id, question_id, attempt_id, conclusion, kind, is_inferred, from_lines, to_line)
-      select candidate_id, 1, id, 1, {told.kind}, {told.is_inferred}, {told.from}::text[], {told.to}
-      from attempt order by id desc limit 1
-      """)
-  }
+  expect is_accepted("""
+    insert into attempt (candidate_id, question_id, answers, score, out_of)
+    select id, 1, jsonb_build_array({answer}::text::jsonb), {score}, 1 from account where name = 'first'
+    """)
+  told = mistake else return
+  expect is_accepted("""
+    insert into mistake
+      (candidate_id, question_id, attempt_id, conclusion, kind, is_inferred, from_lines, to_line)
+    select candidate_id, 1, id, 1, {told.kind}, {told.is_inferred}, {told.from}::text[], {told.to}
+    from attempt order by id desc limit 1
+    """)
 }
 
 fn was_told(kind: Str, from: List<Text>, to: Str, is_inferred: Bool = true) -> Told {
@@ -1679,7 +1683,7 @@ test "a reversed chain that was counted as unsupported stays so" {
 test "an old attempt isn't blamed for a step that its build misread" {
   with_server(() => {
     (tara, first) = (join("tara", :tutor), join("first", :candidate))
-    _ = split_published(tara, asking("all a x, all y b", "all a b"))
+    _ = published_by_sql(tara, spelling(asking("all a x, all y b", "all a b"), civil_servants))
     repeated = Step { from: [2], statement: said("all civil\u{a0}servants b") }
     backward = Step { from: [2], statement: said("all b civil\u{a0}servants") }
 
@@ -1701,7 +1705,7 @@ test "an old attempt isn't blamed for a step that its build misread" {
 test "an old attempt isn't blamed for a capital letter, and the report keeps any row for it" {
   with_server(() => {
     (tara, first) = (join("tara", :tutor), join("first", :candidate))
-    _ = split_published(tara, poets_and_judges(), kings_men)
+    _ = published_by_sql(tara, spelling(poets_and_judges(), kings_men))
     answer = json.encode(converting(2, "judges", "King\u{2019}s men"))
     unfair = was_told(
       "unsupported",
@@ -1719,10 +1723,8 @@ test "an old attempt isn't blamed for a capital letter, and the report keeps any
 test "an old attempt doesn't call a misread step true, and the report keeps its row" {
   with_server(() => {
     (tara, first) = (join("tara", :tutor), join("first", :candidate))
-    _ = split_published(tara, poets_and_judges(), Split {
-      x: "art teachers",
-      y: "art\u{a0}teachers",
-    })
+    art_teachers = TwoSpellings { x: "art teachers", y: "art\u{a0}teachers" }
+    _ = published_by_sql(tara, spelling(poets_and_judges(), art_teachers))
 
     leap = Step { from: [2], statement: said("all art\u{a0}teachers poets") }
     line: Text = "all art\u{a0}teachers are judges"
@@ -1754,12 +1756,10 @@ fn rename_mistake(attempt_id: Int, conclusion: Int, edit given: Feedback, kind: 
   shown.advice = shown.kind.advice
   shown.from = ["all z are y"] + shown.from.reversed()
   shown.to = "it follows that {shown.to}"
-  with db.Pool = db.new_pool(), Db = test_db.of_scene() {
-    expect is_accepted("""
-      update mistake set kind = {kind}, from_lines = {shown.from}::text[], to_line = {shown.to}
-      where attempt_id = {attempt_id} and conclusion = {conclusion}
-      """)
-  }
+  expect is_accepted("""
+    update mistake set kind = {kind}, from_lines = {shown.from}::text[], to_line = {shown.to}
+    where attempt_id = {attempt_id} and conclusion = {conclusion}
+    """)
 }
 
 test "an attempt shows what the reports count, however the build that saved it named mistakes" (
@@ -1800,9 +1800,7 @@ test "an answer is shown a mistake just if one was counted for it" {
     var question = asking("all a b", "all b a")
     question.conclusions.push(Conclusion { statement: said("all a b"), key: :certain })
     _ = attempt(first, published(tara, question), [certain, certain])
-    with db.Pool = db.new_pool(), Db = test_db.of_scene() {
-      expect is_accepted("update mistake set conclusion = 2")
-    }
+    expect is_accepted("update mistake set conclusion = 2")
 
     again = json.decode<List<Feedback>>(first.get("/attempts/1").json_at("feedback"))
     expect again.map(given => given.mistake?.kind) == [none, :reversed_all]
@@ -1813,15 +1811,13 @@ test "the database itself refuses a second mistake for one answer" {
   with_server(() => {
     id = published(join("tara", :tutor), asking("all a b", "all b a"))
     _ = attempt(join("chitra", :candidate), id, [certain])
-    with db.Pool = db.new_pool(), Db = test_db.of_scene() {
-      for conclusion in 1..=2 {
-        expect (conclusion == 2) == is_accepted("""
-          insert into mistake
-            (candidate_id, question_id, attempt_id, conclusion, kind, is_inferred, from_lines, to_line)
-          select candidate_id, question_id, attempt_id, {conclusion}, 'opposite', false, from_lines, to_line
-          from mistake
-          """)
-      }
+    for conclusion in 1..=2 {
+      expect (conclusion == 2) == is_accepted("""
+        insert into mistake
+          (candidate_id, question_id, attempt_id, conclusion, kind, is_inferred, from_lines, to_line)
+        select candidate_id, question_id, attempt_id, {conclusion}, 'opposite', false, from_lines, to_line
+        from mistake
+        """)
     }
   })
 }
@@ -1944,7 +1940,7 @@ fn Try.is_taken(self) -> Bool {
   @sent is not :option(6) and (@question != :first or @sent is :verdicts(_, _))
 }
 
-// Works out a question's results from what was sent, in the ticket's words.
+// Works out a question's results from what was sent, by the rules in README.md.
 fn expected_results(tries: [Try], question: Place, reader: Place?) -> Text {
   var firsts = List<Try>()
   for one in tries {
@@ -2005,9 +2001,7 @@ test "results include an earlier build's attempts, and the first is the one with
     expect results_of(tara, id) == `{"candidates":1,"full_marks":0}`
 
     expect attempt(first, id, [undecided]).int_at("score") == 1
-    with db.Pool = db.new_pool(), Db = test_db.of_scene() {
-      expect is_accepted("update attempt set created_at = now() + interval '1 day' where id = 1")
-    }
+    expect is_accepted("update attempt set created_at = now() + interval '1 day' where id = 1")
 
     expect results_of(tara, id) == `{"candidates":1,"full_marks":0}`
   })
