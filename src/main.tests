@@ -1,57 +1,38 @@
 // These tests run the real server beside an empty database, on a simulated network and clock.
 import json { Json }
-import keys { FakeKeys }
 import sql
 import tasks
 import server/access_test { Customer }
-import server/db { Schema }
+import server/db { Db }
 import server/request_search
-import server/scenarios {
-  Reply, TestClient, anonymous, as_user, becomes_true, day, kill, start, wait,
-}
+import server/scenarios { Reply, TestClient, anonymous, kill, start }
 import server/test_db
 import server/two_worlds
+import ./access { Role }
 import ./answers { Answer, Step }
-import ./helpers {
-  Small, Smalls, all_said, asking, asking_about, asking_close, asking_with_members, concluded,
-  Close, Tweak, five, holds, offering, options_near, right_by_trying, said, verdict_by_trying,
-}
 import ./explanations { Imaginary }
-import ./options { Option, Options }
-import ./questions { Conclusion, Question }
-import ./review { Review }
-import ./statements { Group, Statement, Verdict }
 import ./feedback { Feedback }
+import ./helpers {
+  Close, Small, Smalls, Tweak, all_said, asking, asking_about, asking_close, asking_with_members,
+  concluded, five, holds, offering, options_near, right_by_trying, said, verdict_by_trying,
+}
 import ./mistakes { Mistake }
-
-with scenarios
-
-const admin_token: Str = "the admin's token for tests"
-
-// The test database accepts any client, so its password is empty.
-with Keys, KeyChecks =
-  FakeKeys.with_keys([("DATABASE_URL", "".bytes), ("ADMIN_TOKEN", admin_token.bytes)])
-
-fn with_server(scene: fn()) { test_db.run(main, database.Migrations.steps, scene) }
-
-fn with_token(name: Str, token: Str) -> TestClient {
-  as_user(name).with_header("authorization", "Bearer {token}")
+import ./options { Option }
+import ./questions { Conclusion, Question }
+import ./scenes/support/clients {
+  admin, attempt, choose, draft, join, outcome_of, published, results_of, review_of, with_token,
 }
-
-fn admin() -> TestClient { with_token("admin", admin_token) }
-
-fn join(name: Str, role: Role) -> TestClient {
-  body = json.object().text("name", name).text("role", role.name).finish()
-  id = admin().post("/accounts", body).int_at("id")
-  with_token(name, admin().post("/accounts/{id}/token", "").text_at("token"))
+import ./scenes/support/direct_sql {
+  draft_by_sql, is_accepted, is_published_by_sql, is_published_once_edited, published_by_sql,
+  try_publishing,
 }
+import ./scenes/support/samples {
+  TwoSpellings, certain, civil_servants, converting, either_or, naming, poets, spelling, two_somes,
+  undecided, with_possibility,
+}
+import ./statements { Verdict }
 
-const poets: Str = """
-  \{"title": "Poets", "groups_have_members": false,
-   "statements": [\{"form": "all", "subject": "poets", "predicate": "teachers"}],
-   "conclusions": [
-     \{"statement": \{"form": "all", "subject": "teachers", "predicate": "poets"}, "key": "undecided"}]}
-  """
+with main
 
 test "only an admin adds an account, whatever its role" {
   with_server(() => {
@@ -156,61 +137,6 @@ test "another tutor can't reach a question" {
     expect tariq.put(path, poets).status() == 404 and tariq.delete(path).status() == 404
     expect tariq.post("{path}/publish", "").status() == 404
   })
-}
-
-fn draft(tutor: TestClient, question: Question) -> Int {
-  tutor.post("/questions", json.encode(question)).int_at("id")
-}
-
-fn published(tutor: TestClient, question: Question) -> Int {
-  id = draft(tutor, question)
-  expect tutor.post("/questions/{id}/publish", "").status() == 204
-  id
-}
-
-// Runs a statement on the scene's database, and returns whether the database took it.
-fn is_accepted(statement: sql.Statement) -> Bool {
-  with db.Pool = db.new_pool(), Db = test_db.of_scene() {
-    db.transaction(tx => tx.execute(statement)) catch _ { return false }
-    true
-  }
-}
-
-// Asks the database to publish a draft, without the server's check.
-fn is_published_by_sql(id: Int) -> Bool {
-  is_accepted("update question set status = 'published' where id = {id}")
-}
-
-// Saves a draft, sets its content to the SQL expression `edited`, and asks the database to publish
-// it.
-fn is_published_once_edited(
-  tutor: TestClient,
-  question: Question,
-  edited: sql.Fragment<Question>,
-) -> Bool {
-  id = draft(tutor, question)
-  expect is_accepted("update question set content = {edited} where id = {id}")
-  is_published_by_sql(id)
-}
-
-// Saves a draft. Returns whether the database publishes it, and then the status of the server's own
-// route.
-fn try_publishing(tutor: TestClient, question: Question) -> (Bool, Int) {
-  id = draft(tutor, question)
-  (is_published_by_sql(id), tutor.post("/questions/{id}/publish", "").status())
-}
-
-// Stores a draft with just this JSON, even if the server would respell or refuse its names.
-fn draft_by_sql(tutor: TestClient, content: Str) -> Int {
-  id = draft(tutor, asking("all a b", "all b a"))
-  expect is_accepted("update question set content = {content}::text::jsonb where id = {id}")
-  id
-}
-
-fn published_by_sql(tutor: TestClient, content: Str) -> Int {
-  id = draft_by_sql(tutor, content)
-  expect is_published_by_sql(id)
-  id
 }
 
 test "a question with contradictory statements or a wrong key can't be published" {
@@ -435,13 +361,6 @@ test "the database and the server publish just the questions that trying every w
   })
 }
 
-fn attempt(candidate: TestClient, question_id: Int, sent: List<Answer>) -> Reply {
-  candidate.post("/practice/{question_id}/attempts", json.object().put("answers", sent).finish())
-}
-
-const certain = Answer { verdict: :certain }
-const undecided = Answer { verdict: :undecided }
-
 test "candidates see published questions only, and without their keys" {
   with_server(() => {
     (tara, chitra) = (join("tara", :tutor), join("chitra", :candidate))
@@ -476,8 +395,8 @@ test "a candidate is sent the question's words and results, and nothing more" {
 // A question has only one right key, so two that differ in nothing else can't both be published
 // while the database checks them.
 fn with_any_key_allowed(scene: fn()) {
-  inserts: [Sql; 1] = ["alter table question drop constraint only_fit_questions_are_published"]
-  test_db.run(main, database.Migrations.steps, inserts: inserts, scene)
+  setup: [Sql; 1] = ["alter table question drop constraint only_fit_questions_are_published"]
+  with_server_after(setup, scene)
 }
 
 test "no reply to a candidate depends on a published question's key" {
@@ -587,6 +506,7 @@ test "a candidate is shown where their inference failed" {
   })
 }
 
+// Each mistake in the reply, as "kind: from / to".
 fn named_in(marked: Reply) -> List<Text> {
   mistakes_told(marked, :first).map(told => "{told.kind}: {told.from.join(", ")} / {told.to}")
 }
@@ -636,16 +556,6 @@ test "a reversed chain ranks after one reversed statement, and ahead of the othe
   })
 }
 
-// Two spellings of one group, which an early build took for two groups.
-data TwoSpellings { x: Str, y: Str }
-
-const civil_servants = TwoSpellings { x: "civil servants", y: "civil\u{a0}servants" }
-
-// The question as JSON, with these spellings in place of the groups x and y.
-fn spelling(question: Question, names: TwoSpellings) -> Text {
-  naming(question, names.x).replace(`"y"`, json.quote(names.y))
-}
-
 test "a step that repeats its line is sound, even if the question spells that group in two ways" {
   with_server(() => {
     id = published_by_sql(
@@ -663,12 +573,6 @@ const kings_men = TwoSpellings { x: "king's men", y: "king\u{2019}s men" }
 // Its first spelling is among the poets, and its second among the judges.
 fn poets_and_judges() -> Question {
   asking_with_members("all x poets, all y judges", "some judges y", :certain)
-}
-
-// Answers certain, with one step from that line to "some `subject` are `predicate`".
-fn converting(line: Int, subject: Group, predicate: Group) -> Answer {
-  statement = Statement { form: :some_are, subject, predicate }
-  Answer { ..certain, steps: [Step { from: [line], statement }] }
 }
 
 test "a step means the spelling that it differs from only in case or ordinary spaces" {
@@ -715,11 +619,6 @@ test "a draft with two spellings can be published once it's saved again" {
     expect tara.put(path, tara.get(path).json_at("question")).status() == 200
     expect tara.post("{path}/publish", "").status() == 204
   })
-}
-
-// The question as JSON, with `name` in place of the group x.
-fn naming(question: Question, name: Str) -> Text {
-  json.encode(question).replace(`"x"`, json.quote(name))
 }
 
 test "a pasted direction mark is ignored, in a question or a step" {
@@ -993,6 +892,7 @@ test "a tutor sees which mistakes recur, led by those that the most candidates m
   })
 }
 
+// A line's kind, candidates, times and times inferred.
 fn tally_at(report: Reply, at: Int) -> (Text, Int, Int, Int) {
   item = "items.{at}"
   (
@@ -1055,41 +955,10 @@ test "the database itself refuses to publish an is_possibility that isn't true o
 
 // ## Questions with options
 
-const two_somes: Str = "some poets teachers, some teachers judges"
-
-// Its right option is "either I or II follows", which is the third of the five.
-fn either_or(offered: Options = five(), key_option: Int = 3) -> Question {
-  offering(
-    asking_with_members(two_somes, "some poets judges, no judges poets"),
-    offered,
-    key_option,
-  )
-}
-
-// Its right option is the third.
-fn with_possibility(more: [Option] = []) -> Question {
-  offered: List<Option> = [
-    Option { follow: [1] },
-    Option { either: [(3, 2)] },
-    Option { follow: [1], either: [(2, 3)] },
-    Option { none_of_these: true },
-  ]
-  conclusions = "maybe all judges poets, some poets judges, no poets judges"
-  offering(
-    asking_with_members("all poets teachers, some teachers judges", conclusions),
-    offered + more,
-    3,
-  )
-}
-
 fn refusal_of(tutor: TestClient, question: Question) -> Text {
   refused = tutor.post("/questions/{draft(tutor, question)}/publish", "")
   expect refused.status() == 409
   refused.text_at("code")
-}
-
-fn review_of(tutor: TestClient, question: Question) -> Review {
-  json.decode<Review>(tutor.post("/questions", json.encode(question)).json_at("review"))
 }
 
 test "a question is published only with its right option as the key" {
@@ -1357,20 +1226,6 @@ test "a candidate is shown the options in the tutor's order, and nothing of whic
   })
 }
 
-fn choose(candidate: TestClient, question_id: Int, option: Int) -> Reply {
-  candidate.post("/practice/{question_id}/attempts", json.object().put("option", option).finish())
-}
-
-// The score, what it's out of, and each mistake with its conclusion's number.
-fn outcome_of(marked: Reply) -> Text {
-  var outcome = "{marked.int_at("score")} of {marked.int_at("out_of")}"
-  for at, given in json.decode<List<Feedback>>(marked.json_at("feedback")) {
-    if given.mistake is some(mistake) { outcome.add(", {mistake.kind.name} on {at + 1}") }
-  }
-
-  outcome
-}
-
 test "a chosen option is scored, its mistakes are counted, and it reads again as it first did" {
   with_server(() => {
     (tara, chitra) = (join("tara", :tutor), join("chitra", :candidate))
@@ -1481,11 +1336,12 @@ test "no reply to a candidate depends on a published question's key option" {
 
 // ## The reports, against a count of the feedback that candidates were given
 
+// One of three candidates, or one of three questions.
 type Place = first | second | third
+
 type Working = no_steps | sound | backward | sound_then_backward | too_few_lines | leap | unreadable
 data Choice { verdict: Verdict, working: Working }
 
-// Each `Place` picks one of three candidates, or one of three questions.
 data Sitting { candidate: Place, question: Place, choices: [Choice; 2], is_sent_twice: Bool }
 type Sittings = List<Sitting> where 8 <= it.size <= 20
 
@@ -1824,13 +1680,6 @@ test "the database itself refuses a second mistake for one answer" {
 
 // ## Results
 
-// Also checks that the list says the same.
-fn results_of(reader: TestClient, id: Int) -> Text {
-  posed = reader.get("/practice/{id}")
-  expect reader.get("/practice").body.contains(posed.body)
-  posed.json_at("results")
-}
-
 fn poets_and_teachers() -> Question {
   var question = asking_with_members("all poets teachers", "some teachers poets", :certain)
   question.conclusions.push(concluded("all teachers poets"))
@@ -2100,11 +1949,11 @@ fn set_up_class(name: Str) -> Customer {
 // The test below knows a row by its id alone, and would take one class's account 3 for the other's
 // question 3.
 fn with_distinct_ids(scene: fn()) {
-  inserts: [Sql; 2] = [
+  setup: [Sql; 2] = [
     "alter sequence question_id_seq restart with 1001",
     "alter sequence attempt_id_seq restart with 2001",
   ]
-  test_db.run(main, database.Migrations.steps, inserts: inserts, scene)
+  with_server_after(setup, scene)
 }
 
 // This finds each route by itself, and fails if one class can see or change another's data.
@@ -2127,11 +1976,11 @@ test "text that the database can't hold is refused" {
 }
 
 test "a tutor who has 10,000 questions has to delete one to add another" {
-  inserts: [Sql; 2] = [
+  setup: [Sql; 2] = [
     "insert into account (name, role) values ('tara', 'tutor')",
     "insert into question (tutor_id, content) select 2, '[]' from generate_series(1, 9999)",
   ]
-  test_db.run(main, database.Migrations.steps, inserts: inserts, () => {
+  with_server_after(setup, () => {
     tara = with_token("tara", admin().post("/accounts/2/token", "").text_at("token"))
     last = draft(tara, asking("all a b", "all b a"))
     expect tara.post("/questions", poets).text_at("code") == "over_quota"
