@@ -1,11 +1,11 @@
 // These tests run the real server beside an empty database, on a simulated network and clock.
-import json { Json }
+import json
 import sql
 import tasks
 import server/access_test { Customer }
 import server/db { Db }
 import server/request_search
-import server/scenarios { Reply, TestClient, anonymous, kill, start }
+import server/scenarios { TestClient, anonymous, kill, start }
 import server/test_db
 import server/two_worlds
 import ./access { Role }
@@ -29,6 +29,10 @@ import ./scenes/support/direct_sql {
 import ./scenes/support/samples {
   TwoSpellings, certain, civil_servants, converting, either_or, naming, poets, spelling, two_somes,
   undecided, with_possibility,
+}
+import ./scenes/support/sittings { Place, Sittings }
+import ./scenes/support/told {
+  Told, check_reports, mistakes_told, named_in, save_old_attempt, tally_at, was_told,
 }
 import ./statements { Verdict }
 
@@ -506,11 +510,6 @@ test "a candidate is shown where their inference failed" {
   })
 }
 
-// Each mistake in the reply, as "kind: from / to".
-fn named_in(marked: Reply) -> List<Text> {
-  mistakes_told(marked, :first).map(told => "{told.kind}: {told.from.join(", ")} / {told.to}")
-}
-
 test "reading a chain backward is reversed_all, and quotes the chain in order" {
   with_server(() => {
     (tara, chitra) = (join("tara", :tutor), join("chitra", :candidate))
@@ -890,17 +889,6 @@ test "a tutor sees which mistakes recur, led by those that the most candidates m
       expect tariq.get(path).int_at("items.size") == 0 and chitra.get(path).status() == 403
     }
   })
-}
-
-// A line's kind, candidates, times and times inferred.
-fn tally_at(report: Reply, at: Int) -> (Text, Int, Int, Int) {
-  item = "items.{at}"
-  (
-    report.text_at("{item}.kind"),
-    report.int_at("{item}.candidates"),
-    report.int_at("{item}.times"),
-    report.int_at("{item}.times_inferred"),
-  )
 }
 
 // ## Possibilities
@@ -1336,114 +1324,6 @@ test "no reply to a candidate depends on a published question's key option" {
 
 // ## The reports, against a count of the feedback that candidates were given
 
-// One of three candidates, or one of three questions.
-type Place = first | second | third
-
-type Working = no_steps | sound | backward | sound_then_backward | too_few_lines | leap | unreadable
-data Choice { verdict: Verdict, working: Working }
-
-data Sitting { candidate: Place, question: Place, choices: [Choice; 2], is_sent_twice: Bool }
-type Sittings = List<Sitting> where 8 <= it.size <= 20
-
-fn Choice.answer(self) -> Answer {
-  joined = Step { from: [1, 2], statement: said("all a c") }
-  steps: List<Step> = match @working {
-    :no_steps => []
-    :sound => [joined]
-    :backward => [Step { from: [1], statement: said("all b a") }]
-    :sound_then_backward => [joined, Step { from: [3], statement: said("all c a") }]
-    :too_few_lines => [Step { from: [Int(@verdict) % 2 + 1], statement: said("all a c") }]
-    :leap => [
-      Step {
-        from: [1, 2],
-        statement: said(if @verdict == :certain { "no a c" } else { "no c a" }),
-      },
-    ]
-    :unreadable => [Step { from: [9], statement: said("all a c") }]
-  }
-
-  Answer { verdict: @verdict, steps }
-}
-
-// One mistake, as a candidate was told of it.
-data Told {
-  candidate: Place,
-  question_id: Int,
-  kind: Text,
-  from: List<Text>,
-  to: Text,
-  is_inferred: Bool,
-}
-
-// A line of either report.
-data ReportLine is Json {
-  question_id: Int = 0,
-  kind: Text,
-  from: List<Text> = [],
-  to: Text = "",
-  candidates: Int,
-  times: Int,
-  times_inferred: Int,
-}
-
-data Report is Json { items: List<ReportLine>, next: Text? = none }
-
-fn mistakes_told(marked: Reply, candidate: Place) -> List<Told> {
-  var told = List<Told>()
-  for given in json.decode<List<Feedback>>(marked.json_at("feedback")) {
-    mistake = given.mistake else continue
-    told.push(Told {
-      candidate,
-      question_id: marked.int_at("question_id"),
-      kind: mistake.kind.name,
-      from: mistake.from,
-      to: mistake.to,
-      is_inferred: mistake.is_inferred,
-    })
-  }
-
-  told
-}
-
-fn count_by_step(told: [Told]) -> List<ReportLine> {
-  told
-    .group_by(one => (one.question_id, copy one.kind, copy one.from, copy one.to))
-    .map((_, same) => ReportLine {
-      question_id: same[0].question_id,
-      kind: same[0].kind,
-      from: same[0].from,
-      to: same[0].to,
-      candidates: Place.all.count(candidate => same.any(one => one.candidate == candidate)),
-      times: same.size,
-      times_inferred: same.count(one => one.is_inferred),
-    })
-}
-
-fn count_by_kind(told: [Told]) -> List<ReportLine> {
-  count_by_step(told.map(one => Told { ..one, question_id: 0, from: [], to: "" }))
-}
-
-fn read_report(tutor: TestClient, path: Str) -> List<ReportLine> {
-  var page = json.decode<Report>(tutor.get(path).body), lines = List<ReportLine>()
-  loop {
-    lines.extend(page.items)
-    next = page.next else return lines
-    page = json.decode<Report>(tutor.get("{path}&after={next}").body)
-  }
-}
-
-fn check_reports(tutor: TestClient, filter: Str, told: [Told]) {
-  for (path, expected) in [
-    ("/mistakes?{filter}", count_by_kind(told)),
-    ("/mistakes/steps?limit=4&{filter}", count_by_step(told)),
-  ] {
-    lines = read_report(tutor, path)
-    expect lines.map(line => json.encode(line)).sorted()
-      == expected.map(line => json.encode(line)).sorted()
-    expect lines.map(line => (-line.candidates, -line.times)).is_sorted()
-  }
-}
-
 test "the reports count just the mistakes that candidates were told of" (sittings: Sittings) {
   set_time_limit(2m)
   with_server(() => {
@@ -1484,26 +1364,6 @@ test "the reports count just the mistakes that candidates were told of" (sitting
 }
 
 // ## Attempts that an earlier build saved
-
-// Stores an answer by the candidate named "first" to question 1, which has one conclusion. The rows
-// are written out, so that they stay as that build left them whatever this one would save.
-fn save_old_attempt(answer: Str, mistake: Told?, score: Int = 0) {
-  expect is_accepted("""
-    insert into attempt (candidate_id, question_id, answers, score, out_of)
-    select id, 1, jsonb_build_array({answer}::text::jsonb), {score}, 1 from account where name = 'first'
-    """)
-  told = mistake else return
-  expect is_accepted("""
-    insert into mistake
-      (candidate_id, question_id, attempt_id, conclusion, kind, is_inferred, from_lines, to_line)
-    select candidate_id, 1, id, 1, {told.kind}, {told.is_inferred}, {told.from}::text[], {told.to}
-    from attempt order by id desc limit 1
-    """)
-}
-
-fn was_told(kind: Str, from: List<Text>, to: Str, is_inferred: Bool = true) -> Told {
-  Told { candidate: :first, question_id: 1, kind, from, to, is_inferred }
-}
 
 test "an old attempt quotes the lines that were counted for it" {
   with_server(() => {
