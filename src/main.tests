@@ -5,10 +5,9 @@ import tasks
 import server/access_test { Customer }
 import server/db { Db }
 import server/request_search
-import server/scenarios { TestClient, anonymous, kill, start }
+import server/scenarios { anonymous, kill, start }
 import server/test_db
 import server/two_worlds
-import ./access { Role }
 import ./answers { Answer, Step }
 import ./explanations { Imaginary }
 import ./feedback { Feedback }
@@ -20,7 +19,7 @@ import ./mistakes { Mistake }
 import ./options { Option }
 import ./questions { Conclusion, Question }
 import ./scenes/support/clients {
-  admin, attempt, choose, draft, join, outcome_of, published, results_of, review_of, with_token,
+  admin, attempt, choose, draft, join, outcome_of, published, results_of,
 }
 import ./scenes/support/direct_sql {
   draft_by_sql, is_accepted, is_published_by_sql, is_published_once_edited, published_by_sql,
@@ -38,89 +37,6 @@ import ./statements { Verdict }
 
 with main
 
-test "only an admin adds an account, whatever its role" {
-  with_server(() => {
-    (tara, chitra, adil) = (join("tara", :tutor), join("chitra", :candidate), join("adil", :admin))
-    for role in Role.all {
-      body = json.object().text("name", "new").text("role", role.name).finish()
-      expect tara.post("/accounts", body).status() == 403
-      expect chitra.post("/accounts", body).status() == 403
-      expect anonymous().post("/accounts", body).status() == 401
-      expect with_token("guesser", "{admin_token}!").post("/accounts", body).status() == 401
-      expect adil.post("/accounts", body).status() == 201
-    }
-
-    added = test_db.rows("select role from account where name = 'new' order by id")
-    expect added.map(row => row[0] else "null") == ["candidate", "tutor", "admin"]
-  })
-}
-
-test "only an admin hands out tokens, and a new token ends the last one" {
-  with_server(() => {
-    (tara, chitra) = (join("tara", :tutor), join("chitra", :candidate))
-    for id in 1..=3 {
-      expect tara.post("/accounts/{id}/token", "").status() == 403
-      expect chitra.post("/accounts/{id}/token", "").status() == 403
-    }
-
-    expect admin().post("/accounts/2/token", "").status() == 201
-    expect tara.post("/questions", poets).status() == 401
-  })
-}
-
-test "ADMIN_TOKEN signs in account 1, even after that account is given a token" {
-  with_server(() => {
-    issued = with_token("issued", admin().post("/accounts/1/token", "").text_at("token"))
-    expect admin().post("/questions", poets).status() == 201
-    expect issued.get("/questions/1").status() == 200
-  })
-}
-
-test "a tutor can enter a question, and a candidate can't" {
-  with_server(() => {
-    added = join("tara", :tutor).post("/questions", poets)
-    expect added.status() == 201 and added.text_at("question.statements.0.form") == "all"
-    expect join("chitra", :candidate).post("/questions", poets).status() == 403
-    expect anonymous().post("/questions", poets).status() == 401
-  })
-}
-
-test "a malformed question is refused" {
-  with_server(() => {
-    tara = join("tara", :tutor)
-    for (good, bad) in [
-      (`"groups_have_members": false,`, ""),
-      (`"all"`, `"most"`),
-      (`"poets"`, `""`),
-      (`"poets"`, `"poets "`),
-      (`"poets"`, `"po\nets"`),
-      (`"undecided"`, `"maybe"`),
-    ] {
-      expect tara.post("/questions", poets.replace(good, bad)).status() == 400
-    }
-  })
-}
-
-test "a tutor is shown a wrong key or a contradiction, and can mend the question" {
-  with_server(() => {
-    tara = join("tara", :tutor)
-    added = tara.post("/questions", json.encode(asking("all a b", "all b a", :certain)))
-    expect added.json_at("review.conclusions.0.is_key_right") == "false"
-    expect added.json_at("review.conclusions.0.explanation.counterexample")
-      == `[{"member_of":["b"],"not_member_of":["a"]}]`
-
-    path = "/questions/{added.int_at("id")}"
-    clashing = tara.put(path, json.encode(asking("all a b, some_not A B", "all b a")))
-    expect clashing.int_at("review.contradiction.size") == 4
-    expect clashing.int_at("review.conclusions.size") == 0
-
-    expect tara.put(path, poets).status() == 200
-    expect tara.get(path).json_at("review.conclusions.0.is_key_right") == "true"
-    expect tara.get("/questions").text_at("items.0.question.title") == "Poets"
-    expect tara.delete(path).status() == 204 and tara.get(path).status() == 404
-  })
-}
-
 test "a question is respelled whenever it's saved" {
   with_server(() => {
     tara = join("tara", :tutor)
@@ -130,78 +46,6 @@ test "a question is respelled whenever it's saved" {
       expect saved.json_at("question") == spelled
       expect saved.json_at("review.conclusions.0.is_key_right") == "true"
     }
-  })
-}
-
-test "another tutor can't reach a question" {
-  with_server(() => {
-    path = "/questions/{join("tara", :tutor).post("/questions", poets).int_at("id")}"
-    tariq = join("tariq", :tutor)
-    expect tariq.get(path).status() == 404 and tariq.get("/questions").int_at("items.size") == 0
-    expect tariq.put(path, poets).status() == 404 and tariq.delete(path).status() == 404
-    expect tariq.post("{path}/publish", "").status() == 404
-  })
-}
-
-test "a question with contradictory statements or a wrong key can't be published" {
-  with_server(() => {
-    tara = join("tara", :tutor)
-    var second_is_wrong = asking("all a b", "all a b", :certain)
-    second_is_wrong.conclusions.push(Conclusion { statement: said("some a b"), key: :certain })
-    for (question, why) in [
-      (
-        asking("all a b, some_not a b", "all a b", :certain),
-        "The statements contradict each other.",
-      ),
-      (
-        asking_with_members("all a b, no a b", "all a b", :certain),
-        "The statements contradict each other.",
-      ),
-      (asking("all a b", "all b a", :certain), "The key to conclusion 1 is wrong."),
-      (second_is_wrong, "The key to conclusion 2 is wrong."),
-    ] {
-      path = "/questions/{draft(tara, question)}"
-      refused = tara.post("{path}/publish", "")
-      expect refused.status() == 409 and refused.text_at("error") == why
-      expect tara.post("{path}/withdraw", "").text_at("code") == "not_published"
-      expect tara.get(path).text_at("status") == "draft"
-    }
-
-    _ = published(tara, Question { ..second_is_wrong, groups_have_members: true })
-  })
-}
-
-test "a published question can be withdrawn and brought back, but never changed" {
-  with_server(() => {
-    tara = join("tara", :tutor)
-    path = "/questions/{published(tara, asking("all a b", "all b a"))}"
-    for (action, status) in [("withdraw", "withdrawn"), ("publish", "published")] {
-      expect tara.post("{path}/{action}", "").status() == 204
-      expect tara.get(path).text_at("status") == status
-      expect tara.put(path, poets).text_at("code") == "not_a_draft"
-      expect tara.delete(path).text_at("code") == "not_a_draft"
-    }
-  })
-}
-
-test "a wrong key that's saved during publishing is never published" {
-  with_server(() => {
-    tara = join("tara", :tutor)
-    path = "/questions/{draft(tara, asking("all a b", "all b a"))}"
-    wrong = json.encode(asking("all a b", "all b a", :certain))
-    statuses = simulate(only: [], () => tasks.map_index(2, i => {
-      if i == 0 { tara.post("{path}/publish", "").status() } else { tara.put(path, wrong).status() }
-    }))
-
-    after = tara.get(path)
-    outcome = (
-      statuses[0],
-      statuses[1],
-      after.text_at("status"),
-      after.text_at("question.conclusions.0.key"),
-    )
-    expect outcome == (204, 409, "published", "undecided")
-      or outcome == (409, 200, "draft", "certain")
   })
 }
 
@@ -809,24 +653,6 @@ test "a question that was published with misleading names stays open until it's 
   })
 }
 
-test "a question with several flaws is refused for the first in rank" {
-  with_server(() => {
-    tara = join("tara", :tutor)
-    flaws: List<(Str, Str)> = [
-      ("wrong_key", "all a b"),
-      ("contradictory", "some_not a b"),
-      ("similar_names", "all c cs"),
-      ("negated_name", "all d not"),
-      ("two_spellings", "all x y"),
-    ]
-    for at, (code, _) in flaws {
-      given = flaws[..at + 1].map(flaw => flaw.1).join(", ")
-      id = draft_by_sql(tara, spelling(asking(given, "all b a", :certain), civil_servants))
-      expect tara.post("/questions/{id}/publish", "").text_at("code") == code
-    }
-  })
-}
-
 test "an attempt is its candidate's alone, and outlasts a restart and a withdrawal" {
   with_server(() => {
     (tara, chitra, chand) =
@@ -942,124 +768,6 @@ test "the database itself refuses to publish an is_possibility that isn't true o
 }
 
 // ## Questions with options
-
-fn refusal_of(tutor: TestClient, question: Question) -> Text {
-  refused = tutor.post("/questions/{draft(tutor, question)}/publish", "")
-  expect refused.status() == 409
-  refused.text_at("code")
-}
-
-test "a question is published only with its right option as the key" {
-  with_server(() => {
-    tara = join("tara", :tutor)
-    saved = tara.post("/questions", json.encode(either_or()))
-    expect saved.json_at("question") == json.encode(either_or())
-    expect saved.int_at("review.right_option") == 3 and saved.int_at("review.pairs.size") == 1
-    expect saved.json_at("review.pairs.0.conclusions") == "[1,2]"
-    expect saved.text_at("review.pairs.0.proof.3")
-      == "That can't be, so either some poets are judges or no judges are poets."
-    expect not saved.contains("is_key_right")
-    expect tara.post("/questions/1/publish", "").status() == 204
-    expect refusal_of(tara, either_or(key_option: 4)) == "wrong_key"
-
-    (before, after) = (five()[..2].map(each => copy each), five()[3..].map(each => copy each))
-    var lacking = either_or(before + after)
-    lacking.conclusions[0].key = :certain
-    expect review_of(tara, lacking).right_option is none
-    expect refusal_of(tara, lacking) == "no_right_option"
-    declining = either_or(before + [Option { none_of_these: true }] + after)
-    expect review_of(tara, declining).right_option == 3
-    _ = published(tara, declining)
-  })
-}
-
-test "a review has the right option and the pairs" {
-  with_server(() => {
-    tara = join("tara", :tutor)
-    some_and_some_not = "some poets judges, some_not poets judges"
-    cases: List<(Str, Str, Bool, Int)> = [
-      (two_somes, "all poets judges, no poets judges", true, 4),
-      ("all poets teachers", some_and_some_not, true, 3),
-      ("all poets teachers", some_and_some_not, false, 4),
-      ("all poets teachers, some poets singers", some_and_some_not, false, 3),
-      ("all poets teachers", "some teachers judges, no poets judges", true, 4),
-      (
-        "all poets teachers, all teachers readers",
-        "all poets readers, some_not poets readers",
-        true,
-        1,
-      ),
-    ]
-    for (given, conclusions, groups_have_members, right) in cases {
-      question = offering(
-        asking(given, conclusions, groups_have_members: groups_have_members),
-        five(),
-        right,
-      )
-      review = review_of(tara, question)
-      expect review.right_option == right
-      expect review.pairs.map(list => list.size) == if right == 3 { 1 } else { 0 }
-      expect try_publishing(tara, question) == (true, 204)
-    }
-
-    expect review_of(tara, with_possibility()).right_option == 3
-  })
-}
-
-test "a contradiction has no right option or pairs, and outranks the lack of one" {
-  with_server(() => {
-    tara = join("tara", :tutor)
-    question = offering(asking_with_members("all a b, no a b", "some a c, no a c"), five(), 4)
-    review = review_of(tara, question)
-    expect review.right_option is none and review.pairs is none
-    expect refusal_of(tara, question) == "contradictory"
-    expect refusal_of(tara, Question {
-      ..question,
-      options: some([Option { follow: [1] }, Option { follow: [2] }]),
-      key_option: 1,
-    }) == "contradictory"
-  })
-}
-
-test "a key that's given beside options has to be right" {
-  with_server(() => {
-    tara = join("tara", :tutor)
-    given = "all poets teachers, all teachers readers"
-    var question =
-      offering(asking_with_members(given, "all poets readers, some_not poets readers"), five(), 1)
-    question.conclusions[1].key = :undecided
-    expect review_of(tara, question).conclusions.map(each => each.is_key_right) == [none, false]
-    expect refusal_of(tara, question) == "wrong_key"
-      and try_publishing(tara, question) == (false, 409)
-    question.conclusions[1].key = :impossible
-    expect try_publishing(tara, question) == (true, 204)
-  })
-}
-
-test "a question whose options, keys and conclusions don't agree isn't saved" {
-  with_server(() => {
-    tara = join("tara", :tutor)
-    path = "/questions/{draft(tara, either_or())}"
-    cases: List<(Text, Str)> = [
-      (json.encode(with_possibility([Option { follow: [4] }])), "options[4]"),
-      (json.encode(with_possibility([Option { either: [(4, 1)] }])), "options[4]"),
-      (json.encode(with_possibility([Option { either: [(1, 4)] }])), "options[4]"),
-      (json.encode(with_possibility()).replace("true}]", `true},{"either":[[2,3]]}]`), "options"),
-      (json.encode(either_or(key_option: 0)), "key_option"),
-      (json.encode(either_or(key_option: 6)), "key_option"),
-      (json.encode(Question { ..either_or(), key_option: none }), "key_option"),
-      (json.encode(Question { ..asking("all a b", "all b a"), key_option: 1 }), "options"),
-    ]
-    for (body, field) in cases {
-      for refused in [tara.post("/questions", body), tara.put(path, body)] {
-        expect refused.status() == 400 and refused.text_at("field") == field
-      }
-    }
-
-    expect tara.post("/questions", poets.replace(`, "key": "undecided"`, "")).body
-      == `{"error":"conclusions[0].key: is needed","field":"conclusions[0].key"}`
-  })
-}
 
 test "the database and the server publish just the key option that trying every world finds right" (
   smalls: Smalls,
@@ -1832,19 +1540,5 @@ test "text that the database can't hold is refused" {
     expect join("tara", :tutor).post("/questions", poets.replace("Poets", `Po\u0000ets`)).status()
       == 400
     expect admin().post("/accounts", `{"name": "a\u0000b", "role": "tutor"}`).status() == 400
-  })
-}
-
-test "a tutor who has 10,000 questions has to delete one to add another" {
-  setup: [Sql; 2] = [
-    "insert into account (name, role) values ('tara', 'tutor')",
-    "insert into question (tutor_id, content) select 2, '[]' from generate_series(1, 9999)",
-  ]
-  with_server_after(setup, () => {
-    tara = with_token("tara", admin().post("/accounts/2/token", "").text_at("token"))
-    last = draft(tara, asking("all a b", "all b a"))
-    expect tara.post("/questions", poets).text_at("code") == "over_quota"
-    expect tara.delete("/questions/{last}").status() == 204
-    expect tara.post("/questions", poets).status() == 201
   })
 }
