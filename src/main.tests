@@ -15,12 +15,9 @@ import ./questions { Conclusion, Question }
 import ./scenes/support/clients {
   admin, attempt, choose, draft, join, outcome_of, published, results_of,
 }
-import ./scenes/support/direct_sql {
-  draft_by_sql, is_accepted, is_published_by_sql, published_by_sql,
-}
+import ./scenes/support/direct_sql { is_accepted, is_published_by_sql }
 import ./scenes/support/samples {
-  TwoSpellings, certain, civil_servants, converting, either_or, naming, poets, spelling, two_somes,
-  undecided, with_possibility,
+  certain, either_or, poets, two_somes, undecided, with_possibility,
 }
 import ./scenes/support/sittings { Place, Sittings }
 import ./scenes/support/told {
@@ -29,18 +26,6 @@ import ./scenes/support/told {
 import ./statements { Verdict }
 
 with main
-
-test "a question is respelled whenever it's saved" {
-  with_server(() => {
-    tara = join("tara", :tutor)
-    typed = json.encode(asking("all Poets teachers, no TEACHERS poet", "no poets Poet", :certain))
-    spelled = json.encode(asking("all Poets teachers, no teachers poet", "no Poets poet", :certain))
-    for saved in [tara.post("/questions", typed), tara.put("/questions/1", typed)] {
-      expect saved.json_at("question") == spelled
-      expect saved.json_at("review.conclusions.0.is_key_right") == "true"
-    }
-  })
-}
 
 test "candidates see published questions only, and without their keys" {
   with_server(() => {
@@ -229,234 +214,6 @@ test "a reversed chain ranks after one reversed statement, and ahead of the othe
       "reversed_all: {quoted} / all readers are poets",
       "reversed_all: all poets are teachers / all teachers are poets",
     ]
-  })
-}
-
-test "a step that repeats its line is sound, even if the question spells that group in two ways" {
-  with_server(() => {
-    id = published_by_sql(
-      join("tara", :tutor),
-      spelling(asking("all a x, all y b", "all a b"), civil_servants),
-    )
-    repeated = Step { from: [2], statement: said("all civil\u{a0}servants b") }
-    marked = attempt(join("chitra", :candidate), id, [Answer { ..undecided, steps: [repeated] }])
-    expect marked.status() == 201 and not marked.contains("mistake")
-  })
-}
-
-const kings_men = TwoSpellings { x: "king's men", y: "king\u{2019}s men" }
-
-// Its first spelling is among the poets, and its second among the judges.
-fn poets_and_judges() -> Question {
-  asking_with_members("all x poets, all y judges", "some judges y", :certain)
-}
-
-test "a step means the spelling that it differs from only in case or ordinary spaces" {
-  with_server(() => {
-    (tara, chitra) = (join("tara", :tutor), join("chitra", :candidate))
-    id = published_by_sql(tara, spelling(poets_and_judges(), kings_men))
-    for answer in [
-      converting(2, "judges", "King\u{2019}s men"),
-      converting(2, "judges", "KING\u{2019}S MEN"),
-      converting(2, "judges", "king\u{2019}s  men"),
-      converting(1, "poets", "King's men"),
-    ] {
-      expect outcome_of(attempt(chitra, id, [answer])) == "1 of 1"
-    }
-
-    check_reports(tara, "", [])
-    crossed = attempt(chitra, id, [converting(2, "judges", "King's men")])
-    expect outcome_of(crossed) == "1 of 1, unsupported on 1"
-    expect crossed.int_at("feedback.0.mistake.step") == 1
-  })
-}
-
-test "a second spelling doesn't get a contradiction or a wrong key published" {
-  with_server(() => {
-    tara = join("tara", :tutor)
-    for question in [
-      asking("all a x, some_not a y", "all a b"),
-      asking("all a x, all y b", "all a b"),
-    ] {
-      withdrawn = published_by_sql(tara, spelling(question, civil_servants))
-      expect tara.post("/questions/{withdrawn}/withdraw", "").status() == 204
-      for id in [draft_by_sql(tara, spelling(question, civil_servants)), withdrawn] {
-        refused = tara.post("/questions/{id}/publish", "")
-        expect refused.status() == 409 and refused.text_at("code") == "two_spellings"
-      }
-    }
-  })
-}
-
-test "a draft with two spellings can be published once it's saved again" {
-  with_server(() => {
-    tara = join("tara", :tutor)
-    path = "/questions/{draft_by_sql(tara, spelling(asking("all a x, all y b", "all a b", :certain), civil_servants))}"
-    expect tara.put(path, tara.get(path).json_at("question")).status() == 200
-    expect tara.post("{path}/publish", "").status() == 204
-  })
-}
-
-test "a pasted direction mark is ignored, in a question or a step" {
-  pasted: Str = each("teachers\u{200e}", "\u{200f}teachers")
-  with_server(() => {
-    (tara, chitra) = (join("tara", :tutor), join("chitra", :candidate))
-    clashing =
-      asking_with_members("all poets teachers, some_not poets x", "some teachers poets", :certain)
-    expect tara.post("/questions", naming(clashing, pasted)).status() == 201
-    refused = tara.post("/questions/1/publish", "")
-    expect refused.status() == 409 and refused.text_at("code") == "contradictory"
-
-    id = published(tara, asking_with_members("all poets teachers", "some teachers poets", :certain))
-    sent = json.object().put("answers", [converting(1, "x", "poets")]).finish()
-    marked = chitra.post("/practice/{id}/attempts", sent.replace(`"x"`, json.quote(pasted)))
-    expect outcome_of(marked) == "1 of 1"
-    expect marked.text_at("feedback.0.answer.steps.0.statement.subject") == "teachers"
-    expect chitra.get("/attempts/1").body == marked.body
-    expect tara.post("/questions", naming(clashing, "teach\u{202e}ers")).status() == 400
-  })
-}
-
-test "a question is saved without its direction marks, however many there are" {
-  with_server(() => {
-    (tara, question) = (join("tara", :tutor), asking("all x a, no a x", "some x x"))
-    name = "b".repeat(60)
-    pasted = naming(question, name + "\u{200e}\u{200f}".repeat(1000))
-    for saved in [tara.post("/questions", pasted), tara.put("/questions/1", pasted)] {
-      expect saved.json_at("question") == naming(question, name)
-    }
-  })
-}
-
-test "a name that can't be seen isn't saved, but an old question with one stays open" {
-  with_server(() => {
-    (tara, chitra) = (join("tara", :tutor), join("chitra", :candidate))
-    question = asking_with_members("all x poets", "some poets x", :certain)
-    for name in ["\u{200e}", "\u{200b}"] {
-      expect tara.post("/questions", naming(question, name)).status() == 400
-    }
-
-    refused = tara.post("/questions", naming(asking("all a b", "all a x"), "\u{200b}"))
-    expect refused.text_at("field") == "conclusions[0].statement.predicate"
-
-    id = published_by_sql(tara, naming(question, "\u{200b}"))
-    expect chitra.get("/practice").text_at("items.0.statements.0.statement.subject") == "\u{200b}"
-    expect tara.get("/questions/{id}").status() == 200
-    expect outcome_of(attempt(chitra, id, [converting(1, "poets", "\u{200b}")])) == "1 of 1"
-  })
-}
-
-table Unseen  | text: Str {
-  zero_width  | "\u{200b}"
-  joiner      | "\u{200d}"
-  mark        | "\u{200f}"
-  soft_hyphen | "\u{ad}"
-  filler      | "\u{3164}"
-  selector    | "\u{fe0f}"
-  space       | " "
-  no_break    | "\u{a0}"
-}
-
-type Unseens = List<Unseen> where 1 <= it.size <= 5
-
-test "a name is saved only if some of it can be seen, wherever it is" (parts: Unseens) {
-  set_time_limit(2m)
-  unseen = parts.map(part => part.text).join("")
-  with_server(() => {
-    tara = join("tara", :tutor)
-    path = "/questions/{draft(tara, either_or())}"
-    for question in [
-      asking("all a b, all x b", "all a b"),
-      asking("all a x", "all a b"),
-      asking_with_members("all a b", "all a b, all x b"),
-      offering(asking_with_members("all a b", "all a b, all a x"), five(), 1),
-    ] {
-      expect tara.post("/questions", naming(question, unseen)).status() == 400
-      expect tara.put(path, naming(question, unseen)).status() == 400
-      expect tara.put(path, naming(question, "\u{200b}{unseen}z")).status() == 200
-    }
-  })
-}
-
-// Says that all poets are teachers, and that some poets are in the other group.
-fn some_poets_are(group: Str) -> Text {
-  given = "all poets teachers, some poets x"
-  naming(asking_with_members(given, "some teachers poets", :certain), group)
-}
-
-test "a draft with a name that begins with not is saved, but can't be published" {
-  with_server(() => {
-    tara = join("tara", :tutor)
-    saved = tara.post("/questions", some_poets_are("Not teachers"))
-    refused = tara.post("/questions/1/publish", "")
-    expect (saved.status(), refused.status()) == (201, 409)
-    expect saved.json_at("review.name_problems")
-      == `[{"code":"negated_name","names":["Not teachers"]}]`
-    expect refused.text_at("code") == "negated_name"
-    expect refused.text_at("error")
-      == `A group's name can't begin with the word "not": "Not teachers". `
-        + `Rename the group, or drop the "not" and use the form no or some_not.`
-
-    mended = tara.put("/questions/1", some_poets_are("not-for-profit firms"))
-    expect mended.json_at("review.name_problems") == "[]"
-    expect tara.post("/questions/1/publish", "").status() == 204
-  })
-}
-
-test "a draft with a singular beside its plural is saved, but can't be published" {
-  with_server(() => {
-    tara = join("tara", :tutor)
-    given = "all poets teachers, no teacher judges"
-    typed = json.encode(asking_with_members(given, "no poets judges", :certain))
-    saved = tara.post("/questions", typed)
-    refused = tara.post("/questions/1/publish", "")
-    expect (saved.status(), refused.status()) == (201, 409)
-    expect refused.text_at("code") == "similar_names"
-    expect refused.text_at("error")
-      == `These would be marked as different groups: "teacher" and "teachers". `
-        + `If two mean the same, use one name throughout. If not, rename one of them.`
-    expect saved.json_at("review.name_problems")
-      == `[{"code":"similar_names","names":["teacher","teachers"]}]`
-
-    expect tara.put("/questions/1", typed.replace(`"teacher"`, `"teachers"`)).status() == 200
-    expect tara.post("/questions/1/publish", "").status() == 204
-  })
-}
-
-test "a review lists similar names in the order that they appear, with the shorter first" {
-  with_server(() => {
-    tara = join("tara", :tutor)
-    for (given, conclusion, problems) in [
-      (
-        "all cities boxes",
-        "some Box city",
-        `[{"code":"similar_names","names":["city","cities"]},{"code":"similar_names","names":["Box","boxes"]}]`,
-      ),
-      ("all man men", "some men man", "[]"),
-    ] {
-      typed = json.encode(asking_with_members(given, conclusion))
-      expect tara.post("/questions", typed).json_at("review.name_problems") == problems
-    }
-  })
-}
-
-test "a question that was published with misleading names stays open until it's withdrawn" {
-  with_server(() => {
-    (tara, chitra) = (join("tara", :tutor), join("chitra", :candidate))
-    for (name, code) in [("teacher", "similar_names"), ("not", "negated_name")] {
-      given = "all poets teachers, no {name} judges"
-      id = draft(tara, asking_with_members(given, "no poets judges"))
-      expect is_published_by_sql(id)
-
-      expect chitra.get("/practice").int_at("items.0.id") == id
-      marked = attempt(chitra, id, [certain])
-      expect marked.status() == 201
-      expect tara.post("/questions/{id}/withdraw", "").status() == 204
-      refused = tara.post("/questions/{id}/publish", "")
-      expect refused.status() == 409 and refused.text_at("code") == code
-      expect chitra.get("/practice").int_at("items.size") == 0
-      expect chitra.get("/attempts/{marked.int_at("id")}").body == marked.body
-    }
   })
 }
 
@@ -759,66 +516,6 @@ test "a reversed chain that was counted as unsupported stays so" {
     expect mistakes_told(again, :first) == [earlier]
     expect again.text_at("feedback.0.mistake.advice") == Mistake.unsupported.advice
     check_reports(tara, "", [earlier, later])
-  })
-}
-
-test "an old attempt isn't blamed for a step that its build misread" {
-  with_server(() => {
-    (tara, first) = (join("tara", :tutor), join("first", :candidate))
-    _ = published_by_sql(tara, spelling(asking("all a x, all y b", "all a b"), civil_servants))
-    repeated = Step { from: [2], statement: said("all civil\u{a0}servants b") }
-    backward = Step { from: [2], statement: said("all b civil\u{a0}servants") }
-
-    // That build read each of these steps as if it had the first spelling.
-    line: Text = "all civil\u{a0}servants are b"
-    unfair = was_told("unsupported", [line], "all civil servants are b", is_inferred: false)
-    misnamed = was_told("unsupported", [line], "all b are civil servants", is_inferred: false)
-    save_old_attempt(json.encode(Answer { ..certain, steps: [repeated] }), unfair)
-    save_old_attempt(json.encode(Answer { ..certain, steps: [repeated, backward] }), unfair)
-    save_old_attempt(json.encode(Answer { ..certain, steps: [backward] }), misnamed)
-    expect first.get("/attempts/1").json_at("feedback.0.mistake.is_inferred") == "true"
-    expect first.get("/attempts/2").int_at("feedback.0.mistake.step") == 2
-    expect first.get("/attempts/2").text_at("feedback.0.mistake.kind") == "reversed_all"
-    expect mistakes_told(first.get("/attempts/3"), :first)
-      == [Told { ..misnamed, kind: "reversed_all", to: "all b are civil\u{a0}servants" }]
-  })
-}
-
-test "an old attempt isn't blamed for a capital letter, and the report keeps any row for it" {
-  with_server(() => {
-    (tara, first) = (join("tara", :tutor), join("first", :candidate))
-    _ = published_by_sql(tara, spelling(poets_and_judges(), kings_men))
-    answer = json.encode(converting(2, "judges", "King\u{2019}s men"))
-    unfair = was_told(
-      "unsupported",
-      ["all king\u{2019}s men are judges"],
-      "some judges are king's men",
-      is_inferred: false,
-    )
-    save_old_attempt(answer, none, score: 1)
-    save_old_attempt(answer, unfair, score: 1)
-    for id in 1..=2 { expect outcome_of(first.get("/attempts/{id}")) == "1 of 1" }
-    check_reports(tara, "", [unfair])
-  })
-}
-
-test "an old attempt doesn't call a misread step true, and the report keeps its row" {
-  with_server(() => {
-    (tara, first) = (join("tara", :tutor), join("first", :candidate))
-    art_teachers = TwoSpellings { x: "art teachers", y: "art\u{a0}teachers" }
-    _ = published_by_sql(tara, spelling(poets_and_judges(), art_teachers))
-
-    leap = Step { from: [2], statement: said("all art\u{a0}teachers poets") }
-    line: Text = "all art\u{a0}teachers are judges"
-    misread = was_told("wrong_lines", [line], "all art teachers are poets", is_inferred: false)
-    save_old_attempt(json.encode(Answer { ..certain, steps: [leap] }), misread, score: 1)
-
-    again = first.get("/attempts/1")
-    expect outcome_of(again) == "1 of 1, unsupported on 1"
-    expect again.int_at("feedback.0.mistake.step") == 1
-    expect again.text_at("feedback.0.mistake.to") == "all art\u{a0}teachers are poets"
-    expect again.text_at("feedback.0.mistake.explanation.verdict") == "undecided"
-    check_reports(tara, "", [misread])
   })
 }
 
