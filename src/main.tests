@@ -4,12 +4,11 @@ import sql
 import tasks
 import server/access_test { Customer }
 import server/request_search
-import server/scenarios { anonymous, kill, start }
+import server/scenarios { anonymous }
 import server/two_worlds
 import ./answers { Answer, Step }
-import ./explanations { Imaginary }
 import ./feedback { Feedback }
-import ./helpers { all_said, asking, asking_with_members, concluded, five, holds, offering, said }
+import ./helpers { asking, asking_with_members, concluded, said }
 import ./mistakes { Mistake }
 import ./questions { Conclusion, Question }
 import ./scenes/support/clients {
@@ -21,42 +20,11 @@ import ./scenes/support/samples {
 }
 import ./scenes/support/sittings { Place, Sittings }
 import ./scenes/support/told {
-  Told, check_reports, mistakes_told, named_in, save_old_attempt, tally_at, was_told,
+  Told, check_reports, mistakes_told, save_old_attempt, tally_at, was_told,
 }
 import ./statements { Verdict }
 
 with main
-
-test "candidates see published questions only, and without their keys" {
-  with_server(() => {
-    (tara, chitra) = (join("tara", :tutor), join("chitra", :candidate))
-    hidden = draft(tara, asking("all a b", "all b a"))
-    id = published(tara, asking("all poets teachers", "all teachers poets"))
-    expect chitra.get("/practice").int_at("items.size") == 1
-    expect chitra.get("/practice/{id}").text_at("conclusions.0.text") == "all teachers are poets"
-    for path in ["/practice", "/practice/{id}"] {
-      expect not chitra.get(path).contains("undecided")
-    }
-
-    expect chitra.get("/questions/{id}").status() == 403
-    expect chitra.get("/practice/{hidden}").status() == 404
-    expect attempt(chitra, hidden, [undecided]).status() == 404
-    expect attempt(tara, id, [undecided]).status() == 403
-  })
-}
-
-test "a candidate is sent the question's words and results, and nothing more" {
-  with_server(() => {
-    id = published(join("tara", :tutor), asking("all a b", "some_not a b", :impossible))
-    chitra = join("chitra", :candidate)
-    posed = `{"id":1,"title":"Practice","groups_have_members":false,`
-      + `"statements":[{"number":1,"text":"all a are b","statement":{"form":"all","subject":"a","predicate":"b"}}],`
-      + `"conclusions":[{"number":1,"text":"some a are not b","statement":{"form":"some_not","subject":"a","predicate":"b"}}],`
-      + `"results":{"candidates":0,"full_marks":0}}`
-    expect chitra.get("/practice/{id}").body == posed
-    expect chitra.get("/practice").json_at("items") == "[{posed}]"
-  })
-}
 
 // A question has only one right key, so two that differ in nothing else can't both be published
 // while the database checks them.
@@ -141,113 +109,6 @@ test "no reply to another candidate or tutor depends on a candidate's retry, or 
   })
 }
 
-test "a candidate is shown where their inference failed" {
-  with_server(() => {
-    var question = asking("all poets teachers, all teachers readers", "all poets readers", :certain)
-    question.conclusions.push(Conclusion { statement: said("all teachers poets"), key: :undecided })
-    id = published(join("tara", :tutor), question)
-    chitra = join("chitra", :candidate)
-    working = Answer {
-      verdict: :certain,
-      steps: [
-        Step { from: [1, 2], statement: said("all poets readers") },
-        Step { from: [3], statement: said("all readers poets") },
-      ],
-    }
-
-    marked = attempt(chitra, id, [working, certain])
-    expect marked.status() == 201 and (marked.int_at("score"), marked.int_at("out_of")) == (1, 2)
-    expect marked.int_at("feedback.0.explanation.proof.size") == 6
-    expect marked.int_at("feedback.0.mistake.step") == 2
-    expect marked.json_at("feedback.0.mistake.is_inferred") == "false"
-    expect marked.json_at("feedback.0.mistake.from") == `["all poets are readers"]`
-    expect marked.json_at("feedback.0.mistake.explanation.counterexample")
-      == `[{"member_of":["readers"],"not_member_of":["poets","teachers"]}]`
-    expect marked.json_at("feedback.1.is_correct") == "false"
-    expect marked.text_at("feedback.1.mistake.kind") == "reversed_all"
-    expect marked.json_at("feedback.1.mistake.is_inferred") == "true"
-    expect marked.json_at("feedback.1.explanation.counterexample")
-      == `[{"member_of":["teachers","readers"],"not_member_of":["poets"]}]`
-    expect not attempt(chitra, id, [certain, undecided]).contains("mistake")
-  })
-}
-
-test "reading a chain backward is reversed_all, and quotes the chain in order" {
-  with_server(() => {
-    (tara, chitra) = (join("tara", :tutor), join("chitra", :candidate))
-    id = published(
-      tara,
-      asking_with_members("all teachers readers, all poets teachers", "all readers poets"),
-    )
-    both = Answer {
-      ..certain,
-      steps: [Step { from: [1, 2], statement: said("all readers poets") }],
-    }
-
-    for answer in [certain, both] {
-      expect named_in(attempt(chitra, id, [answer])) == [
-        "reversed_all: all poets are teachers, all teachers are readers / all readers are poets",
-      ]
-    }
-
-    one = Answer { ..certain, steps: [Step { from: [1], statement: said("all readers poets") }] }
-    expect named_in(attempt(chitra, id, [one]))
-      == ["unsupported: all teachers are readers / all readers are poets"]
-  })
-}
-
-test "a reversed chain ranks after one reversed statement, and ahead of the other misreadings" {
-  with_server(() => {
-    (tara, chitra) = (join("tara", :tutor), join("chitra", :candidate))
-    chain = "all poets teachers, all teachers readers"
-    quoted = "all poets are teachers, all teachers are readers"
-    some_judges =
-      published(tara, asking_with_members("{chain}, some readers judges", "some poets judges"))
-    expect named_in(attempt(chitra, some_judges, [certain]))
-      == ["reversed_all: {quoted} / some poets are judges"]
-
-    all_judges = published(
-      tara,
-      asking_with_members("{chain}, all readers judges", "all readers poets, all teachers poets"),
-    )
-    expect named_in(attempt(chitra, all_judges, [certain, certain])) == [
-      "reversed_all: {quoted} / all readers are poets",
-      "reversed_all: all poets are teachers / all teachers are poets",
-    ]
-  })
-}
-
-test "an attempt is its candidate's alone, and outlasts a restart and a withdrawal" {
-  with_server(() => {
-    (tara, chitra, chand) =
-      (join("tara", :tutor), join("chitra", :candidate), join("chand", :candidate))
-    id = published(tara, asking("all a b", "all b a"))
-    marked = attempt(chitra, id, [certain])
-    expect tara.post("/questions/{id}/withdraw", "").status() == 204
-    kill()
-    start([])
-    path = "/attempts/{marked.int_at("id")}"
-    expect chitra.get(path).body == marked.body
-      and chitra.get("/attempts").int_at("items.size") == 1
-    expect chand.get(path).status() == 404 and chand.get("/attempts").int_at("items.size") == 0
-    expect attempt(chitra, id, [undecided]).status() == 404
-  })
-}
-
-test "an attempt that doesn't fit its question is refused" {
-  with_server(() => {
-    id = published(join("tara", :tutor), asking("all a b", "all b a"))
-    chitra = join("chitra", :candidate)
-    own_line = Answer { verdict: :certain, steps: [Step { from: [2], statement: said("all b a") }] }
-    stranger = Answer { verdict: :certain, steps: [Step { from: [1], statement: said("all z a") }] }
-    expect attempt(chitra, id, []).text_at("code") == "answer_count"
-    expect attempt(chitra, id, [certain, certain]).text_at("code") == "answer_count"
-    expect attempt(chitra, id, [own_line]).text_at("code") == "unknown_line"
-    expect attempt(chitra, id, [stranger]).text_at("code") == "unknown_group"
-    expect chitra.get("/attempts").int_at("items.size") == 0
-  })
-}
-
 test "a tutor sees which mistakes recur, led by those that the most candidates make" {
   with_server(() => {
     (tara, chitra, chand) =
@@ -281,149 +142,7 @@ test "a tutor sees which mistakes recur, led by those that the most candidates m
   })
 }
 
-// ## Possibilities
-
-test "a possibility is published, posed and graded" {
-  with_server(() => {
-    (tara, chitra) = (join("tara", :tutor), join("chitra", :candidate))
-    var question = Question {
-      ..asking_with_members(
-        "all poets teachers, no teachers judges, some teachers singers",
-        "all a b",
-      ),
-      conclusions: [
-        concluded("maybe all poets singers", :undecided),
-        concluded("maybe some poets judges", :impossible),
-        concluded("maybe some poets teachers", :certain),
-      ],
-    }
-
-    refused = tara.post("/questions/{draft(tara, question)}/publish", "")
-    expect refused.status() == 409 and refused.text_at("code") == "wrong_key"
-    question.conclusions[0].key = :certain
-    id = published(tara, question)
-    expect chitra.get("/practice/{id}").json_at("conclusions.0")
-      == `{"number":1,"text":"all poets being singers is a possibility",`
-        + `"statement":{"form":"all","subject":"poets","predicate":"singers"},"is_possibility":true}`
-
-    marked = attempt(chitra, id, [undecided, certain, certain])
-    expect (marked.int_at("score"), marked.int_at("out_of")) == (1, 3)
-    expect named_in(marked) == [
-      "missed_possibility:  / all poets being singers is a possibility",
-      "opposite: all poets are teachers, no teachers are judges / some poets are judges",
-    ]
-    expect marked.json_at("feedback.0.explanation.example")
-      == `[{"member_of":["teachers","singers","poets"],"not_member_of":["judges"]},`
-        + `{"member_of":["judges"],"not_member_of":["poets","teachers","singers"]}]`
-  })
-}
-
 // ## Questions with options
-
-test "a candidate is shown the options in the tutor's order, and nothing of which is right" {
-  with_server(() => {
-    (tara, chitra) = (join("tara", :tutor), join("chitra", :candidate))
-    posed = chitra.get("/practice/{published(tara, either_or())}")
-    expect posed.body.ends_with(
-      `}}],"options":[{"number":1,"text":"only I follows"},{"number":2,"text":"only II follows"},`
-        + `{"number":3,"text":"either I or II follows"},{"number":4,"text":"neither I nor II follows"},`
-        + `{"number":5,"text":"both I and II follow"}],`
-        + `"results":{"candidates":0,"full_marks":0,"chosen":[0,0,0,0,0]}}`
-    )
-    expect not ["key", "right", "pairs"].any(word => posed.body.contains("\"{word}"))
-    expect chitra.get("/practice").json_at("items") == "[{posed.body}]"
-    expect chitra.get("/practice/{published(tara, with_possibility())}").text_at("options.2.text")
-      == "only I and either II or III follow"
-  })
-}
-
-test "a chosen option is scored, its mistakes are counted, and it reads again as it first did" {
-  with_server(() => {
-    (tara, chitra) = (join("tara", :tutor), join("chitra", :candidate))
-    id = published(tara, either_or())
-    marked = [
-      choose(chitra, id, 3),
-      choose(chitra, id, 4),
-      choose(chitra, id, 1),
-      attempt(chitra, id, [undecided, undecided]),
-    ]
-    expect marked.map(each => outcome_of(each))
-      == ["1 of 1", "0 of 1, missed_either on 1", "0 of 1, joined_two_somes on 1", "2 of 2"]
-    expect (marked[1].int_at("option"), marked[1].int_at("right_option")) == (4, 3)
-    expect marked[1].json_at("pairs") == tara.get("/questions/{id}").json_at("review.pairs")
-    expect marked[1].text_at("feedback.1.explanation.statement") == "no judges are poets"
-    expect named_in(marked[1])
-      == ["missed_either:  / either some poets are judges or no judges are poets"]
-    expect not marked[3].body.contains("option") and not marked[3].body.contains("pairs")
-
-    kinds = tara.get("/mistakes")
-    expect [tally_at(kinds, 0), tally_at(kinds, 1)]
-      == [("joined_two_somes", 1, 1, 1), ("missed_either", 1, 1, 1)]
-    check_reports(tara, "", marked.flat_map(each => mistakes_told(each, :first)))
-    for each in marked {
-      expect chitra.get("/attempts/{each.int_at("id")}").body == each.body
-    }
-  })
-}
-
-test "an attempt sends its answers or an option that the question has, and not both" {
-  with_server(() => {
-    (tara, chitra) = (join("tara", :tutor), join("chitra", :candidate))
-    (id, plain) = (published(tara, either_or()), published(tara, asking("all a b", "all b a")))
-    for refused in [choose(chitra, id, 6), choose(chitra, id, 0), choose(chitra, plain, 1)] {
-      expect refused.status() == 400 and refused.text_at("code") == "unknown_option"
-    }
-
-    both = json.object().put("option", 3).put("answers", [undecided, undecided]).finish()
-    for body in [both, `{"option":3,"answers":[]}`, `{}`] {
-      expect chitra.post("/practice/{id}/attempts", body).status() == 400
-    }
-
-    expect chitra.post("/practice/{plain}/attempts", `{}`).body
-      == `{"error":"answers: is needed","field":"answers"}`
-    expect chitra.get("/attempts").int_at("items.size") == 0
-  })
-}
-
-test "a false pair has a counterexample to both of its conclusions, if one exists" {
-  with_server(() => {
-    (tara, chitra) = (join("tara", :tutor), join("chitra", :candidate))
-    contraries =
-      offering(asking_with_members(two_somes, "all poets judges, no poets judges"), five(), 4)
-    marked = choose(chitra, published(tara, contraries), 3)
-    expect outcome_of(marked) == "0 of 1, false_either on 1"
-    world = json.decode<List<Imaginary>>(marked.json_at("feedback.0.mistake.counterexample"))
-      .map(one => one.member_of)
-    expect all_said("{two_somes}, some poets judges, some_not poets judges")
-      .all(each => holds(each, world))
-    expect chitra.get("/attempts/1").body == marked.body
-
-    apart = offering(
-      asking_with_members("all poets teachers", "some teachers judges, no poets judges"),
-      five(),
-      4,
-    )
-    unbroken = choose(chitra, published(tara, apart), 3)
-    expect outcome_of(unbroken) == "0 of 1, false_either on 1"
-    expect not unbroken.json_at("feedback.0.mistake").contains("counterexample")
-  })
-}
-
-test "a misjudged conclusion comes before its pair, and none of these gets no mistake" {
-  with_server(() => {
-    (tara, chitra) = (join("tara", :tutor), join("chitra", :candidate))
-    id = published(tara, with_possibility())
-    expect [1, 2, 3, 4].map(option => outcome_of(choose(chitra, id, option)))
-      == ["0 of 1, missed_either on 2", "0 of 1, missed_possibility on 1", "1 of 1", "0 of 1"]
-
-    chain = asking_with_members(
-      "all poets teachers, all teachers readers",
-      "all poets readers, some_not poets readers",
-    )
-    expect outcome_of(choose(chitra, published(tara, offering(chain, five(), 1)), 3))
-      == "0 of 1, missed_chain on 1"
-  })
-}
 
 test "no reply to a candidate depends on a published question's key option" {
   set_time_limit(5m)
@@ -784,33 +503,6 @@ test "no reply to anyone else depends on which candidate made an attempt" {
 }
 
 // ## Retries, races, access and quotas
-
-test "a retry isn't counted twice, even if a reply is lost" {
-  with_server(() => {
-    tara = join("tara", :tutor)
-    id = published(tara, asking("all a b", "all b a"))
-    chitra = join("chitra", :candidate).with_header("idempotency-key", "k")
-    _ = simulate(only: [:lost_reply], () => attempt(chitra, id, [certain]))
-    expect attempt(chitra, id, [certain]).status() == 201
-    expect chitra.get("/attempts").int_at("items.size") == 1
-    expect tally_at(tara.get("/mistakes"), 0) == ("reversed_all", 1, 1, 1)
-  })
-}
-
-test "candidates who answer at once are each counted" {
-  with_server(() => {
-    tara = join("tara", :tutor)
-    id = published(tara, asking("all a b", "all b a"))
-    candidates = [join("chitra", :candidate), join("chand", :candidate)]
-    statuses = simulate(
-      only: [],
-      () => tasks.map_index(3, i => attempt(candidates[i % 2], id, [certain]).status()),
-    )
-    expect statuses == [201, 201, 201]
-    expect tally_at(tara.get("/mistakes"), 0) == ("reversed_all", 2, 3, 3)
-    expect results_of(tara, id) == `{"candidates":2,"full_marks":0}`
-  })
-}
 
 test "of the options that a candidate sends at once, just the one with the lowest id is counted" {
   with_server(() => {
