@@ -1,19 +1,20 @@
-// These tests run the real server beside an empty database, on a simulated network and clock.
+// Each of these is played twice with only a secret changed, and outsiders have to get the same
+// replies.
 import json
 import sql
-import server/access_test { Customer }
-import server/request_search
 import server/scenarios { anonymous }
 import server/two_worlds
-import ./answers { Answer, Step }
-import ./helpers { asking, said }
-import ./questions { Question }
-import ./scenes/support/clients { admin, attempt, choose, draft, join, published }
-import ./scenes/support/direct_sql { is_published_by_sql }
-import ./scenes/support/samples { certain, either_or, poets, undecided, with_possibility }
-import ./statements { Verdict }
+import /src/answers { Answer, Step }
+import /src/helpers { asking, said }
+import /src/main { with_server, with_server_after }
+import /src/statements { Verdict }
+import ./support/clients { attempt, choose, draft, join, published }
+import ./support/direct_sql { is_published_by_sql }
+import ./support/samples { certain, either_or, poets, undecided }
 
 with main
+
+// ## Keys
 
 // A question has only one right key, so two that differ in nothing else can't both be published
 // while the database checks them.
@@ -52,6 +53,28 @@ test "no reply to a candidate depends on a published question's key" {
   })
 }
 
+test "no reply to a candidate depends on a published question's key option" {
+  set_time_limit(5m)
+  two_worlds.run(with_any_key_allowed, worlds => {
+    (tara, chitra) = (join("tara", :tutor), join("chitra", :candidate))
+    save = "/questions/{draft(tara, either_or())}"
+    _ = worlds.secretly_either(
+      owner: tara,
+      outsiders: [chitra, anonymous()],
+      () => tara.put(save, json.encode(either_or(key_option: 3))),
+      () => tara.put(save, json.encode(either_or(key_option: 4))),
+    )
+
+    expect is_published_by_sql(1)
+
+    expect choose(chitra, 1, 6).status() == 400 and choose(chitra, 1, 4).int_at("score") == 0
+    for outsider in [chitra, anonymous()] { _ = outsider.put(save, poets) }
+    worlds.also_get(["/practice?limit=1"])
+  })
+}
+
+// ## Drafts
+
 test "no reply to anyone else depends on what a draft says" {
   set_time_limit(5m)
   two_worlds.run(with_server, worlds => {
@@ -73,6 +96,8 @@ test "no reply to anyone else depends on what a draft says" {
     }
   })
 }
+
+// ## Attempts
 
 // The results do say whether a first attempt got full marks.
 test "no reply to another candidate or tutor depends on a candidate's retry, or how they went wrong" {
@@ -97,30 +122,6 @@ test "no reply to another candidate or tutor depends on a candidate's retry, or 
     worlds.also_get(["/mistakes?question_id={id}", "/mistakes/steps?question_id={id}"])
   })
 }
-
-// ## Questions with options
-
-test "no reply to a candidate depends on a published question's key option" {
-  set_time_limit(5m)
-  two_worlds.run(with_any_key_allowed, worlds => {
-    (tara, chitra) = (join("tara", :tutor), join("chitra", :candidate))
-    save = "/questions/{draft(tara, either_or())}"
-    _ = worlds.secretly_either(
-      owner: tara,
-      outsiders: [chitra, anonymous()],
-      () => tara.put(save, json.encode(either_or(key_option: 3))),
-      () => tara.put(save, json.encode(either_or(key_option: 4))),
-    )
-
-    expect is_published_by_sql(1)
-
-    expect choose(chitra, 1, 6).status() == 400 and choose(chitra, 1, 4).int_at("score") == 0
-    for outsider in [chitra, anonymous()] { _ = outsider.put(save, poets) }
-    worlds.also_get(["/practice?limit=1"])
-  })
-}
-
-// ## Results
 
 // If they could tell which options are wrong, they could tell which is right.
 test "no reply to a candidate who hasn't answered depends on which wrong option was chosen" {
@@ -158,63 +159,5 @@ test "no reply to anyone else depends on which candidate made an attempt" {
 
     for outsider in [tara, charu, anonymous()] { _ = outsider.put("/questions/{id}", poets) }
     worlds.also_get(["/practice?limit=1"])
-  })
-}
-
-// ## Retries, races, access and quotas
-
-// A tutor with drafts and published questions, and a candidate who has answered those.
-fn set_up_class(name: Str) -> Customer {
-  (tutor, candidate) = (join("{name} tutor", :tutor), join("{name} candidate", :candidate))
-  private = Question { ..asking("all a b", "all b a"), title: "{name}'s draft" }
-  expect tutor.put("/questions/{draft(tutor, private)}", json.encode(private)).status() == 200
-  paper = Question { ..with_possibility(), title: private.title }
-  expect tutor.put("/questions/{draft(tutor, paper)}", json.encode(paper)).status() == 200
-  id = published(tutor, asking("all a b", "all b a"))
-  _ = attempt(candidate, id, [certain])
-  _ = attempt(candidate, id, [Answer { verdict: :impossible }])
-  _ = choose(candidate, published(tutor, with_possibility()), 2)
-  for (reader, path) in [
-    (tutor, "/questions"),
-    (tutor, "/mistakes/steps"),
-    (candidate, "/attempts"),
-  ] {
-    _ = reader.get("{path}?after={reader.get("{path}?limit=1").text_at("next")}")
-  }
-
-  Customer {
-    people: [tutor, candidate],
-    staff: [admin()],
-    staff_only: ["/accounts/*"],
-    refused: [(candidate, "/questions/*"), (candidate, "/mistakes/*")],
-  }
-}
-
-// The test below knows a row by its id alone, and would take one class's account 3 for the other's
-// question 3.
-fn with_distinct_ids(scene: fn()) {
-  setup: [Sql; 2] = [
-    "alter sequence question_id_seq restart with 1001",
-    "alter sequence attempt_id_seq restart with 2001",
-  ]
-  with_server_after(setup, scene)
-}
-
-// This finds each route by itself, and fails if one class can see or change another's data.
-test "each route keeps tutors and candidates apart" {
-  set_time_limit(5m)
-  access_test.run(with_distinct_ids, set_up_class, [:shared("/practice/*")])
-}
-
-test "no request makes the server panic or answer 500" (seed: request_search.Seed) {
-  set_time_limit(5m)
-  request_search.run(with_distinct_ids, seed, set_up_class, requests: 200)
-}
-
-test "text that the database can't hold is refused" {
-  with_server(() => {
-    expect join("tara", :tutor).post("/questions", poets.replace("Poets", `Po\u0000ets`)).status()
-      == 400
-    expect admin().post("/accounts", `{"name": "a\u0000b", "role": "tutor"}`).status() == 400
   })
 }
