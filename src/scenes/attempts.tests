@@ -10,7 +10,10 @@ import /src/helpers {
 import /src/main { with_server }
 import /src/questions { Conclusion, Question }
 import ./support/clients { attempt, choose, draft, join, outcome_of, published, results_of }
-import ./support/samples { certain, either_or, two_somes, undecided, with_possibility }
+import ./support/direct_sql { is_accepted }
+import ./support/samples {
+  certain, either_or, some_teachers, two_somes, undecided, with_possibility,
+}
 import ./support/told { check_reports, mistakes_told, named_in, tally_at }
 
 with main
@@ -67,6 +70,44 @@ test "an attempt sends its answers or an option that the question has, and not b
   })
 }
 
+test "an answer has up to 20 steps" {
+  step = json.encode(Step { from: [1], statement: said("all poets teachers") })
+  (opening, closing) = (`{"answers":[{"verdict":"certain","steps":[`, "]}]}")
+  twenty = List.filled(20, step).join(",")
+  with_server(() => {
+    path = "/practice/{published(join("tara", :tutor), some_teachers())}/attempts"
+    chitra = join("chitra", :candidate)
+    expect chitra.post(path, "{opening}{twenty}{closing}").status() == 201
+    refused = chitra.post(path, "{opening}{twenty},{step}{closing}")
+    expect refused.status() == 400 and refused.text_at("field") == "answers[0].steps"
+  })
+}
+
+test "an attempt's fields are checked first, then its question, then the quota, and then its fit" {
+  with_server(() => {
+    id = published(join("tara", :tutor), some_teachers())
+    chitra = join("chitra", :candidate)
+    (path, missing) = ("/practice/{id}/attempts", "/practice/{id + 1}/attempts")
+    for (body, field) in [(`{}`, "answers"), (`{"option":1,"answers":[]}`, "option")] {
+      refused = chitra.post(missing, body)
+      expect refused.status() == 400 and refused.text_at("field") == field
+    }
+
+    expect chitra.post(missing, `{"option":1}`).status() == 404
+
+    expect is_accepted("""
+      insert into attempt (candidate_id, question_id, answers, score, out_of)
+      select id, {id}, {json.AsText([certain].list())}, 1, 1
+      from account, generate_series(1, 99) where name = 'chitra'
+      """)
+    expect attempt(chitra, id, [certain]).status() == 201
+    expect chitra.post(path, `{}`).status() == 400
+    for refused in [choose(chitra, id, 1), attempt(chitra, id, [])] {
+      expect refused.status() == 409 and refused.text_at("code") == "over_quota"
+    }
+  })
+}
+
 // ## By answers
 
 test "a candidate is shown where their inference failed" {
@@ -97,6 +138,26 @@ test "a candidate is shown where their inference failed" {
     expect marked.json_at("feedback.1.explanation.counterexample")
       == `[{"member_of":["teachers","readers"],"not_member_of":["poets"]}]`
     expect not attempt(chitra, id, [certain, undecided]).contains("mistake")
+  })
+}
+
+test "a step that cites no lines is judged on what's assumed about members alone" {
+  with_server(() => {
+    id = published(join("tara", :tutor), some_teachers())
+    chitra = join("chitra", :candidate)
+    for (text, outcome) in [
+      ("some poets poets", "1 of 1"),
+      ("all poets teachers", "1 of 1, wrong_lines on 1"),
+      ("all teachers poets", "1 of 1, unsupported on 1"),
+    ] {
+      step = Step { from: [], statement: said(text) }
+      marked = attempt(chitra, id, [Answer { ..certain, steps: [step] }])
+      expect outcome_of(marked) == outcome
+      if outcome != "1 of 1" {
+        expect marked.int_at("feedback.0.mistake.step") == 1
+        expect marked.json_at("feedback.0.mistake.from") == "[]"
+      }
+    }
   })
 }
 

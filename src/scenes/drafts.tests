@@ -6,9 +6,9 @@ import /src/helpers { asking, five, offering }
 import /src/main { with_server, with_server_after }
 import /src/options { Option }
 import /src/questions { Question }
-import ./support/clients { admin, draft, join, review_of, with_token }
+import ./support/clients { admin, draft, join, published, review_of, with_token }
 import ./support/direct_sql { try_publishing }
-import ./support/samples { either_or, poets, two_somes, with_possibility }
+import ./support/samples { either_or, poets, some_teachers, two_somes, with_possibility }
 
 with main
 
@@ -44,6 +44,48 @@ test "a malformed question is refused" {
     ] {
       expect tara.post("/questions", poets.replace(good, bad)).status() == 400
     }
+  })
+}
+
+test "a question has a title of up to 200 characters, and up to ten conclusions" {
+  body = json.encode(some_teachers())
+  conclusion = json.encode(some_teachers().conclusions[0])
+  ten = List.filled(10, conclusion).join(",")
+  cases: List<(Str, Text, Text?)> = [
+    ("Practice", "t".repeat(200), none),
+    ("Practice", "t".repeat(201), "title"),
+    ("Practice", " ", "title"),
+    (conclusion, ten, none),
+    (conclusion, "{ten},{conclusion}", "conclusions"),
+  ]
+  with_server(() => {
+    tara = join("tara", :tutor)
+    for (part, replacement, bad_field) in cases {
+      reply = tara.post("/questions", body.replace(part, replacement))
+      if bad_field is some(field) {
+        expect reply.status() == 400 and reply.text_at("field") == field
+      } else {
+        expect reply.status() == 201
+      }
+    }
+  })
+}
+
+test "replacing a question checks its names, then its keys, and then that it's a draft" {
+  with_server(() => {
+    tara = join("tara", :tutor)
+    var question = some_teachers()
+    path = "/questions/{published(tara, question)}"
+    same = tara.put(path, json.encode(question))
+    expect same.status() == 409 and same.text_at("code") == "not_a_draft"
+
+    question.conclusions[0].key = none
+    keyless = tara.put(path, json.encode(question))
+    expect keyless.status() == 400 and keyless.text_at("field") == "conclusions[0].key"
+
+    question.statements[0].subject = "\u{200b}"
+    unseen = tara.put(path, json.encode(question))
+    expect unseen.status() == 400 and unseen.text_at("field") == "statements[0].subject"
   })
 }
 

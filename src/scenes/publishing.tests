@@ -9,7 +9,7 @@ import /src/options { Option }
 import /src/questions { Conclusion, Question }
 import ./support/clients { draft, join, published, review_of }
 import ./support/direct_sql { draft_by_sql, try_publishing }
-import ./support/samples { civil_servants, either_or, poets, spelling }
+import ./support/samples { civil_servants, either_or, poets, some_teachers, spelling }
 
 with main
 
@@ -75,6 +75,18 @@ test "a published question can be withdrawn and brought back, but never changed"
       expect tara.put(path, poets).text_at("code") == "not_a_draft"
       expect tara.delete(path).text_at("code") == "not_a_draft"
     }
+  })
+}
+
+test "publishing or withdrawing a question twice is the same as doing it once" {
+  with_server(() => {
+    tara = join("tara", :tutor)
+    id = published(tara, some_teachers())
+    for action in ["publish", "withdraw", "withdraw"] {
+      expect tara.post("/questions/{id}/{action}", "").status() == 204
+    }
+
+    expect join("chitra", :candidate).get("/practice/{id}").status() == 404
   })
 }
 

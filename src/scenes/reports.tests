@@ -1,9 +1,10 @@
 // A tutor's reports of the mistakes that recur.
 import /src/answers { Answer, Step }
-import /src/helpers { asking, said }
+import /src/helpers { asking, asking_with_members, offering, said }
 import /src/main { with_server }
-import /src/questions { Conclusion }
-import ./support/clients { attempt, join, published }
+import /src/options { Option }
+import /src/questions { Conclusion, Question }
+import ./support/clients { attempt, choose, join, published, results_of }
 import ./support/samples { certain, undecided }
 import ./support/sittings { Place, Sittings }
 import ./support/told { Told, check_reports, mistakes_told, tally_at }
@@ -40,6 +41,48 @@ test "a tutor sees which mistakes recur, led by those that the most candidates m
     for path in ["/mistakes", "/mistakes/steps", "/mistakes/steps?question_id={chain}"] {
       expect tariq.get(path).int_at("items.size") == 0 and chitra.get(path).status() == 403
     }
+  })
+}
+
+// Its second option is wrong, since it reverses the statement.
+fn tempting_a_reversal() -> Question {
+  asked = asking_with_members("all poets teachers", "some teachers poets, all teachers poets")
+  offering(asked, [Option { follow: [1] }, Option { follow: [1, 2] }], 1)
+}
+
+test "one mistake has one row, whether it was made by an option or in a step" {
+  with_server(() => {
+    (tara, chitra) = (join("tara", :tutor), join("chitra", :candidate))
+    id = published(tara, tempting_a_reversal())
+    backward = Step { from: [1], statement: said("all teachers poets") }
+    _ = choose(chitra, id, 2)
+    _ = attempt(chitra, id, [certain, Answer { ..certain, steps: [backward] }])
+
+    listed = chitra.get("/attempts")
+    expect (listed.int_at("items.0.score"), listed.int_at("items.0.out_of")) == (1, 2)
+    expect (listed.int_at("items.1.score"), listed.int_at("items.1.out_of")) == (0, 1)
+    expect tara.get("/mistakes/steps").json_at("items")
+      == `[{"question_id":1,"kind":"reversed_all","from":["all poets are teachers"],`
+        + `"to":"all teachers are poets","candidates":1,"times":2,"times_inferred":1}]`
+    expect results_of(tara, id) == `{"candidates":1,"full_marks":0,"chosen":[0,1]}`
+  })
+}
+
+test "an admin can't read a tutor's question or its mistakes, or attempt it" {
+  with_server(() => {
+    id = published(join("tara", :tutor), tempting_a_reversal())
+    expect choose(join("chitra", :candidate), id, 2).status() == 201
+    adil = join("adil", :admin)
+    expect adil.get("/questions/{id}").status() == 404
+    expect adil.get("/mistakes").int_at("items.size") == 0
+    expect choose(adil, id, 1).status() == 403
+  })
+}
+
+test "a report can't be asked for a kind of mistake that doesn't exist" {
+  with_server(() => {
+    refused = join("tara", :tutor).get("/mistakes?kind=careless")
+    expect refused.status() == 400 and refused.text_at("field") == "kind"
   })
 }
 

@@ -37,6 +37,17 @@ test "a second spelling doesn't get a contradiction or a wrong key published" {
   })
 }
 
+test "a published question with two spellings stays open, though publishing it again is refused" {
+  with_server(() => {
+    tara = join("tara", :tutor)
+    id = published_by_sql(tara, spelling(poets_and_judges(), kings_men))
+    refused = tara.post("/questions/{id}/publish", "")
+    expect refused.status() == 409 and refused.text_at("code") == "two_spellings"
+    expect tara.get("/questions/{id}").text_at("status") == "published"
+    expect join("chitra", :candidate).get("/practice/{id}").status() == 200
+  })
+}
+
 test "a draft with two spellings can be published once it's saved again" {
   with_server(() => {
     tara = join("tara", :tutor)
@@ -77,6 +88,18 @@ test "a step means the spelling that it differs from only in case or ordinary sp
     crossed = attempt(chitra, id, [converting(2, "judges", "King's men")])
     expect outcome_of(crossed) == "1 of 1, unsupported on 1"
     expect crossed.int_at("feedback.0.mistake.step") == 1
+  })
+}
+
+test "a name that's no closer to either spelling means the first" {
+  with_server(() => {
+    id = published_by_sql(join("tara", :tutor), spelling(poets_and_judges(), kings_men))
+    chitra = join("chitra", :candidate)
+    neither = "king\u{2019}s\u{a0}men"
+    expect outcome_of(attempt(chitra, id, [converting(1, "poets", neither)])) == "1 of 1"
+    crossed = attempt(chitra, id, [converting(2, "judges", neither)])
+    expect outcome_of(crossed) == "1 of 1, unsupported on 1"
+    expect crossed.text_at("feedback.0.mistake.to") == "some judges are king's men"
   })
 }
 

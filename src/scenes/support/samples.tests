@@ -16,6 +16,11 @@ pub const poets: Str = """
      \{"statement": \{"form": "all", "subject": "teachers", "predicate": "poets"}, "key": "undecided"}]}
   """
 
+// "All poets are teachers", so "some teachers are poets" is certain.
+pub fn some_teachers() -> Question {
+  asking_with_members("all poets teachers", "some teachers poets", :certain)
+}
+
 pub const two_somes: Str = "some poets teachers, some teachers judges"
 
 // Its right option is "either I or II follows", which is the third of the five.
