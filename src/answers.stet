@@ -1,8 +1,8 @@
 // A candidate's answer as it's sent, and the inferences that its steps stand for.
 import json { Json }
-import unicode
-import ./questions { Question, case_key, is_same_group, name_key }
-import ./statements { Group, Statement, Verdict, without_marks }
+import ./names { Group, case_key, is_same_group, name_key }
+import ./questions { Question }
+import ./statements { Statement, Verdict }
 
 const max_steps = 20
 const max_lines = questions.max_statements + max_steps
@@ -130,15 +130,7 @@ fn match_name(typed: Group, spellings: Map<Text, List<Group>>) -> Group? {
     else => result is none
   }
 
-  (try spellings.get(name_key(typed))).min_by(spelling => distance(typed, spelling))
-}
-
-fn distance(typed: Group, spelling: Group) -> Int {
-  if typed == spelling { return 0 }
-  if without_marks(typed) == without_marks(spelling) { return 1 }
-  (one, other) = (case_key(typed), case_key(spelling))
-  if one == other { return 2 }
-  if unicode.nfc(one) == unicode.nfc(other) { 3 } else { 4 }
+  (try spellings.get(name_key(typed))).min_by(spelling => Int(names.difference(typed, spelling)))
 }
 
 fn look_up(numbers: [Int], lines: [Statement]) -> List<Statement> {

@@ -6,8 +6,8 @@ import ./feedback { Counted, Feedback }
 import ./grading { Grade }
 import ./marking
 import ./meaning { is_right_for }
+import ./names { Group }
 import ./questions { Conclusion, Question }
-import ./statements { Group }
 
 pub data Graded { grades: List<Grade>, score: Int }
 

@@ -9,6 +9,7 @@ import server/row
 import server/verbs { Verbs }
 import ./access { Tutor }
 import ./database { Saved }
+import ./names { can_be_seen }
 import ./questions { Question }
 import ./review { Review }
 import ./statements { Statement }
@@ -44,10 +45,9 @@ fn find_reviewed(tutor: Tutor, edit tx: Tx, id: Int) -> Reviewed? {
   Reviewed { id, status: stored.status, question, review: review.review(question) }
 }
 
-// This isn't a rule of `Group`, since an earlier build's questions still have to be read.
-fn check_names_show(statement: Statement, path: Str) {
+fn check_names(statement: Statement, path: Str) {
   for (field, name) in [("subject", statement.subject), ("predicate", statement.predicate)] {
-    if questions.name_key(name).is_empty() {
+    if not can_be_seen(name) {
       fail error.with_field(
         error.bad_request("has only invisible characters and spaces"),
         "{path}.{field}",
@@ -58,9 +58,9 @@ fn check_names_show(statement: Statement, path: Str) {
 
 // Refuses a question with a name that can't be seen, or whose fields don't agree with each other.
 fn check_fields(question: Question) {
-  for at, statement in question.statements { check_names_show(statement, "statements[{at}]") }
+  for at, statement in question.statements { check_names(statement, "statements[{at}]") }
   for at, conclusion in question.conclusions {
-    check_names_show(conclusion.statement, "conclusions[{at}].statement")
+    check_names(conclusion.statement, "conclusions[{at}].statement")
   }
 
   if question.key_option is not none {

@@ -5,7 +5,8 @@
 // in further groups. Nothing else forces anybody into a group. So if none of those individuals
 // breaks a statement, together they're a world.
 import ./meaning { Individual, World, are_contradictory, are_true, is_true }
-import ./statements { Group, Statement }
+import ./names { Group }
+import ./statements { Statement }
 
 // `start` promises an individual, each of the `links` puts them in another group, and `end` then
 // forbids what they've become.

@@ -3,8 +3,8 @@ import ./helpers {
   Close, Smalls, Tweak, asking_close, asking_with_members, certain_by_trying, five, holds, offering,
   options_near, pairs_by_trying, right_by_trying, sorted_pairs, verdict_by_trying, worlds_allowed,
 }
+import ./names { Group }
 import ./questions { Conclusion }
-import ./statements { Group }
 
 fn shown_for(question: Question, number: Int) -> List<ShownMistake?> {
   var counted = Map<Int, Counted>()

@@ -4,8 +4,9 @@ import json { Json }
 import ./chains { Contradiction }
 import ./marking
 import ./meaning { World, are_contradictory, can_both_be_false, is_right, is_right_for, is_true }
+import ./names { Group }
 import ./questions { Conclusion, Question }
-import ./statements { Group, Statement, Verdict }
+import ./statements { Statement, Verdict }
 import ./wording
 
 pub data Imaginary is Json { member_of: List<Group>, not_member_of: List<Group> }

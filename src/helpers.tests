@@ -1,7 +1,8 @@
 // Shorthand for statements, and a slow model of what they mean, which tries every possible world.
+import ./names { Group }
 import ./options { Option, Options }
 import ./questions { Conclusion, Question }
-import ./statements { Form, Group, Statement, Verdict }
+import ./statements { Form, Statement, Verdict }
 
 // Reads a statement such as "all a b" or "some_not a b".
 pub fn said(text: Str) -> Statement {

@@ -1,7 +1,8 @@
 // What statements mean. The claims in other modules are stated in these words, and no code runs
 // them.
+import ./names { Group }
 import ./questions { Conclusion }
-import ./statements { Group, Statement, Verdict }
+import ./statements { Statement, Verdict }
 
 // An imaginary individual is known by the groups that they belong to. They're in no others.
 pub type Individual = List<Group>

@@ -1,7 +1,7 @@
 // Finds names that would make a question read as one thing, and be marked as another.
 import json { Json }
-import ./questions { Question, name_key }
-import ./statements { Group }
+import ./names { Group, name_key }
+import ./questions { Question }
 
 pub type Code = negated_name | similar_names
 pub data NameProblem is Json { code: Code, names: List<Group> }

@@ -4,7 +4,8 @@ import json { Json }
 import sql { Row }
 import ./marking
 import ./meaning { World, are_among, are_true, is_right }
-import ./statements { Form, Group, Statement }
+import ./names { Group }
+import ./statements { Form, Statement }
 
 pub table Mistake      | advice: Str {
   assumed_members      | "This question doesn't assume that groups have members. Only a some statement says that anybody exists."

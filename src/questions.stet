@@ -1,9 +1,9 @@
 // A question as its tutor enters it.
 import json { Json }
-import unicode
 import ./meaning { World, are_true }
+import ./names { Group, is_same_group, name_key }
 import ./options { Options }
-import ./statements { Group, Statement, Verdict, without_marks }
+import ./statements { Statement, Verdict }
 import ./wording
 
 pub const max_statements = 20
@@ -113,29 +113,6 @@ pub fn Question.premises(self) -> List<Statement> {
   claim every premise in result { @statements.has(premise) or @assumes(premise) }
 
   @statements + @assumptions()
-}
-
-// A name that's pasted in often has marks that its reader can't see, or that a word processor put
-// in place of a space, a hyphen or an apostrophe.
-pub fn name_key(name: Str) -> Text {
-  var plain = ""
-  for char in name.chars {
-    match char {
-      '\u{2010}' | '\u{2011}' => plain.push('-')
-      '\u{2018}' | '\u{2019}' => plain.push('\'')
-      else => if not unicode.is_default_ignorable(char) { plain.push_char(char) }
-    }
-  }
-
-  unicode.words(unicode.name_key(plain)).join(" ")
-}
-
-// Names that differ only in case, spacing or such marks are one group.
-pub spec fn is_same_group(one: Group, other: Group) -> Bool { name_key(one) == name_key(other) }
-
-// Names have the same key if they differ only in case, runs of ordinary spaces or direction marks.
-pub fn case_key(name: Str) -> Text {
-  unicode.fold_full(without_marks(name)).words().list().join(" ")
 }
 
 // Whether two statements differ at most in how they spell their groups.

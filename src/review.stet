@@ -6,10 +6,11 @@ import ./explanations { Explanation }
 import ./marking
 import ./meaning { are_contradictory, is_right_for }
 import ./misleading { NameProblem }
+import ./names { Group }
 import ./options
 import ./pairs { ProvedPair }
 import ./questions { Question }
-import ./statements { Group, Verdict }
+import ./statements { Verdict }
 
 // A conclusion without a key has just its explanation.
 pub data CheckedKey is Json { key: Verdict?, is_key_right: Bool?, explanation: Explanation }

@@ -1,22 +1,8 @@
 // The four kinds of statement that questions are made of.
 import json { Json }
-import unicode
 import ./meaning { World, is_true }
+import ./names { Group, without_marks }
 import ./wording
-
-// The name of a group, in the plural, such as "poets".
-pub type Group = Text
-  where is_name(it), "must have 1 to 60 printable characters, with no space at either end"
-
-fn is_name(pasted: Str) -> Bool {
-  text = without_marks(pasted)
-  1 <= text.char_count() <= 60
-    and text == unicode.trim(text)
-    and not text.chars.any(char => char.is_unsafe_to_print())
-}
-
-// Drops the left-to-right and right-to-left marks, which often come with pasted text.
-pub fn without_marks(name: Str) -> Text { name.replace("\u{200e}", "").replace("\u{200f}", "") }
 
 pub type Form = all_are | none_are | some_are | some_are_not
 

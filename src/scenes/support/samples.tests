@@ -2,9 +2,10 @@
 import json
 import /src/answers { Answer, Step }
 import /src/helpers { asking_with_members, five, offering }
+import /src/names { Group }
 import /src/options { Option, Options }
 import /src/questions { Question }
-import /src/statements { Group, Statement }
+import /src/statements { Statement }
 
 // ## Questions
 
