@@ -1,6 +1,6 @@
 // A candidate's answer as it's sent, and the inferences that its steps stand for.
 import json { Json }
-import ./names { Group, case_key, is_same_group, name_key }
+import ./names { Group, case_key, is_same_group }
 import ./questions { Question }
 import ./statements { Statement, Verdict }
 
@@ -72,7 +72,7 @@ pub fn Answer.inferences(self, question: Question) -> List<Inference> {
     }
   }
 
-  spellings = spellings_by_key(question)
+  spellings = question.spellings()
   var lines: List<Statement> = question.statements, inferences = List<Inference>()
   for at, step in @steps {
     invariant inferences.size == at
@@ -92,45 +92,12 @@ pub fn Answer.inferences(self, question: Question) -> List<Inference> {
       fail Unreadable.unknown_line(at + 1)
     }
 
-    to = match_names(step.statement, spellings) else fail Unreadable.unknown_group(at + 1)
+    to = spellings.respell_as_closest(step.statement) else fail Unreadable.unknown_group(at + 1)
     inferences.push(Inference { from: look_up(step.from, lines), to })
     lines.push(to)
   }
 
   inferences
-}
-
-fn spellings_by_key(question: Question) -> Map<Text, List<Group>> {
-  claim every key: Text {
-    every group: Group {
-      (result.get(key) is some(same) and same.has(group))
-        == (question.names(group) and name_key(group) == key)
-    }
-  }
-
-  question.groups().group_by(group => name_key(group))
-}
-
-fn match_names(typed: Statement, spellings: Map<Text, List<Group>>) -> Statement? {
-  Statement {
-    form: typed.form,
-    subject: try match_name(typed.subject, spellings),
-    predicate: try match_name(typed.predicate, spellings),
-  }
-}
-
-// A question that an earlier build saved may spell one group in two ways, and is marked as if they
-// were two groups. So this takes the closest spelling, and of those that are as close, the first.
-fn match_name(typed: Group, spellings: Map<Text, List<Group>>) -> Group? {
-  claim match spellings.get(name_key(typed)) {
-    some(same) if same.size > 0 => result is some(read) and same.has(read) and every named in same {
-      (named != typed or read == typed)
-        and (case_key(named) != case_key(typed) or case_key(read) == case_key(typed))
-    }
-    else => result is none
-  }
-
-  (try spellings.get(name_key(typed))).min_by(spelling => Int(names.difference(typed, spelling)))
 }
 
 fn look_up(numbers: [Int], lines: [Statement]) -> List<Statement> {

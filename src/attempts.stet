@@ -166,7 +166,7 @@ fn with_first_spellings(answer: Answer, question: Question, keeps_copies: Bool) 
   kept: List<Group> = if keeps_copies { question.groups() } else { [] }
   var respelled = copy answer
   for edit step in respelled.steps {
-    first = spellings.respell(step.statement) else panic("the question names these groups")
+    first = spellings.respell_as_first(step.statement) else panic("the question names these groups")
     if not kept.has(step.statement.subject) { step.statement.subject = first.subject }
     if not kept.has(step.statement.predicate) { step.statement.predicate = first.predicate }
   }

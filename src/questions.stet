@@ -1,7 +1,10 @@
-// A question as its tutor enters it.
+// A question as its tutor enters it, and what may be reasoned from it. How it spells its groups is
+// in src/spellings.stet.
+part spellings
+
 import json { Json }
 import ./meaning { World, are_true }
-import ./names { Group, is_same_group, name_key }
+import ./names { Group, case_key, difference, is_same_group, name_key }
 import ./options { Options }
 import ./statements { Statement, Verdict }
 import ./wording
@@ -113,109 +116,6 @@ pub fn Question.premises(self) -> List<Statement> {
   claim every premise in result { @statements.has(premise) or @assumes(premise) }
 
   @statements + @assumptions()
-}
-
-// Whether two statements differ at most in how they spell their groups.
-pub spec fn say_the_same(one: Statement, other: Statement) -> Bool {
-  one.form == other.form
-    and is_same_group(one.subject, other.subject)
-    and is_same_group(one.predicate, other.predicate)
-}
-
-pub spec fn Question.names_in_any_spelling(self, group: Group) -> Bool {
-  any named: Group { @names(named) and is_same_group(named, group) }
-}
-
-// Everything else compares names exactly, so it would take two spellings for two groups.
-pub spec fn Question.has_one_spelling_each(self) -> Bool {
-  every one: Group {
-    every other: Group {
-      if @names(one) and @names(other) and is_same_group(one, other) { one == other }
-    }
-  }
-}
-
-// How a question spells each of its groups.
-pub type Spellings { by_key: Map<Text, Group> }
-  claim every key, group in @by_key { name_key(group) == key }
-
-pub spec fn Spellings.uses(self, group: Group) -> Bool { @by_key.get(name_key(group)) == group }
-
-pub spec fn Spellings.knows(self, group: Group) -> Bool { @by_key.has(name_key(group)) }
-
-pub fn Question.spellings(self) -> Spellings {
-  claim every group: Group {
-    if result.uses(group) { @names(group) }
-  }
-
-  claim every group: Group { result.knows(group) == @names_in_any_spelling(group) }
-
-  var by_key = Map<Text, Group>()
-  for group in @groups() { _ = by_key.get_or_insert(name_key(group), group) }
-  Spellings { by_key }
-}
-
-// Returns none if the statement names a group that the question doesn't.
-pub fn Spellings.respell(self, statement: Statement) -> Statement? {
-  claim (result is not none) == (@knows(statement.subject) and @knows(statement.predicate))
-  claim if result is some(spelled) {
-    say_the_same(spelled, statement) and @uses(spelled.subject) and @uses(spelled.predicate)
-  }
-
-  Statement {
-    form: statement.form,
-    subject: try @by_key.get(name_key(statement.subject)),
-    predicate: try @by_key.get(name_key(statement.predicate)),
-  }
-}
-
-// Like `groups`, but a group that's spelled in two ways is there once, as it was first spelled.
-pub fn Question.distinct_groups(self) -> List<Group> {
-  claim every group in result { @names(group) }
-  claim every group: Group {
-    if @names(group) {
-      any first in result { is_same_group(first, group) }
-    }
-  }
-
-  @spellings().by_key.values()
-}
-
-pub fn Question.spells_a_group_twice(self) -> Bool {
-  claim result == not @has_one_spelling_each()
-
-  spellings = @spellings()
-  @groups().any(group => spellings.by_key.get(name_key(group)) != group)
-}
-
-// Spells each group throughout as it was first spelled, so that names can be compared exactly.
-pub fn Question.respelled(self) -> Question {
-  // It's still the tutor's question, so groups that were different still are.
-  claim result.title == @title and result.groups_have_members == @groups_have_members
-  claim result.options == @options and result.key_option == @key_option
-  claim result.statements.size == @statements.size
-    and every at, statement in @statements { say_the_same(result.statements[at], statement) }
-
-  claim result.conclusions.size == @conclusions.size and every at, conclusion in @conclusions {
-    say_the_same(result.conclusions[at].statement, conclusion.statement)
-      and result.conclusions[at].is_possibility == conclusion.is_possibility
-      and result.conclusions[at].key == conclusion.key
-  }
-
-  claim result.has_one_spelling_each()
-
-  spellings = @spellings()
-  statements = @statements.map(statement => {
-    spellings.respell(statement) else panic("the question names these groups")
-  })
-
-  conclusions = @conclusions.map(conclusion => Conclusion {
-    ..conclusion,
-    statement: spellings.respell(conclusion.statement)
-      else panic("the question names these groups"),
-  })
-
-  Question { ..self, statements, conclusions }
 }
 
 // Direction marks don't count toward a name's length, so a name that kept them could be huge.
