@@ -4,10 +4,9 @@ import ./answers { Answer, Inference }
 import ./chains
 import ./feedback { Counted, Feedback }
 import ./grading { Grade }
-import ./marking
 import ./meaning { is_right_for }
-import ./names { Group }
-import ./questions { Conclusion, Question }
+import ./old_attempts
+import ./questions { Question }
 
 pub data Graded { grades: List<Grade>, score: Int }
 
@@ -113,63 +112,8 @@ pub fn give_feedback(
   working = read(question, sent)
   List.filled_by(sent.size, at => {
     conclusion = question.conclusions[at]
-    mistake = unless_misread(counted.get(at + 1), question, conclusion, sent[at], working[at])
+    mistake =
+      old_attempts.corrected(counted.get(at + 1), question, conclusion, sent[at], working[at])
     feedback.give(question, conclusion, sent[at], working[at], mistake)
   })
-}
-
-// On a question that spells a group in two ways, an earlier build could misread a step. It might
-// then blame a sound one, pass an unsound one or name the wrong mistake. Such an answer gets its
-// true mistake, or none.
-fn unless_misread(
-  counted: Counted?,
-  question: Question,
-  conclusion: Conclusion,
-  answer: Answer,
-  steps: [Inference],
-) -> Counted? {
-  claim if not question.has_one_spelling_each()
-      and grading.find_unsound_step(question, steps) is some(at) {
-    result is some(kept) and feedback.are_quoted_from(kept.from_lines, steps[at].from)
-  }
-
-  if not question.spells_a_group_twice() { return counted }
-  fresh = feedback.as_counted(grading.grade(question, conclusion, answer.verdict, steps))
-  if counted == fresh or not could_be_about(counted, question, steps) { return fresh }
-
-  // A mistake needn't quote the line that was misread, so see whether a misreading leads to it.
-  is_misread = [false, true].any(keeps_copies => {
-    misread = with_first_spellings(answer, question, keeps_copies).inferences(question)
-    counted == feedback.as_counted(grading.grade(question, conclusion, answer.verdict, misread))
-  }) catch _ {
-    panic("respelling keeps an answer readable")
-  }
-
-  if is_misread { fresh } else { counted }
-}
-
-// Whether a mistake is true to these steps, however its build named it.
-fn could_be_about(mistake: Counted?, question: Question, steps: [Inference]) -> Bool {
-  at = grading.find_unsound_step(question, steps) else return mistake?.is_inferred != false
-  counted = mistake else return false
-  Inference { from, to } = steps[at]
-  not counted.is_inferred
-    and counted.to_line == to.in_words()
-    and counted.from_lines.all(quoted => from.any(line => quoted == line.in_words()))
-    and (counted.kind != :wrong_lines or marking.follows(question.premises(), to))
-}
-
-// Earlier builds took each name for its group's first spelling. Some kept a name that was copied
-// exactly from the question.
-fn with_first_spellings(answer: Answer, question: Question, keeps_copies: Bool) -> Answer {
-  spellings = question.spellings()
-  kept: List<Group> = if keeps_copies { question.groups() } else { [] }
-  var respelled = copy answer
-  for edit step in respelled.steps {
-    first = spellings.respell_as_first(step.statement) else panic("the question names these groups")
-    if not kept.has(step.statement.subject) { step.statement.subject = first.subject }
-    if not kept.has(step.statement.predicate) { step.statement.predicate = first.predicate }
-  }
-
-  respelled
 }

@@ -120,7 +120,7 @@ pub spec fn Feedback.fits_steps(self, question: Question, steps: [Inference]) ->
       and shown.to == wording.words(step.to)
       and are_quoted_from(shown.from, step.from)
       and (shown.kind != :wrong_lines or shown.explanation?.verdict == :certain)
-    none => @mistake?.is_inferred != false
+    none => if @mistake is some(shown) { shown.is_inferred }
   }
 }
 

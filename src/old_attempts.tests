@@ -1,5 +1,7 @@
 import ./answers { Step }
+import ./attempts
 import ./explanations
+import ./feedback { Feedback }
 import ./helpers { asking }
 import ./statements { Form, Statement }
 
@@ -50,13 +52,13 @@ fn answering(steps: [(List<Int>, Line)], reading: Reading) -> Answer {
 
 // What a build that read the steps in that way would have stored.
 fn stored(question: Question, steps: [(List<Int>, Line)], reading: Reading) -> Counted? {
-  feedback.as_counted(grade(question, [answering(steps, reading)]).grades[0])
+  feedback.as_counted(attempts.grade(question, [answering(steps, reading)]).grades[0])
 }
 
 fn shown(question: Question, steps: [(List<Int>, Line)], counted: Counted?) -> Feedback {
   var by_number = Map<Int, Counted>()
   if counted is some(mistake) { by_number[1] = mistake }
-  give_feedback(question, [answering(steps, :typed)], by_number)[0]
+  attempts.give_feedback(question, [answering(steps, :typed)], by_number)[0]
 }
 
 fn check_every_reading(question: Question, steps: [(List<Int>, Line)]) {
