@@ -1,14 +1,13 @@
-// Grades a whole attempt, which has one answer for each of a question's conclusions.
+// Grades an attempt that has one answer for each of a question's conclusions. One that chooses an
+// option goes to src/choices.stet, which has the same two public functions.
 import error
 import ./answers { Answer, Inference }
 import ./chains
-import ./feedback { Counted, Feedback }
-import ./grading { Grade }
+import ./feedback { Counted, Feedback, Graded }
+import ./grading
 import ./meaning { is_right_for }
 import ./old_attempts
 import ./questions { Question }
-
-pub data Graded { grades: List<Grade>, score: Int }
 
 spec fn fits(sent: [Answer], question: Question) -> Bool {
   sent.size == question.conclusions.size and every answer in sent { answer.is_readable(question) }
@@ -51,15 +50,18 @@ fn read(question: Question, sent: [Answer]) -> List<List<Inference>> {
 
 pub fn grade(question: Question, sent: [Answer]) -> Graded {
   claim succeeds == fits(sent, question)
+  claim if succeeds { result.out_of == sent.size }
 
   // Each answer is graded on its own conclusion, verdict and steps.
   claim if succeeds {
-    result.grades.size == sent.size and every at, answer in sent {
-      result.grades[at] == grading.grade(
-        question,
-        question.conclusions[at],
-        answer.verdict,
-        answer.inferences(question),
+    result.mistakes.size == sent.size and every at, answer in sent {
+      result.mistakes[at] == feedback.as_counted(
+        grading.grade(
+          question,
+          question.conclusions[at],
+          answer.verdict,
+          answer.inferences(question),
+        )
       )
     }
   }
@@ -75,7 +77,11 @@ pub fn grade(question: Question, sent: [Answer]) -> Graded {
     grading.grade(question, question.conclusions[at], sent[at].verdict, working[at])
   })
 
-  Graded { grades, score: grades.count(each => each.is_correct) }
+  Graded {
+    score: grades.count(each => each.is_correct),
+    out_of: grades.size,
+    mistakes: grades.map(each => feedback.as_counted(each)),
+  }
 }
 
 // `counted` has the mistakes that were stored with the attempt, by their conclusions' numbers.
@@ -103,8 +109,17 @@ pub fn give_feedback(
   // What this build counts for an attempt gives back the whole of each answer's grade.
   claim if succeeds and grade(question, sent) returns graded {
     every at, given in result {
-      if feedback.as_counted(graded.grades[at]) returns fresh and counted.get(at + 1) == fresh {
-        given.conveys(graded.grades[at], question, question.conclusions[at])
+      if counted.get(at + 1) == graded.mistakes[at] {
+        given.conveys(
+          grading.grade(
+            question,
+            question.conclusions[at],
+            sent[at].verdict,
+            sent[at].inferences(question),
+          ),
+          question,
+          question.conclusions[at],
+        )
       }
     }
   }

@@ -2,16 +2,13 @@
 import error
 import ./chains
 import ./explanations
-import ./feedback { Counted, Feedback, ShownMistake }
+import ./feedback { Counted, Feedback, Graded, ShownMistake }
 import ./grading
 import ./mistakes { Mistake }
 import ./options { Option }
 import ./pairs
 import ./questions { Question }
 import ./statements { Verdict }
-
-// `mistakes` has a place for each conclusion.
-pub data Graded { score: Int, mistakes: List<Counted?> }
 
 // What an option gets wrong about one conclusion. A pair's `other` conclusion is the later one.
 type Fault = misjudged(given: Verdict) | missed_pair(other: Int) | false_pair(other: Int)
@@ -95,7 +92,7 @@ fn find_fault(question: Question, chosen: Option, solution: Option, number: Int)
   none
 }
 
-fn as_counted(question: Question, number: Int, fault: Fault) -> Counted? {
+fn mistake_for(question: Question, number: Int, fault: Fault) -> Counted? {
   claim if fault is :misjudged(given) {
     result
       == feedback.as_counted(grading.grade(question, question.conclusions[number - 1], given, []))
@@ -120,6 +117,7 @@ fn as_counted(question: Question, number: Int, fault: Fault) -> Counted? {
 // The question's statements must agree, as those of a published one do.
 pub fn grade(question: Question, number: Int) -> Graded {
   claim succeeds == is_offered(question, number)
+  claim if succeeds { result.out_of == 1 }
   claim if succeeds and question.options is some(offered) {
     result.score == if options.is_right(offered, number, question) { 1 } else { 0 }
   }
@@ -128,7 +126,7 @@ pub fn grade(question: Question, number: Int) -> Graded {
     result.mistakes.size == question.conclusions.size
       and every at, fault in find_faults(question, offered[number - 1]) {
         if fault is some(found) {
-          result.mistakes[at] == as_counted(question, at + 1, found)
+          result.mistakes[at] == mistake_for(question, at + 1, found)
         } else {
           result.mistakes[at] is none
         }
@@ -143,7 +141,8 @@ pub fn grade(question: Question, number: Int) -> Graded {
   faults = find_faults(question, look_up(question, number))
   Graded {
     score: if options.right_option(question) == number { 1 } else { 0 },
-    mistakes: List.filled_by(faults.size, at => as_counted(question, at + 1, try faults[at])),
+    out_of: 1,
+    mistakes: List.filled_by(faults.size, at => mistake_for(question, at + 1, try faults[at])),
   }
 }
 
@@ -179,14 +178,20 @@ pub fn give_feedback(
 
   faults = find_faults(question, look_up(question, number))
   List.filled_by(faults.size, at => Feedback {
-    mistake: counted.get(at + 1).map(stored => show(stored, question, at + 1, faults[at])),
+    mistake: counted.get(at + 1)
+      .map(stored => show_with_counterexample(stored, question, at + 1, faults[at])),
     explanation: explanations.explain_conclusion(question, question.conclusions[at])
       else panic("the statements agree"),
   })
 }
 
 // Which pair is at fault isn't stored, since that's a matter of logic and not of naming.
-fn show(counted: Counted, question: Question, number: Int, fault: Fault?) -> ShownMistake {
+fn show_with_counterexample(
+  counted: Counted,
+  question: Question,
+  number: Int,
+  fault: Fault?,
+) -> ShownMistake {
   var shown = feedback.show(counted, question, [])
   if counted.kind == :false_either and fault is some(:false_pair(other)) {
     shown.counterexample = explanations.break_both(

@@ -104,6 +104,7 @@ test "an option gets the score, mistakes and counterexamples that trying every w
     expected = mistakes_by_the_rules(question, chosen)
     expect grade(question, at + 1) == Graded {
       score: right_by_trying(offered, question).count(right => right == at + 1),
+      out_of: 1,
       mistakes: expected.map(each => each.map(mistake => copy mistake.0)),
     }
 

@@ -1,4 +1,14 @@
-// What a candidate is told about one conclusion.
+// What's stored of a graded attempt, and what its candidate is told about each conclusion.
+//
+// `Mistake` is only a kind of mistake, with its advice. A mistake that a candidate made has these
+// shapes, from when it's found to when it's shown:
+// 1. In an answer, src/grading.stet finds a `Slip`, which is the inference at fault and its kind.
+//    To choose the kind, it asks src/mistakes.stet for a `Misreading`, which is a false belief that
+//    would make that inference hold.
+// 2. In a chosen option, src/choices.stet finds a `Fault`. That's either a wrong verdict, which
+//    gets the `Slip` that an answer would, or a missed or false pair.
+// 3. Either of those is put into words as a `Counted`, and stored with the attempt.
+// 4. Whenever the attempt is read, that becomes a `ShownMistake`, which adds advice and evidence.
 import json { Json }
 import sql { Row }
 import ./answers { Answer, Inference }
@@ -12,6 +22,10 @@ import ./wording
 
 // A mistake as it's stored, which is what the reports count and what its candidate is shown.
 pub data Counted is Row { kind: Mistake, is_inferred: Bool, from_lines: List<Text>, to_line: Text }
+
+// A graded attempt, whether it sent answers or chose an option. `mistakes` has a place for each
+// conclusion.
+pub data Graded { score: Int, out_of: Int, mistakes: List<Counted?> }
 
 pub fn as_counted(grade: Grade) -> Counted? {
   slip = try grade.slip

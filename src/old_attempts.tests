@@ -52,7 +52,7 @@ fn answering(steps: [(List<Int>, Line)], reading: Reading) -> Answer {
 
 // What a build that read the steps in that way would have stored.
 fn stored(question: Question, steps: [(List<Int>, Line)], reading: Reading) -> Counted? {
-  feedback.as_counted(attempts.grade(question, [answering(steps, reading)]).grades[0])
+  attempts.grade(question, [answering(steps, reading)]).mistakes[0]
 }
 
 fn shown(question: Question, steps: [(List<Int>, Line)], counted: Counted?) -> Feedback {

@@ -14,7 +14,7 @@ import ./attempts
 import ./chains
 import ./choices
 import ./database { Saved }
-import ./feedback { Feedback }
+import ./feedback { Feedback, Graded }
 import ./options { Option }
 import ./pairs { ProvedPair }
 import ./questions { Conclusion }
@@ -157,6 +157,20 @@ const max_attempts_per_question = 100
 data NewAttempt { answers: List<Answer>?, option: Int? }
 NewAttempt is Json { null_is_none = false }
 
+// The two ways to attempt a question.
+type Sent = answers(List<Answer>) | option(Int)
+
+fn NewAttempt.sent(self) -> Sent {
+  if @option is some(number) {
+    if @answers is none { return :option(number) }
+    fail error.with_field(error.bad_request("can't be sent with answers"), "option")
+  }
+
+  // An earlier build couldn't read a step that was saved with a direction mark.
+  typed = error.check_field("answers", @answers, "is needed")
+  :answers(typed.map(answer => answer.without_marks()))
+}
+
 data Attempt is Json, Row { id: Int, question_id: Int, created_at: Moment, score: Int, out_of: Int }
 data Stored is Row { attempt: Attempt, answers: json.AsText<List<Answer>>, chosen_option: Int? }
 
@@ -170,37 +184,46 @@ data Marked is Json {
 }
 
 fn add_attempt(candidate: Candidate, edit tx: Tx, id: Int, new: NewAttempt) -> Saved {
-  if new.option is none {
-    _ = error.check_field("answers", new.answers, "is needed")
-  } else if new.answers is not none {
-    fail error.with_field(error.bad_request("can't be sent with answers"), "option")
+  sent = new.sent()
+  question = error.found(tx.find<OpenQuestion>(access.published_questions(), id)).content.value
+  check_quota(candidate, edit tx, id)
+  graded = match sent {
+    :answers(given) => attempts.grade(question, given)
+    :option(number) => choices.grade(question, number)
   }
 
-  question = error.found(tx.find<OpenQuestion>(access.published_questions(), id)).content.value
-  own = access.own_attempts(candidate)
-  earlier = row.required(tx.one<Int>("select count(*) from {own} where question_id = {id}"))
+  save_attempt(candidate, edit tx, id, sent, graded)
+}
+
+fn check_quota(candidate: Candidate, edit tx: Tx, question_id: Int) {
+  earlier = row.required(
+    tx.one<Int>(
+      "select count(*) from {access.own_attempts(candidate)} where question_id = {question_id}"
+    )
+  )
   if earlier >= max_attempts_per_question {
     fail error.conflict(
       "You've tried this question as often as one candidate may.",
       code: "over_quota",
     )
   }
+}
 
-  // An earlier build couldn't read a step that was saved with a direction mark.
-  sent = (new.answers else []).map(answer => answer.without_marks())
-  (score, out_of, mistakes) = if new.option is some(number) {
-    graded = choices.grade(question, number)
-    (graded.score, 1, graded.mistakes)
-  } else {
-    graded = attempts.grade(question, sent)
-    (graded.score, sent.size, graded.grades.map(grade => feedback.as_counted(grade)))
-  }
-
+fn save_attempt(
+  candidate: Candidate,
+  edit tx: Tx,
+  question_id: Int,
+  sent: Sent,
+  graded: Graded,
+) -> Saved {
+  given: List<Answer> = if sent is :answers(each) { each } else { [] }
+  chosen_option: Int? = if sent is :option(number) { number } else { none }
   attempt_id = row.required(tx.execute_one<Int>("""
-    insert into {own} (question_id, answers, chosen_option, score, out_of)
-    values ({id}, {json.AsText(sent)}, {new.option}, {score}, {out_of}) returning id
+    insert into {access.own_attempts(candidate)} (question_id, answers, chosen_option, score, out_of)
+    values ({question_id}, {json.AsText(given)}, {chosen_option}, {graded.score}, {graded.out_of})
+    returning id
     """))
-  reports.record(candidate, edit tx, id, attempt_id, mistakes)
+  reports.record(candidate, edit tx, question_id, attempt_id, graded.mistakes)
   database.saved(attempt_id)
 }
 
