@@ -42,6 +42,8 @@
 - `groups_have_members` has no default. It covers a group that only a conclusion names.
 - Without that assumption, "all poets are teachers" and "no poets are teachers" don't contradict each
   other, since there may be no poets. A counterexample may then be an empty list, with nobody in it.
+- "All poets are judges" and "no poets are judges" aren't a pair, if some poets may be judges and others
+  not. "Some poets are judges" and "some poets are not judges" are one only if there have to be poets.
 - A conclusion may be in several pairs, but a possibility is never in one. "Some poets are poets" and
   "no poets are poets" count as naming the same two groups.
 
@@ -49,7 +51,11 @@
 - Names that differ only in case or spacing are one group, spelled as it first appears. Any run of
   spaces counts as one, even a no-break space. Invisible characters are ignored, and a curly apostrophe
   or a no-break hyphen matches a plain one. "A head" and "ahead" are two groups.
-- A name can't begin or end with a space, even behind a direction mark.
+- The direction marks U+200E and U+200F are ignored anywhere in a name, in a question or a step. They
+  don't count toward its length, and it's saved without them. Other characters that set the direction of
+  text are 400, as are control characters.
+- A name can't begin or end with a space, even behind a direction mark. Saving a question is also 400 if
+  a name has nothing but invisible characters and spaces.
 - A name that's just "not" is negated too. `name_problems` gives each name as it was first spelled, and
   puts similar pairs in the order of their earlier names. A refusal quotes all the names for its code.
 
@@ -57,8 +63,6 @@
 - A draft may have misleading names, be contradictory or have a wrong key, so that its tutor can read
   the review and mend it.
 - A conclusion without a `key` has no `key` or `is_key_right` in the review.
-- A question that an earlier build saved may spell one group in two ways. It can't be published
-  (`two_spellings`) until it's saved again, as a new question if it isn't a draft.
 - A question that's already published stays open whatever its names are. Asking to publish it again is
   refused if they mislead, which doesn't withdraw it.
 - Withdrawing a question keeps its attempts and its mistakes.
@@ -72,13 +76,23 @@
   follow".
 - Sending `answers` to a question with options gets no `right_option` or `pairs`, but is enough to be
   shown its `chosen`. Every tutor and admin is shown `chosen`, whoever wrote the question.
-- A certain possibility can't be false, so a `false_either` that names one has no counterexample.
+
+**The mistakes behind a wrong option**
+- A conclusion that's wrongly in `follow` gets what answering `certain` would, and one that's wrongly
+  left out gets what answering `undecided` would.
+- Then, in ascending order, a pair that's left out is `missed_either`, and one that's wrongly listed is
+  `false_either`. It goes on the earlier conclusion, if neither has a mistake yet. A `false_either` has a
+  `counterexample` that breaks both, if one exists. A certain possibility can't be false, so a pair that
+  names one has none.
+- "None of these" gets no mistake.
 
 **Answers and mistakes**
 - A step is sound if it follows from the lines that it cites, however long the leap. Steps needn't
   reach the conclusion.
 - The score for `answers` counts right verdicts. A right verdict with an unsound step scores, but the
   mistake is still shown and counted.
+- `reversed_all` includes reading a chain backward, as in going from "all a are b" and "all b are c" to
+  "all c are a". Its `from` then has that chain, in order.
 - One misreading is looked for behind a mistake. Assuming members ranks first, then reversing one all
   statement, then reversing the shortest chain that explains it, and then the others.
 - An attempt adds at most one mistake for each conclusion to the reports. They lead with what the most
